@@ -1,0 +1,116 @@
+// All that the manager enters: the engineers, the sites and the sliders. Who gets which site is
+// never stored, and is always worked out from this.
+import json { Json }
+import ./grid { Spot }
+
+pub const max_pull = 100
+
+pub type Id = Int
+pub type Machine = Text
+pub type Pull = Int where -max_pull <= it <= max_pull
+pub type YearlyHours = Int where 1 <= it <= 8760, "must be from 1 to 8760"
+pub type Years = Int where 0 <= it <= 60, "must be from 0 to 60"
+
+// Engineers compete for a site in points, which are exact so that a tie is really a tie.
+pub type Points = Decimal(1)
+pub type DistanceWeight = Points where 0 <= it <= 3
+pub type FamiliarityWeight = Points where 0 <= it <= 6
+
+// The points that are lost for each minute's drive, and won for each year with a customer.
+pub data Weights { distance: DistanceWeight = 1.0, familiarity: FamiliarityWeight = 2.0 }
+
+// `capacity` is the time that they have for visits and driving together.
+pub data Engineer {
+  key id: Id,
+  name: Text,
+  home: Spot,
+  training: List<Machine>,
+  capacity: YearlyHours,
+  color: u8 = 0,
+  pull: Pull = 0,
+}
+
+// Who looks after a site today. A pinned site stays with them, for as long as they're trained for
+// it.
+pub data Relationship { engineer_id: Id, years: Years, is_pinned: Bool = false }
+
+pub data Site {
+  key id: Id,
+  name: Text,
+  spot: Spot,
+  machines: List<Machine>,
+  visit_hours: YearlyHours,
+  relationship: Relationship? = none,
+}
+
+pub fn Site.is_customer_of(self, engineer_id: Id) -> Bool {
+  @relationship?.engineer_id == engineer_id
+}
+
+pub type Region {
+  pub readonly engineers: List<Engineer> = [],
+  pub readonly sites: List<Site> = [],
+  pub readonly weights: Weights = Weights {},
+}
+  // allow(slow-guard): A manager has tens of engineers.
+  claim every i in 0..@engineers.size {
+    every j in 0..i { @engineers[i].id != @engineers[j].id }
+  }
+  // allow(slow-guard): A region has hundreds of sites.
+  claim every i in 0..@sites.size {
+    every j in 0..i { @sites[i].id != @sites[j].id }
+  }
+
+pub Region is Json
+
+pub fn Region.new(engineers: [Engineer] = [], sites: [Site] = []) -> Region {
+  var region = Region {}
+  for engineer in engineers { region.put_engineer(engineer) }
+  for site in sites { region.put_site(site) }
+  region
+}
+
+pub fn Region.engineer(self, id: Id) -> read Engineer? {
+  @engineers.first_where(engineer => engineer.id == id)
+}
+
+pub fn Region.site(self, id: Id) -> read Site? { @sites.first_where(site => site.id == id) }
+
+// Adds the engineer, or replaces the one who has the same id.
+pub fn Region.put_engineer(edit self, engineer: Engineer) {
+  match @engineers.find_where(other => other.id == engineer.id) {
+    some(position) => @engineers[position] = engineer
+    none => @engineers.push(engineer)
+  }
+}
+
+// Adds the site, or replaces the one that has the same id.
+pub fn Region.put_site(edit self, site: Site) {
+  match @sites.find_where(other => other.id == site.id) {
+    some(position) => @sites[position] = site
+    none => @sites.push(site)
+  }
+}
+
+// Their customers stay, with nobody as their engineer today.
+pub fn Region.remove_engineer(edit self, id: Id) {
+  position = @engineers.find_where(engineer => engineer.id == id) else return
+  _ = @engineers.remove(position)
+  @sites = @sites.map(site => if site.is_customer_of(id) {
+    Site { ..site, relationship: none }
+  } else {
+    site
+  })
+}
+
+pub fn Region.remove_site(edit self, id: Id) {
+  position = @sites.find_where(site => site.id == id) else return
+  _ = @sites.remove(position)
+}
+
+pub fn Region.with_weights(self, weights: Weights) -> Region { Region { ..self, weights } }
+
+pub fn Region.with_pull(self, id: Id, pull: Pull) -> Region {
+  engineers = @engineers.map(it => if it.id == id { Engineer { ..it, pull } } else { it })
+  Region { ..self, engineers }
+}
