@@ -111,6 +111,12 @@ pub fn Region.remove_site(edit self, id: Id) {
 pub fn Region.with_weights(self, weights: Weights) -> Region { Region { ..self, weights } }
 
 pub fn Region.with_pull(self, id: Id, pull: Pull) -> Region {
+  claim result.sites == @sites and result.weights == @weights
+  claim result.engineers.size == @engineers.size
+  claim every i, engineer in @engineers {
+    result.engineers[i] == if engineer.id == id { Engineer { ..engineer, pull } } else { engineer }
+  }
+
   engineers = @engineers.map(it => if it.id == id { Engineer { ..it, pull } } else { it })
   Region { ..self, engineers }
 }
