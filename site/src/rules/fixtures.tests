@@ -1,6 +1,8 @@
-// A region that's small enough to work out by hand, which the other tests share.
+// Regions that the other tests share: one that is small enough to work out by hand, and random
+// ones.
+import random
 import ./grid { Spot }
-import ./region { Engineer, Region, Relationship, Site }
+import ./region { Engineer, Machine, Points, Region, Relationship, Site, Weights }
 
 pub const anna = Engineer {
   id: 1,
@@ -81,4 +83,51 @@ pub const mixed = Site {
 
 pub fn small_region() -> Region {
   Region([anna, bernd], [near, border, loyal, optics, stamping, mixed])
+}
+
+fn random_spot(edit rng: random.Rng) -> Spot {
+  Spot { east: rng.below(grid.width + 1), north: rng.below(grid.height + 1) }
+}
+
+fn random_machines(edit rng: random.Rng, percent: Int) -> List<Machine> {
+  kinds: List<Machine> = ["Lathe", "Laser", "Press"]
+  kinds.filter(_ => rng.below(100) < percent)
+}
+
+// In a generated Region, the ids and the machines would seldom match each other, so this builds one
+// where they do.
+pub fn random_region(seed: u64) -> Region {
+  var rng = random.new(seed)
+  engineers = List.filled_by(1 + rng.below(5), id => Engineer {
+    id,
+    name: "Engineer {id}",
+    home: random_spot(edit rng),
+    training: random_machines(edit rng, 75),
+    capacity: 200 + rng.below(1500),
+    pull: rng.below(201) - 100,
+  })
+
+  sites = List.filled_by(rng.below(16), id => {
+    relationship = Relationship {
+      engineer_id: rng.below(engineers.size),
+      years: rng.below(30),
+      is_pinned: rng.below(8) == 0,
+    }
+
+    Site {
+      id,
+      name: "Site {id}",
+      spot: random_spot(edit rng),
+      machines: random_machines(edit rng, 40),
+      visit_hours: 1 + rng.below(400),
+      relationship: if rng.below(5) > 0 { relationship } else { none },
+    }
+  })
+
+  weights = Weights {
+    distance: Points.units(rng.below(31)),
+    familiarity: Points.units(rng.below(61)),
+  }
+
+  Region(engineers, sites).with_weights(weights)
 }

@@ -1,0 +1,36 @@
+import ./fixtures { anna, bernd, border, loyal, near, optics, random_region, small_region }
+
+test "each handover names both engineers and what it costs" {
+  listed = handovers(small_region().with_pull(bernd.id, 31))
+  expect listed == [
+    Handover { site: border, years: 1, from: anna, to: Engineer { ..bernd, pull: 31 } },
+    Handover { site: loyal, years: 25, from: anna, to: Engineer { ..bernd, pull: 31 } },
+  ]
+  expect listed.map(it => it.extra_driving()) == [92 - 75, 27 - 40]
+}
+
+test "a customer who would be left uncovered is listed" {
+  var region = small_region()
+  region.put_engineer(Engineer { ..anna, training: ["Lathe"] })
+  expect handovers(region).map(it => (it.site, it.to, it.extra_driving())) == [(optics, none, -16)]
+}
+
+test "a new customer isn't listed" {
+  expect handovers(Region([anna], [Site { ..near, relationship: none }])).is_empty()
+}
+
+test "carrying a plan out restarts only the relationships that changed" {
+  after = carried_out(small_region().with_pull(bernd.id, 13))
+  expect after.site(border.id)?.relationship == Relationship { engineer_id: bernd.id, years: 0 }
+  expect after.site(loyal.id) == loyal
+}
+
+test "a plan that's been carried out is today's division, and asks for no more changes" (
+  seed: u64,
+) {
+  before = random_region(seed)
+  after = carried_out(before)
+  expect handovers(after).is_empty()
+  expect division.today(after) == planned(after)
+  expect after.sites.map(it => winner(after, it)) == before.sites.map(it => winner(before, it))
+}
