@@ -1,0 +1,29 @@
+import test_tabs { css }
+import ../pages { open_small, open_with }
+import ../rules/fixtures { bernd, small_region }
+
+with test_tabs
+
+test "each site is drawn at its spot in its engineer's color, or is flagged" {
+  tab = open_small()
+  expect tab.attribute(css(`[aria-label="Near: Anna Adler"]`), "transform") == "translate(40 50)"
+  expect (tab.count(css("#map .dot.tint-0")), tab.count(css("#map .dot.tint-1"))) == (4, 1)
+  expect tab.count(css(`[aria-label="Mixed: uncovered"] .flag`)) == 1
+  expect tab.texts(css("#map .home .label")) == ["Anna 128%", "Bernd 39%"]
+  expect tab.texts(css("#map .overloaded")) == ["128%"]
+}
+
+test "a route runs from home to the site" {
+  tab = open_small()
+  ends = ["x1", "y1", "x2", "y2"].map(
+    name => tab.attribute(css("#map .routes.tint-1 line"), name) else ""
+  )
+  expect ends == ["140", "80", "170", "120"]
+}
+
+test "a pull moves the border, and a site that changes hands keeps a ring of its old color" {
+  tab = open_with(small_region().with_pull(bernd.id, 20))
+  expect (tab.attribute(css("#map .ground.tint-0"), "points") else "").starts_with("80.00,80.00 ")
+  expect tab.count(css("#map .ring")) == 1
+  expect tab.count(css(`[aria-label="Border: Bernd Busch"] .ring.tint-0 + .dot.tint-1`)) == 1
+}

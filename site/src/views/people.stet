@@ -1,0 +1,19 @@
+// How an engineer is told apart from the others, wherever they're shown.
+import unicode
+import ../rules/region { Engineer }
+
+// style.css has a class for each of these, from tint-0 up.
+pub const tint_count = 10
+
+pub fn tint(engineer: Engineer) -> Int { engineer.color % tint_count }
+
+pub fn first_name(engineer: Engineer) -> Str { engineer.name.cut(' ').0 }
+
+pub fn initials(engineer: Engineer) -> Text {
+  letters = engineer.name.words().list().filter_map(word => word.chars.first())
+  match letters {
+    [] => "?"
+    [only] => unicode.upper("{only}")
+    [first, .., last] => unicode.upper("{first}{last}")
+  }
+}
