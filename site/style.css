@@ -19,3 +19,16 @@
 .tint-7 { --tint: light-dark(#566579, #a3b1c4); }
 .tint-8 { --tint: light-dark(#8a5433, #cf9a78); }
 .tint-9 { --tint: light-dark(#0a88b8, #62d0f7); }
+
+.alarm { color: var(--alarm); }
+
+.person::before {
+  content: "";
+  display: inline-block;
+  width: 0.65em;
+  height: 0.65em;
+  margin-right: 0.45em;
+  border-radius: 50%;
+  background: var(--tint);
+  print-color-adjust: exact;
+}

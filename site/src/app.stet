@@ -1,8 +1,54 @@
-import ./map/territory_map { TerritoryMap }
+// The frame round every screen.
+import icons { Icon }
+import widgets/shortcuts { Command }
+import widgets/tooltips
+import ./views/board { Board }
+import ./workspace
+
+type Step = undo | redo
+
+const commands = [
+  Command { id: Step.undo, label: "Undo", keys: "mod+z" },
+  Command { id: Step.redo, label: "Redo", keys: "mod+shift+z" },
+]
 
 view Page() {
-  <main class="flow">
-    <h1>"Territory Balancer"</h1>
-    <TerritoryMap/>
-  </main>
+  var listener = shortcuts.Listener()
+
+  fn press(key: KeyEvent) {
+    match @listener.press(key, commands) else return {
+      :undo => workspace.step_back()
+      :redo => workspace.step_forward()
+    }
+  }
+
+  <div class="shell" on.keydown={press(event)}>
+    <header>
+      <h1 class="brand"><Icon name={icons.land_plot}/>"Territory Balancer"</h1>
+      <div class="row end"><UndoButtons/></div>
+    </header>
+    <main><Board/></main>
+    <tooltips.Tooltips/>
+  </div>
+}
+
+view UndoButtons() {
+  <button
+    class="ghost icon"
+    aria-label="Undo"
+    data-tip="Undo"
+    disabled={not workspace.can_undo}
+    on.click={workspace.step_back()}
+  >
+    <Icon name={icons.undo_2}/>
+  </button>
+  <button
+    class="ghost icon"
+    aria-label="Redo"
+    data-tip="Redo"
+    disabled={not workspace.can_redo}
+    on.click={workspace.step_forward()}
+  >
+    <Icon name={icons.redo_2}/>
+  </button>
 }

@@ -6,12 +6,12 @@ import ./drawing { GridLines, Ground, HomeMark, Routes, Sheet, SiteMark }
 
 pub view TerritoryMap() {
   <Sheet id="map" role="group" aria-label="Territories">
-    <Ground engineers={workspace.region.engineers} weights={workspace.region.weights}/>
+    <Ground engineers={workspace.current.engineers} weights={workspace.current.weights}/>
     <GridLines/>
     for territory in workspace.plan.territories key territory.engineer.id {
       <Routes territory={territory}/>
     }
-    for site in workspace.region.sites { <Customer site={site}/> }
+    for site in workspace.current.sites { <Customer site={site}/> }
     for territory in workspace.plan.territories key territory.engineer.id {
       <HomeMark territory={territory} aria-label="Home of {territory.engineer.name}"/>
     }
@@ -19,12 +19,12 @@ pub view TerritoryMap() {
 }
 
 view Customer(site: Site) {
-  engineer = planned_engineer(workspace.region, site)
+  engineer = planned_engineer(workspace.current, site)
 
   <SiteMark
     site={site}
     engineer={engineer}
-    leaves={handover(workspace.region, site)?.from}
+    leaves={handover(workspace.current, site)?.from}
     aria-label="{site.name}: {engineer?.name else "uncovered"}"
   />
 }

@@ -17,3 +17,7 @@ pub fn initials(engineer: Engineer) -> Text {
     [first, .., last] => unicode.upper("{first}{last}")
   }
 }
+
+pub view Person(engineer: Engineer) {
+  <span class="person tint-{tint(engineer)}">{engineer.name}</span>
+}

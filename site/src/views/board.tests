@@ -1,0 +1,72 @@
+import test_tabs { css, open_tab }
+import ../pages { open_small }
+
+with test_tabs
+
+test "the figures and workloads start as they are today" {
+  tab = open_small()
+  expect tab.texts(css(".figure")) == ["39–128%", "1 of 2", "298 h", "0 of 6", "1"]
+  expect tab.texts(css(".pull-row small")) == ["4 sites · 1,271 h", "1 site · 307 h"]
+  expect tab.texts(css(".pull-row .alarm")) == ["128%"]
+}
+
+test "raising a pull draws in customers, and the figures say what that costs" {
+  tab = open_small()
+  tab.type("Pull of Bernd Busch", "31")
+  expect tab.texts(css(".pull-row small")) == ["2 sites · 736 h", "3 sites · 846 h"]
+  expect tab.texts(css(".pull-row .load")) == ["74%", "106%"]
+  expect tab.texts(css(".pull-row .reading")) == ["0", "+31"]
+  expect tab.texts(css(".figure")) == ["74–106%", "1 of 2", "302 h", "2 of 6", "1"]
+  expect tab.texts(css(".figures .note")) == [
+    "today 39–128%",
+    "today 1",
+    "+4 h on today",
+    "26 years of history lost",
+    "nobody is trained",
+  ]
+}
+
+test "a workload's bar ends as far past the capacity line as the engineer is overloaded" {
+  tab = open_small()
+  [visits, driving, capacity] = ["visits", "driving", "capacity"].map(
+    part => tab.bounding_box(css(".pull-row.tint-0 .{part}"))
+  ) else panic("there are three")
+  hours_per_pixel = 1000.0 / (capacity.x - visits.x)
+  expect (visits.width * hours_per_pixel).round() == 1040.0
+  expect (driving.width * hours_per_pixel).round() == 231.0
+}
+
+test "less familiarity, or more distance, sends the loyal customer to the nearer engineer" {
+  (slider, setting) = each(("Weight of familiarity", "0.7"), ("Weight of distance", "2.6"))
+  tab = open_small()
+  tab.type(slider, setting)
+  expect tab.texts(css(".pull-row small")) == ["3 sites · 1,111 h", "2 sites · 454 h"]
+  tab.reload()
+  expect tab.value(slider) == setting
+}
+
+test "one drag of a slider is one step to undo and redo" {
+  tab = open_small()
+  slider = "Pull of Bernd Busch"
+  width = tab.bounding_box(slider).width
+  tab.point_at(slider, width / 2.0, 10.0)
+  tab.pointer_down()
+  for share in [0.6, 0.8, 1.0] { tab.point_at(slider, width * share, 10.0) }
+  tab.pointer_up()
+  expect tab.value(slider) == "100"
+  tab.press("ctrl+z")
+  expect tab.value(slider) == "0" and tab.is_disabled("Undo")
+  tab.click("Redo")
+  expect tab.value(slider) == "100" and tab.is_disabled("Redo")
+}
+
+test "two tabs keep each other's changes, and neither can undo the other's" {
+  first = open_small()
+  second = open_tab("/")
+  first.type("Pull of Anna Adler", "-5")
+  second.type("Pull of Bernd Busch", "9")
+  expect first.texts(css(".pull-row .reading")) == ["−5", "+9"]
+  expect first.is_disabled("Undo")
+  second.click("Undo")
+  expect first.texts(css(".pull-row .reading")) == ["−5", "0"]
+}

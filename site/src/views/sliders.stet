@@ -1,0 +1,89 @@
+// The panel beside the map, with a pull for each engineer and the two weights.
+import ../rules/division { Territory }
+import ../rules/region { Weights, max_pull }
+import ../rules/workload { Workload }
+import ../workspace
+import ./load_bar { LoadBar, LoadKey }
+import ./numbers { hours, signed }
+import ./people { Person, tint }
+
+pub view Pulls() {
+  <section aria-label="Pulls">
+    <header><h2>"Workload and pull"</h2><LoadKey/></header>
+    <ul>
+      for territory in workspace.plan.territories key territory.engineer.id {
+        <PullRow territory={territory}/>
+      }
+    </ul>
+  </section>
+}
+
+view PullRow(territory: Territory) {
+  engineer = territory.engineer
+  work = Workload.of(territory)
+
+  <li class="pull-row tint-{tint(engineer)}">
+    <div class="heading">
+      <strong><Person engineer={engineer}/></strong>
+      <small>"{work.site_count.with_noun("site")} · {hours(work.hours())}"</small>
+      <strong class="load" class.alarm={work.is_overloaded()}>"{work.load()}%"</strong>
+    </div>
+    <LoadBar work={work}/>
+    <Slider label="Pull" reading={signed(engineer.pull)}>
+      <input
+        type="range"
+        aria-label="Pull of {engineer.name}"
+        min={-max_pull}
+        max={max_pull}
+        value={engineer.pull}
+        on.input={workspace.set_pull(engineer.id, value)}
+      />
+    </Slider>
+  </li>
+}
+
+pub view WeightSliders() {
+  weights = workspace.current.weights
+
+  <section class="weights" aria-label="Weights">
+    <h2>"What else counts"</h2>
+    <Slider label="Distance" reading="{weights.distance} a minute">
+      <input
+        type="range"
+        aria-label="Weight of distance"
+        min="0"
+        max="3"
+        step="0.1"
+        value={weights.distance}
+        on.input={workspace.set_weights(Weights { ..weights, distance: value })}
+      />
+    </Slider>
+    <Slider label="Familiarity" reading="{weights.familiarity} a year">
+      <input
+        type="range"
+        aria-label="Weight of familiarity"
+        min="0"
+        max="6"
+        step="0.1"
+        value={weights.familiarity}
+        on.input={workspace.set_weights(Weights { ..weights, familiarity: value })}
+      />
+    </Slider>
+    <small>
+      "A site goes to the trained engineer with the most points: their pull, plus the years with that customer, less the drive."
+    </small>
+  </section>
+}
+
+// A slider that's let go where it began sends no change, so this listens for the pointer too.
+view Slider(label: Str, reading: Str, children: view()) {
+  <div
+    class="slider"
+    on.change={workspace.release_slider()}
+    on.pointerup={workspace.release_slider()}
+  >
+    <span>{label}</span>
+    children()
+    <span class="reading">{reading}</span>
+  </div>
+}
