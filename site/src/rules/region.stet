@@ -120,3 +120,13 @@ pub fn Region.with_pull(self, id: Id, pull: Pull) -> Region {
   engineers = @engineers.map(it => if it.id == id { Engineer { ..it, pull } } else { it })
   Region { ..self, engineers }
 }
+
+pub fn Region.pulls(self) -> List<Pull> { @engineers.map(engineer => engineer.pull) }
+
+// `pulls` has one for each engineer, in order.
+pub fn Region.with_pulls(self, pulls: [Pull]) -> Region {
+  require pulls.size == @engineers.size
+
+  engineers = List.filled_by(pulls.size, i => Engineer { ..@engineers[i], pull: pulls[i] })
+  Region { ..self, engineers }
+}

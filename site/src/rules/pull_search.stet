@@ -1,0 +1,133 @@
+// Looks for pulls that even out the workloads. It tries thousands, so it works out each bid once
+// and then only adds pulls to it.
+import ./bidding { bid, is_trained }
+import ./region { Pull, Region, Site, max_pull }
+import ./workload { driving_hours }
+
+const nudge_rounds = 150
+const step_sizes = [34, 21, 13, 8, 5, 3, 2, 1]
+
+// A bid in tenths of a point, before any pull, and the hours that the site would cost that
+// engineer.
+data Offer { engineer: Size, tenths: Int, hours: Int }
+
+// `ceiling` is the highest load before the search, which it mustn't exceed.
+data Market { offers_by_site: List<List<Offer>>, capacities: List<Int>, ceiling: Int = 0 }
+
+data Trial { pulls: List<Pull>, is_over_ceiling: Bool, strain: F64 }
+
+// Returns the region's own pulls unless it finds some with less strain.
+pub fn even_pulls(region: Region) -> List<Pull> {
+  market = Market(region)
+  start = market.trial(region.pulls())
+  (from_here, from_scratch) = (market.refine(start), market.refine(market.nudge_all()))
+  best = if from_scratch.beats(from_here) { from_scratch } else { from_here }
+  if best.strain < start.strain { best.pulls } else { start.pulls }
+}
+
+// Of two trials that share out the work equally well, the one with gentler pulls is better.
+fn Trial.beats(self, other: Trial) -> Bool {
+  if @is_over_ceiling != other.is_over_ceiling { return other.is_over_ceiling }
+  if @strain != other.strain { return @strain < other.strain }
+  @pulls.sum(pull => pull.abs()) < other.pulls.sum(pull => pull.abs())
+}
+
+fn Market.new(region: Region) -> Market {
+  var market = Market {
+    offers_by_site: region.sites.map(site => offers_for(region, site)),
+    capacities: region.engineers.map(engineer => Int(engineer.capacity)),
+  }
+
+  market.ceiling = market.highest_load(market.hours(region.pulls()))
+  market
+}
+
+// The offers that could win the site, in the order in which they win ties.
+fn offers_for(region: Region, site: Site) -> List<Offer> {
+  var ranked = List<(Bool, Int, Offer)>()
+  for position, engineer in region.engineers {
+    if not is_trained(engineer, site) { continue }
+    parts = bid(engineer, site, region.weights)
+    offer = Offer {
+      engineer: position,
+      tenths: (parts.familiarity - parts.distance).units,
+      hours: site.visit_hours + driving_hours(engineer, site),
+    }
+
+    if parts.is_pinned { return [offer] }
+    ranked.push((not parts.is_current, parts.minutes, offer))
+  }
+
+  ranked.sorted_by(it => (it.0, it.1)).map(it => it.2)
+}
+
+// Each engineer's yearly hours under these pulls.
+fn Market.hours(self, pulls: [Pull]) -> List<Int> {
+  var hours = List.filled(pulls.size, 0)
+  for offers in @offers_by_site {
+    best = offers.min_by(offer => -(offer.tenths + 10 * pulls[offer.engineer])) else continue
+    hours[best.engineer] += best.hours
+  }
+
+  hours
+}
+
+fn Market.highest_load(self, hours: [Int]) -> Int {
+  List.filled_by(hours.size, i => (100 * hours[i]).ceil_div(@capacities[i])).max() else 0
+}
+
+// Strain grows with the fourth power of each load, so it's least when the loads are even. Unlike
+// their spread, it can't be lowered by sending someone on needlessly long drives.
+fn Market.trial(self, take pulls: List<Pull>) -> Trial {
+  hours = @hours(pulls)
+  var strain = 0.0
+  for i, capacity in @capacities {
+    load = F64(hours[i]) / F64(capacity)
+    strain += F64(capacity) * load * load * load * load
+  }
+
+  Trial { pulls, is_over_ceiling: @highest_load(hours) > @ceiling, strain }
+}
+
+// Moves every pull at once toward the average load, by less each round, and returns the best that
+// it passed through. That can hand work along a chain of neighbors, as no single pull could.
+fn Market.nudge_all(self) -> Trial {
+  var levels = List.filled(@capacities.size, 0.0)
+  var best = @trial(levels.map(nearest_pull))
+  for round in 0..nudge_rounds {
+    hours = @hours(levels.map(nearest_pull))
+    force = 30.0 * F64(nudge_rounds - round) / F64(nudge_rounds)
+    for i, capacity in @capacities {
+      average = F64(hours.sum()) / F64(@capacities.sum())
+      levels[i] += force * (average - F64(hours[i]) / F64(capacity)).clamp(-1.0, 1.0)
+    }
+
+    trial = @trial(levels.map(nearest_pull))
+    if trial.beats(best) { best = trial }
+  }
+
+  best
+}
+
+pub fn nearest_pull(level: F64) -> Pull { level.round().to_int_clamped(-max_pull, max_pull) }
+
+// Changes one pull at a time, until no such change helps.
+fn Market.refine(self, take start: Trial) -> Trial {
+  var best = start
+  loop {
+    before = copy best.pulls
+    for engineer in 0..@capacities.size { @refine_one(edit best, engineer) }
+    if best.pulls == before { return best }
+  }
+}
+
+fn Market.refine_one(self, edit best: Trial, engineer: Size) {
+  for size in step_sizes {
+    for step in [size, -size] {
+      var pulls = copy best.pulls
+      pulls[engineer] = Pull.of(pulls[engineer] + step) else continue
+      trial = @trial(pulls)
+      if trial.beats(best) { best = trial }
+    }
+  }
+}
