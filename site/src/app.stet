@@ -1,6 +1,7 @@
 // The frame round every screen.
 import icons { Icon }
 import widgets/shortcuts { Command }
+import widgets/toasts
 import widgets/tooltips
 import ./views/board { Board }
 import ./workspace
@@ -28,6 +29,7 @@ view Page() {
       <div class="row end"><UndoButtons/></div>
     </header>
     <main><Board/></main>
+    <toasts.ToastList/>
     <tooltips.Tooltips/>
   </div>
 }

@@ -2,8 +2,10 @@
 import storage
 import extra/undo
 import ./rules/division
-import ./rules/region { Id, Pull, Region, Weights }
+import ./rules/region { Id, Pull, Region, Weights, nearest_pull }
 import ./rules/sample { sample_region }
+
+const glide_milliseconds = 900.0
 
 type Slider = pull(Id) | weights
 
@@ -15,7 +17,11 @@ var held_slider: Slider? = none
 // After another tab has saved, an Undo here would erase its work.
 live store = storage.slot("region", sample_region(), on.outside_change: forget_history())
 
-pub live current = @store.value
+// What's shown in place of the saved region while something is moving.
+var preview: Region? = none
+
+pub live saved = @store.value
+pub live current = @preview else @saved
 pub live plan = division.planned(@current)
 pub live today = division.today(@current)
 pub live can_undo = @history.can_undo()
@@ -23,32 +29,70 @@ pub live can_redo = @history.can_redo()
 
 fn forget_history() {
   @history.clear()
-  @held_slider = none
+  settle()
 }
 
-pub fn set_pull(id: Id, pull: Pull) { slide(:pull(id), @current.with_pull(id, pull)) }
+// Ends whatever is in motion, so that the saved region is what's shown.
+fn settle() {
+  glide.stop()
+  (@preview, @held_slider) = (none, none)
+}
 
-pub fn set_weights(weights: Weights) { slide(:weights, @current.with_weights(weights)) }
+// Makes a change that's one step to undo.
+pub fn change_to(next: Region) {
+  if next != @saved { @history.record(@saved) }
+  save(next)
+}
+
+// The change is saved at once, and then the borders are seen to move to where it puts them.
+pub fn glide_to(next: Region) {
+  start = @current.pulls()
+  change_to(next)
+  if not Window.matches_media("(prefers-reduced-motion: reduce)") { glide(start) }
+}
+
+action glide(start: List<Pull>) {
+  restart if running
+
+  @preview = @saved.with_pulls(start)
+  began = await Window.next_frame()
+  loop {
+    progress = (await Window.next_frame() - began) / glide_milliseconds
+    if progress >= 1.0 { break }
+    eased = progress * progress * (3.0 - 2.0 * progress)
+    @preview = @saved.with_pulls(pulls_between(start, @saved.pulls(), eased))
+  }
+
+  @preview = none
+}
+
+fn pulls_between(start: [Pull], end: [Pull], share: F64) -> List<Pull> {
+  List.filled_by(start.size, i => nearest_pull(F64(start[i]) + share * F64(end[i] - start[i])))
+}
+
+pub fn set_pull(id: Id, pull: Pull) { slide(:pull(id), @saved.with_pull(id, pull)) }
+
+pub fn set_weights(weights: Weights) { slide(:weights, @saved.with_weights(weights)) }
 
 fn slide(slider: Slider, next: Region) {
-  if @held_slider != slider { @history.record(@store.value) }
+  if @held_slider != slider { @history.record(@saved) }
+  save(next)
   @held_slider = slider
-  @store.set(next)
 }
 
 pub fn release_slider() { @held_slider = none }
 
 pub fn step_back() {
-  var restored = copy @store.value
+  var restored = copy @saved
   if @history.undo(edit restored) { save(restored) }
 }
 
 pub fn step_forward() {
-  var restored = copy @store.value
+  var restored = copy @saved
   if @history.redo(edit restored) { save(restored) }
 }
 
 fn save(next: Region) {
-  @held_slider = none
+  settle()
   @store.set(next)
 }

@@ -61,7 +61,7 @@ pub view Routes(territory: Territory, ...g) {
 
 // A dot whose area grows with the site's hours. If the site would change hands, it has a ring in
 // the color of the engineer that it would leave.
-pub view SiteMark(site: Site, engineer: Engineer?, leaves: Engineer?, ...g) {
+pub view SiteMark(site: Site, engineer: read Engineer?, leaves: read Engineer?, ...g) {
   radius = (F64(site.visit_hours).sqrt() / 5.0).clamp(1.2, 5.0)
   <g class="site" transform="translate({site.spot.east} {y(site.spot)})" ...>
     <circle class="halo" r={max(radius + 2.6, 4.8)}/>

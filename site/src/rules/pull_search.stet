@@ -1,7 +1,7 @@
 // Looks for pulls that even out the workloads. It tries thousands, so it works out each bid once
 // and then only adds pulls to it.
 import ./bidding { bid, is_trained }
-import ./region { Pull, Region, Site, max_pull }
+import ./region { Pull, Region, Site, nearest_pull }
 import ./workload { driving_hours }
 
 const nudge_rounds = 150
@@ -108,8 +108,6 @@ fn Market.nudge_all(self) -> Trial {
 
   best
 }
-
-pub fn nearest_pull(level: F64) -> Pull { level.round().to_int_clamped(-max_pull, max_pull) }
 
 // Changes one pull at a time, until no such change helps.
 fn Market.refine(self, take start: Trial) -> Trial {

@@ -11,6 +11,8 @@ pub type Pull = Int where -max_pull <= it <= max_pull
 pub type YearlyHours = Int where 1 <= it <= 8760, "must be from 1 to 8760"
 pub type Years = Int where 0 <= it <= 60, "must be from 0 to 60"
 
+pub fn nearest_pull(level: F64) -> Pull { level.round().to_int_clamped(-max_pull, max_pull) }
+
 // Engineers compete for a site in points, which are exact so that a tie is really a tie.
 pub type Points = Decimal(1)
 pub type DistanceWeight = Points where 0 <= it <= 3

@@ -1,7 +1,12 @@
 // The first screen, where the map and the sliders are side by side.
+import icons { Icon }
+import widgets/toasts
+import ../rules/balancing { balanced }
+import ../rules/division { planned }
+import ../rules/workload { Summary }
 import ../map/territory_map { TerritoryMap }
 import ../workspace
-import ./figures { Figures }
+import ./figures { Figures, load_range }
 import ./sliders { Pulls, WeightSliders }
 
 pub view Board() {
@@ -11,8 +16,38 @@ pub view Board() {
       <TerritoryMap/>
     </div>
     <aside aria-label="Sliders">
+      <Actions/>
       <Pulls/>
       <WeightSliders/>
     </aside>
   </div>
+}
+
+view Actions() {
+  <div class="actions">
+    <button class="primary" disabled={workspace.saved.engineers.size < 2} on.click={balance()}>
+      <Icon name={icons.scale}/>"Balance"
+    </button>
+    <button
+      class="ghost"
+      disabled={workspace.saved.pulls().all(pull => pull == 0)}
+      on.click={reset_pulls()}
+    >
+      "Reset pulls"
+    </button>
+  </div>
+}
+
+fn balance() {
+  next = balanced(workspace.saved)
+  if next == workspace.saved {
+    return toasts.show("No better pulls were found with these weights.")
+  }
+
+  workspace.glide_to(next)
+  toasts.show("Workloads are now {load_range(Summary.of(planned(next)))}.")
+}
+
+fn reset_pulls() {
+  workspace.glide_to(workspace.saved.with_pulls(workspace.saved.pulls().map(_ => 0)))
 }

@@ -1,4 +1,4 @@
-import test_tabs { css, open_tab }
+import test_tabs { css, open_tab, wait }
 import ../pages { open_small }
 
 with test_tabs
@@ -69,4 +69,35 @@ test "two tabs keep each other's changes, and neither can undo the other's" {
   expect first.is_disabled("Undo")
   second.click("Undo")
   expect first.texts(css(".pull-row .reading")) == ["−5", "0"]
+}
+
+test "Balance evens the workloads in one step, and says so when it can do no more" {
+  tab = open_small()
+  tab.click("Balance")
+  wait(2s)
+  expect tab.texts(css(".pull-row .load")) == ["90%", "88%"]
+  expect tab.is_visible("Workloads are now 88–90%.")
+  tab.click("Balance")
+  expect tab.is_visible("No better pulls were found with these weights.")
+  tab.click("Undo")
+  expect tab.texts(css(".pull-row .reading")) == ["0", "0"] and tab.is_disabled("Undo")
+}
+
+test "an Undo while the borders are still moving isn't overwritten" {
+  tab = open_small()
+  tab.click("Balance")
+  wait(400ms)
+  tab.click("Undo")
+  expect tab.texts(css(".pull-row .reading")) == ["0", "0"]
+  wait(2s)
+  expect tab.texts(css(".pull-row .reading")) == ["0", "0"]
+}
+
+test "Reset pulls leaves the weights alone" {
+  tab = open_small()
+  tab.type("Pull of Bernd Busch", "31")
+  tab.type("Weight of distance", "1.5")
+  tab.click("Reset pulls")
+  wait(2s)
+  expect tab.texts(css(".reading")) == ["0", "0", "1.5 a minute", "2.0 a year"]
 }
