@@ -1,6 +1,6 @@
 // What the page tests share.
 import json
-import test_tabs { BrowserTab, open_tab }
+import test_tabs { BrowserTab, css, open_tab }
 import ./rules/fixtures { small_region }
 import ./rules/region { Region }
 
@@ -12,3 +12,10 @@ pub fn open_with(region: Region) -> BrowserTab {
 }
 
 pub fn open_small() -> BrowserTab { open_with(small_region()) }
+
+// Each row of a table, with its cells between bars.
+pub fn rows(tab: BrowserTab, table: Str) -> List<Text> {
+  width = tab.count(css("{table} thead th"))
+  cells = tab.texts(css("{table} tbody td, {table} tbody th"))
+  List.filled_by(cells.size / width, row => cells[row * width..(row + 1) * width].join(" | "))
+}

@@ -1,5 +1,5 @@
 .board { display: grid; grid-template-columns: minmax(0, 1fr); gap: 1.5rem; align-items: start; }
-.overview, aside { display: grid; grid-template-columns: minmax(0, 1fr); gap: 0.75rem; }
+.overview, .consequences, aside { display: grid; grid-template-columns: minmax(0, 1fr); gap: 0.75rem; }
 aside { padding: 1rem; border: 1px solid var(--border); border-radius: 0.75rem; background: var(--card); }
 .actions { display: flex; flex-wrap: wrap; gap: 0.4rem; }
 .actions .primary { flex: 1; }

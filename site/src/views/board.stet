@@ -7,6 +7,7 @@ import ../rules/workload { Summary }
 import ../map/territory_map { TerritoryMap }
 import ../workspace
 import ./figures { Figures, load_range }
+import ./handover_table { HandoverTable, UncoveredList }
 import ./sliders { Pulls, WeightSliders }
 
 pub view Board() {
@@ -20,6 +21,11 @@ pub view Board() {
       <Pulls/>
       <WeightSliders/>
     </aside>
+    <section class="consequences">
+      <UncoveredList sites={workspace.plan.uncovered}/>
+      <h2>"Customers who would change hands"</h2>
+      <HandoverTable region={workspace.current}/>
+    </section>
   </div>
 }
 

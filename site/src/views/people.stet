@@ -18,6 +18,20 @@ pub fn initials(engineer: Engineer) -> Text {
   }
 }
 
-pub view Person(engineer: Engineer) {
-  <span class="person tint-{tint(engineer)}">{engineer.name}</span>
+// As much of an engineer as a table's row needs.
+pub data Label { name: Text, tint: Int }
+
+pub fn Label.of(engineer: Engineer) -> Label { Label { name: engineer.name, tint: tint(engineer) } }
+
+pub view Person(label: Label) {
+  <span class="person tint-{label.tint}">{label.name}</span>
+}
+
+// Whoever a plan gives a site to.
+pub view Assignee(label: Label?) {
+  if label is some(engineer) {
+    <Person label={engineer}/>
+  } else {
+    <span class="badge danger">"Uncovered"</span>
+  }
 }

@@ -5,7 +5,7 @@ import ../rules/workload { Workload }
 import ../workspace
 import ./load_bar { LoadBar, LoadKey }
 import ./numbers { hours, signed }
-import ./people { Person, tint }
+import ./people { Label, Person, tint }
 
 pub view Pulls() {
   <section aria-label="Pulls">
@@ -24,7 +24,7 @@ view PullRow(territory: Territory) {
 
   <li class="pull-row tint-{tint(engineer)}">
     <div class="heading">
-      <strong><Person engineer={engineer}/></strong>
+      <strong><Person label={Label.of(engineer)}/></strong>
       <small>"{work.site_count.with_noun("site")} · {hours(work.hours())}"</small>
       <strong class="load" class.alarm={work.is_overloaded()}>"{work.load()}%"</strong>
     </div>

@@ -1,0 +1,1 @@
+.uncovered ul { margin: 0; padding: 0; list-style: none; }

@@ -1,0 +1,77 @@
+// Every customer who would change hands, and those whom nobody can serve.
+import fields
+import extra/data_table { column }
+import ../rules/handovers { Handover, handovers }
+import ../rules/region { Id, Region, Site }
+import ./numbers { hours, signed }
+import ./people { Assignee, Label, Person }
+
+data HandoverRow {
+  id: Id,
+  customer: Text,
+  from: Label,
+  to: Label?,
+  years: Int,
+  visit_hours: Int,
+  extra_driving: Int,
+}
+
+pub HandoverRow is fields.Fields
+
+fn HandoverRow.of(handover: Handover) -> HandoverRow {
+  HandoverRow {
+    id: handover.site.id,
+    customer: handover.site.name,
+    from: Label.of(handover.from),
+    to: handover.to.map(it => Label.of(it)),
+    years: handover.years,
+    visit_hours: handover.site.visit_hours,
+    extra_driving: handover.extra_driving(),
+  }
+}
+
+const columns = [
+  column("customer", "Customer"),
+  column("from.name", "From"),
+  column("to.name", "To"),
+  column("years", "Years together"),
+  column("visit_hours", "Visits"),
+  column("extra_driving", "Extra driving"),
+]
+
+pub view HandoverTable(region: Region) {
+  live rows = handovers(region).map(it => HandoverRow.of(it))
+  live table =
+    data_table.table(@rows, row => "{row.id}", columns, default_sort: "-years", is_paged: false)
+
+  <data_table.Table
+    table={@table}
+    label="Handovers"
+    class="handovers"
+    empty="Every customer keeps the engineer they have today."
+  >
+    view cell(row, field) {
+      match field {
+        "from.name" => <Person label={row.from}/>
+        "to.name" => <Assignee label={row.to}/>
+        "visit_hours" => "{hours(row.visit_hours)}"
+        "extra_driving" => "{signed(row.extra_driving)} h"
+        else => "{@table.cell_text(row, field)}"
+      }
+    }
+  </data_table.Table>
+}
+
+pub view UncoveredList(sites: [Site]) {
+  if sites.is_empty() { return }
+  <div class="alert danger uncovered">
+    <ul>
+      for site in sites {
+        <li>
+          <strong>{site.name}</strong>
+          " is uncovered ({hours(site.visit_hours)} a year). It needs someone who is trained on {site.machines.join(" + ")}."
+        </li>
+      }
+    </ul>
+  </div>
+}

@@ -1,0 +1,27 @@
+import test_tabs { css }
+import ../pages { open_small, open_with, rows }
+import ../rules/fixtures { anna, small_region }
+import ../rules/region { Engineer }
+
+with test_tabs
+
+test "the customers who would change hands are listed, with the longest-standing first" {
+  tab = open_small()
+  expect tab.is_visible("Every customer keeps the engineer they have today.")
+  tab.type("Pull of Bernd Busch", "31")
+  expect rows(tab, ".handovers") == [
+    "Loyal | Anna Adler | Bernd Busch | 25 | 120 h | −13 h",
+    "Border | Anna Adler | Bernd Busch | 1 | 300 h | +17 h",
+  ]
+}
+
+test "a customer whose engineer lacks the training is flagged, and listed as a loss" {
+  var area = small_region()
+  area.put_engineer(Engineer { ..anna, training: ["Lathe"] })
+  tab = open_with(area)
+  expect rows(tab, ".handovers") == ["Optics | Anna Adler | Uncovered | 2 | 20 h | −16 h"]
+  expect tab.texts(css(".uncovered li")) == [
+    "Optics is uncovered (20 h a year). It needs someone who is trained on Lathe + Laser.",
+    "Mixed is uncovered (70 h a year). It needs someone who is trained on Laser + Press.",
+  ]
+}
