@@ -3,14 +3,16 @@ import icons { Icon }
 import widgets/shortcuts { Command }
 import widgets/toasts
 import widgets/tooltips
+import ./selection
 import ./views/board { Board }
 import ./workspace
 
-type Step = undo | redo
+type Step = undo | redo | deselect
 
 const commands = [
   Command { id: Step.undo, label: "Undo", keys: "mod+z" },
   Command { id: Step.redo, label: "Redo", keys: "mod+shift+z" },
+  Command { id: Step.deselect, label: "Close the details", keys: "escape" },
 ]
 
 view Page() {
@@ -20,6 +22,7 @@ view Page() {
     match @listener.press(key, commands) else return {
       :undo => workspace.step_back()
       :redo => workspace.step_forward()
+      :deselect => selection.clear()
     }
   }
 

@@ -12,6 +12,7 @@ text { dominant-baseline: central; }
 .grid line { stroke: var(--foreground); stroke-opacity: 0.09; stroke-width: 0.2; }
 .grid text { fill: var(--muted-foreground); font-size: 2.5px; text-anchor: middle; }
 .routes line { stroke: var(--tint); stroke-opacity: 0.45; stroke-width: 0.28; }
+.routes.bold line { stroke-opacity: 0.9; stroke-width: 0.6; }
 
 .halo { fill: transparent; stroke: var(--halo, none); stroke-width: 0.4; }
 .dot { fill: var(--tint); stroke: var(--paper); stroke-width: 0.4; transition: fill 0.25s; }

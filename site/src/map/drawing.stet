@@ -50,9 +50,10 @@ pub view GridLines() {
 }
 
 // A line from an engineer's home to each of their sites.
-pub view Routes(territory: Territory, ...g) {
+pub view Routes(territory: Territory, is_bold: Bool = false) {
   home = territory.engineer.home
-  <g class="routes tint-{tint(territory.engineer)}" ...>
+
+  <g class="routes tint-{tint(territory.engineer)}" class.bold={is_bold}>
     for site in territory.sites {
       <line x1={home.east} y1={y(home)} x2={site.spot.east} y2={y(site.spot)}/>
     }
@@ -61,9 +62,10 @@ pub view Routes(territory: Territory, ...g) {
 
 // A dot whose area grows with the site's hours. If the site would change hands, it has a ring in
 // the color of the engineer that it would leave.
-pub view SiteMark(site: Site, engineer: read Engineer?, leaves: read Engineer?, ...g) {
+pub view SiteMark(site: Site, engineer: read Engineer?, leaves: read Engineer?) {
   radius = (F64(site.visit_hours).sqrt() / 5.0).clamp(1.2, 5.0)
-  <g class="site" transform="translate({site.spot.east} {y(site.spot)})" ...>
+
+  <g class="site" transform="translate({site.spot.east} {y(site.spot)})">
     <circle class="halo" r={max(radius + 2.6, 4.8)}/>
     if leaves is some(former) {
       <circle class="ring tint-{tint(former)}" r={radius + 1.2}/>
@@ -82,13 +84,13 @@ fn anchor(spot: Spot) -> Literal {
   if spot.east < 15 { "start" } else if spot.east > grid.width - 15 { "end" } else { "middle" }
 }
 
-pub view HomeMark(territory: Territory, ...g) {
+pub view HomeMark(territory: Territory) {
   engineer = territory.engineer
   work = Workload.of(territory)
+
   <g
     class="home tint-{tint(engineer)}"
     transform="translate({engineer.home.east} {y(engineer.home)})"
-    ...
   >
     <circle class="halo" r="7.5"/>
     <path class="house" d="M0,-5.4 L4.6,-1.8 V4 H-4.6 V-1.8 Z"/>

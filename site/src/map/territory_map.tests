@@ -6,7 +6,8 @@ with test_tabs
 
 test "each site is drawn at its spot in its engineer's color, or is flagged" {
   tab = open_small()
-  expect tab.attribute(css(`[aria-label="Near: Anna Adler"]`), "transform") == "translate(40 50)"
+  expect tab.attribute(css(`[aria-label="Near: Anna Adler"] .site`), "transform")
+    == "translate(40 50)"
   expect (tab.count(css("#map .dot.tint-0")), tab.count(css("#map .dot.tint-1"))) == (4, 1)
   expect tab.count(css(`[aria-label="Mixed: uncovered"] .flag`)) == 1
   expect tab.texts(css("#map .home .label")) == ["Anna 128%", "Bernd 39%"]

@@ -65,6 +65,13 @@ pub fn winner(region: Region, site: Site) -> Size? {
   best?.0
 }
 
+// Those who are trained for the site, from the winner down.
+pub fn ranking(region: Region, site: Site) -> List<Engineer> {
+  var trained = region.engineers.filter(engineer => is_trained(engineer, site))
+  trained.sort_with((a, b) => bid(a, site, region.weights).beats(bid(b, site, region.weights)))
+  trained
+}
+
 // Whether the engineer at `leader` has the winning bid among the first `count` engineers.
 pub spec fn leads(region: Region, site: Site, leader: Int, count: Int) -> Bool {
   if not (0 <= leader < count <= region.engineers.size) { return false }

@@ -34,3 +34,10 @@ test "a plan that's been carried out is today's division, and asks for no more c
   expect division.today(after) == planned(after)
   expect after.sites.map(it => winner(after, it)) == before.sites.map(it => winner(before, it))
 }
+
+test "a site's ranking begins with the engineer who gets it" (seed: u64) {
+  area = random_region(seed)
+  for site in area.sites {
+    expect bidding.ranking(area, site).first() == planned_engineer(area, site)
+  }
+}

@@ -8,19 +8,23 @@ import ../map/territory_map { TerritoryMap }
 import ../workspace
 import ./figures { Figures, load_range }
 import ./handover_table { HandoverTable, UncoveredList }
+import ./inspector { Inspector }
 import ./sliders { Pulls, WeightSliders }
 
 pub view Board() {
   <div class="board">
-    <div class="overview">
-      <Figures region={workspace.current}/>
-      <TerritoryMap/>
-    </div>
     <aside aria-label="Sliders">
       <Actions/>
       <Pulls/>
       <WeightSliders/>
     </aside>
+    <div class="overview">
+      <Figures region={workspace.current}/>
+      <div class="stage">
+        <div class="frame"><TerritoryMap/></div>
+        <Inspector/>
+      </div>
+    </div>
     <section class="consequences">
       <UncoveredList sites={workspace.plan.uncovered}/>
       <h2>"Customers who would change hands"</h2>

@@ -5,6 +5,9 @@ ul { margin: 0.25rem -0.5rem 0; padding: 0; list-style: none; }
 small { color: var(--muted-foreground); font-size: 0.78rem; line-height: 1.35; }
 
 .pull-row { display: grid; gap: 0.3rem; padding: 0.5rem; border-radius: var(--radius); }
+.picked { background: color-mix(in oklab, var(--tint) 10%, transparent); }
+.name { width: auto; font-weight: 600; overflow-wrap: anywhere; }
+.name:hover { text-decoration: underline; }
 .heading small { margin-left: auto; white-space: nowrap; }
 .load { min-width: 2.6rem; text-align: right; font-variant-numeric: tabular-nums; }
 

@@ -2,6 +2,7 @@
 import ../rules/division { Territory }
 import ../rules/region { Weights, max_pull }
 import ../rules/workload { Workload }
+import ../selection
 import ../workspace
 import ./load_bar { LoadBar, LoadKey }
 import ./numbers { hours, signed }
@@ -22,9 +23,18 @@ view PullRow(territory: Territory) {
   engineer = territory.engineer
   work = Workload.of(territory)
 
-  <li class="pull-row tint-{tint(engineer)}">
+  <li
+    class="pull-row tint-{tint(engineer)}"
+    class.picked={selection.subject == :engineer(engineer.id)}
+  >
     <div class="heading">
-      <strong><Person label={Label.of(engineer)}/></strong>
+      <button
+        class="plain name"
+        aria-label="About {engineer.name}"
+        on.click={selection.pick(:engineer(engineer.id))}
+      >
+        <Person label={Label.of(engineer)}/>
+      </button>
       <small>"{work.site_count.with_noun("site")} · {hours(work.hours())}"</small>
       <strong class="load" class.alarm={work.is_overloaded()}>"{work.load()}%"</strong>
     </div>

@@ -1,0 +1,141 @@
+// A card over the map, which explains the site or the engineer that's been picked.
+import icons { Icon }
+import ../rules/bidding { bid, is_trained }
+import ../rules/grid { Spot }
+import ../rules/handovers { planned_engineer }
+import ../rules/region { Engineer, Site }
+import ../rules/tipping { TippingPoint, border_of }
+import ../rules/workload { driving_hours }
+import ../selection
+import ../workspace
+import ./numbers { hours, points, signed }
+import ./people { Label, Person }
+
+pub view Inspector() {
+  subject = selection.subject else return
+
+  match subject {
+    :site(id) => if workspace.current.site(id) is some(site) { <SiteCard site={site}/> }
+    :engineer(id) => if workspace.current.engineer(id) is some(engineer) {
+      <EngineerCard engineer={engineer}/>
+    }
+  }
+}
+
+// It keeps to the side of the map that its subject isn't on.
+view Card(title: Str, detail: Str, spot: Spot, children: view()) {
+  <section class="inspector" class.west={spot.east > grid.width / 2} aria-label="Details">
+    <header>
+      <div><h2>{title}</h2><small>{detail}</small></div>
+      <button class="ghost icon small" aria-label="Close" on.click={selection.clear()}>
+        <Icon name={icons.x}/>
+      </button>
+    </header>
+    children()
+  </section>
+}
+
+view SiteCard(site: Site) {
+  <Card
+    title={site.name}
+    detail="{site.machines.join(", ")} · {hours(site.visit_hours)} a year"
+    spot={site.spot}
+  >
+    <p class="verdict">"{history_of(site)} {outcome_for(site)}"</p>
+    <ol class="bids">
+      for engineer in bidding.ranking(workspace.current, site) {
+        <BidRow engineer={engineer} site={site}/>
+      }
+    </ol>
+    untrained = workspace.current.engineers.filter(it => not is_trained(it, site))
+    if not untrained.is_empty() {
+      <small class="untrained">
+        "Not trained for it: {untrained.map(it => lack_of(it, site)).join(", ")}"
+      </small>
+    }
+  </Card>
+}
+
+fn history_of(site: Site) -> Text {
+  if site.relationship is some(it)
+      and workspace.current.engineer(it.engineer_id) is some(engineer) {
+    "With {engineer.name} for {it.years.with_noun("year")}."
+  } else {
+    "Has no engineer today."
+  }
+}
+
+fn outcome_for(site: Site) -> Text {
+  engineer = planned_engineer(workspace.current, site)
+    else return "Uncovered, since nobody is trained on all its machines."
+  verb = if site.is_customer_of(engineer.id) { "Stays" } else { "Goes to {engineer.name}" }
+  "{verb}, at {hours(driving_hours(engineer, site))} of driving a year."
+}
+
+fn lack_of(engineer: Engineer, site: Site) -> Text {
+  missing = site.machines.filter(machine => not engineer.training.has(machine))
+  "{people.first_name(engineer)} ({missing.join(", ")})"
+}
+
+view BidRow(engineer: Engineer, site: Site) {
+  offer = bid(engineer, site, workspace.current.weights)
+
+  <li>
+    <Person label={Label.of(engineer)}/>
+    <span class="total">
+      if offer.is_pinned { "pinned" } else { "{points(offer.total())} points" }
+    </span>
+    <small>
+      "pull {signed(engineer.pull)}"
+      if offer.is_current { " · familiarity {points(offer.familiarity)}" }
+      " · drive {points(-offer.distance)}"
+    </small>
+  </li>
+}
+
+view EngineerCard(engineer: Engineer) {
+  border = border_of(workspace.current, engineer)
+  training = if engineer.training.is_empty() { "No training" } else { engineer.training.join(", ") }
+
+  <Card
+    title={engineer.name}
+    detail="{training} · {hours(engineer.capacity)} a year"
+    spot={engineer.home}
+  >
+    <TippingList
+      class="joining"
+      title="More pull draws in"
+      engineer={engineer}
+      tips={border.joining}
+    />
+    <TippingList
+      class="leaving"
+      title="Less pull lets go of"
+      engineer={engineer}
+      tips={border.leaving}
+    />
+  </Card>
+}
+
+const tips_shown = 4
+
+view TippingList(title: Str, engineer: Engineer, tips: [TippingPoint], ...ol) {
+  <h3>{title}</h3>
+  <ol ...>
+    for tip in tips[..min(tips.size, tips_shown)] key tip.site.id {
+      <li>
+        <span>{tip.site.name}</span>
+        <button
+          class="small"
+          aria-label="Set the pull to {signed(tip.pull)} for {tip.site.name}"
+          on.click={workspace.glide_to(workspace.saved.with_pull(engineer.id, tip.pull))}
+        >
+          "at {signed(tip.pull)}"
+        </button>
+      </li>
+    }
+    if tips.is_empty() {
+      <li><small>"No site, however far the slider goes."</small></li>
+    }
+  </ol>
+}
