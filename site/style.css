@@ -32,3 +32,6 @@
   background: var(--tint);
   print-color-adjust: exact;
 }
+
+/* A wide field and a narrow one, side by side. */
+.pair { display: grid; grid-template-columns: minmax(0, 2fr) minmax(0, 1fr); gap: 1rem; align-items: end; }

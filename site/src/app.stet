@@ -3,6 +3,7 @@ import icons { Icon }
 import widgets/shortcuts { Command }
 import widgets/toasts
 import widgets/tooltips
+import ./forms/editor { Editor }
 import ./selection
 import ./views/board { Board }
 import ./workspace
@@ -29,9 +30,15 @@ view Page() {
   <div class="shell" on.keydown={press(event)}>
     <header>
       <h1 class="brand"><Icon name={icons.land_plot}/>"Territory Balancer"</h1>
-      <div class="row end"><UndoButtons/></div>
+      <div class="row end">
+        <button aria-label="Add site" on.click={editor.add_site()}>
+          <Icon name={icons.factory}/><span class="wide-only">"Add site"</span>
+        </button>
+        <UndoButtons/>
+      </div>
     </header>
     <main><Board/></main>
+    <Editor/>
     <toasts.ToastList/>
     <tooltips.Tooltips/>
   </div>

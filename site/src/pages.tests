@@ -1,13 +1,13 @@
 // What the page tests share.
 import json
-import test_tabs { BrowserTab, css, open_tab }
+import test_tabs { BrowserTab, css, open_blank_tab }
 import ./rules/fixtures { small_region }
 import ./rules/region { Region }
 
 pub fn open_with(region: Region) -> BrowserTab {
-  tab = open_tab("/")
+  tab = open_blank_tab()
   tab.store(:local, "region", json.encode(region))
-  tab.reload()
+  tab.visit("/")
   tab
 }
 

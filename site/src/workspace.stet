@@ -44,6 +44,16 @@ pub fn change_to(next: Region) {
   save(next)
 }
 
+pub fn change(make_change: fn(edit Region)) {
+  var next = copy @saved
+  make_change(edit next)
+  change_to(next)
+}
+
+// Ids are random, so that one in a saved plan never comes to mean someone else, as it could after
+// an Undo or a fresh start if they were counted.
+pub fn new_id() -> Id { Random.below(1 << 48) }
+
 // The change is saved at once, and then the borders are seen to move to where it puts them.
 pub fn glide_to(next: Region) {
   start = @current.pulls()

@@ -34,6 +34,7 @@ text { dominant-baseline: central; }
 }
 
 .label .overloaded { fill: var(--alarm); }
+.crosshair { fill: none; stroke: var(--foreground); stroke-width: 1.2; }
 
 @media screen and (max-width: 40rem) {
   .label { font-size: 6px; }

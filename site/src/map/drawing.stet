@@ -23,6 +23,17 @@ pub view Sheet(children: view(), ...svg) {
 
 fn y(spot: Spot) -> Int { grid.height - spot.north }
 
+// The spot that's nearest to the pointer, for an event that a Sheet heard.
+pub fn spot_at(event: PointerEvent) -> Spot {
+  scale = F64(grid.width + 2 * margin) / event.width
+  east = event.x * scale - F64(margin)
+  north = F64(grid.height + margin) - event.y * scale
+  Spot {
+    east: east.round().to_int_clamped(0, grid.width),
+    north: north.round().to_int_clamped(0, grid.height),
+  }
+}
+
 pub view Ground(engineers: [Engineer], weights: Weights) {
   for position, engineer in engineers {
     outline = borders.outline(engineers, position, weights)
@@ -103,5 +114,12 @@ pub view HomeMark(territory: Territory) {
       "{first_name(engineer)} "
       <tspan class.overloaded={work.is_overloaded()}>"{work.load()}%"</tspan>
     </text>
+  </g>
+}
+
+pub view Crosshair(spot: Spot) {
+  <g class="crosshair" transform="translate({spot.east} {y(spot)})">
+    <circle r="5"/>
+    <path d="M-9,0 H9 M0,-9 V9"/>
   </g>
 }

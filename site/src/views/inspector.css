@@ -10,7 +10,7 @@
   overflow-wrap: anywhere;
 }
 
-header { display: flex; align-items: start; }
+header { display: flex; align-items: start; gap: 0.25rem; }
 header div { flex: 1; }
 h2, h3, p, ol { margin: 0; }
 h2 { font-size: 1.05rem; }

@@ -1,5 +1,6 @@
 // A card over the map, which explains the site or the engineer that's been picked.
 import icons { Icon }
+import ../forms/editor
 import ../rules/bidding { bid, is_trained }
 import ../rules/grid { Spot }
 import ../rules/handovers { planned_engineer }
@@ -27,6 +28,7 @@ view Card(title: Str, detail: Str, spot: Spot, children: view()) {
   <section class="inspector" class.west={spot.east > grid.width / 2} aria-label="Details">
     <header>
       <div><h2>{title}</h2><small>{detail}</small></div>
+      <button class="small" on.click={editor.change(selection.subject else return)}>"Edit"</button>
       <button class="ghost icon small" aria-label="Close" on.click={selection.clear()}>
         <Icon name={icons.x}/>
       </button>

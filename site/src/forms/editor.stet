@@ -1,0 +1,34 @@
+// The dialog in which a site or an engineer is added or changed.
+import widgets/dialog
+import ../rules/grid { Spot }
+import ../selection { Subject }
+import ../workspace
+import ./site_form { SiteForm }
+
+// `spot` is where something new was asked for, if that was on the map.
+data Request { subject: Subject, spot: Spot? = none }
+
+var request: Request? = none
+
+pub fn change(subject: Subject) { @request = Request { subject } }
+
+pub fn add_site(spot: Spot? = none) {
+  @request = Request { subject: :site(workspace.new_id()), spot }
+}
+
+// A click outside doesn't close it, since that would lose what had been typed.
+pub view Editor() {
+  open = @request else return
+
+  <dialog.AlertDialog class="editor" aria-labelledby="editor-title" on.close={@request = none}>
+    if open.subject is :site(id) {
+      <SiteForm
+        key={id}
+        id={id}
+        site={workspace.saved.site(id)}
+        spot={open.spot}
+        on.close={@request = none}
+      />
+    }
+  </dialog.AlertDialog>
+}

@@ -1,0 +1,66 @@
+// What the two forms have in common.
+import text_search
+import widgets/combobox { Option }
+import ../map/drawing { Crosshair, GridLines, Ground, Sheet }
+import ../rules/grid { East, North, Spot }
+import ../rules/names { machine_types, tidy_machines }
+import ../rules/region { Machine }
+import ../workspace
+
+pub view MachinesField(label: Str, edit machines: List<Machine>) {
+  var search = ""
+  live known = machine_types(workspace.saved)
+
+  <div class="machines">
+    <label for="machines">{label}</label>
+    <combobox.MultiSelect
+      id="machines"
+      allows_custom={true}
+      placeholder="Pick or type"
+      no_options="Press Enter to add this type"
+      chosen={@machines.map(option)}
+      options={@known.filter(it => text_search.contains(it, @search)).map(option)}
+      on.search={@search = value}
+      on.change={@machines = tidy_machines(value.map(it => it.value), @known)}
+    />
+  </div>
+}
+
+fn option(machine: Machine) -> Option { Option { value: machine, label: machine } }
+
+pub view SpotField(edit east: East?, edit north: North?) {
+  fn choose(spot: Spot) { (@east, @north) = (spot.east, spot.north) }
+
+  // A click's position is cut to whole pixels, which on this small map can be a kilometer out.
+  <div class="spot">
+    <Sheet
+      id="spot-picker"
+      role="img"
+      aria-label="The grid, to click a spot on"
+      on.pointerdown={choose(drawing.spot_at(event))}
+    >
+      <Ground engineers={workspace.saved.engineers} weights={workspace.saved.weights}/>
+      <GridLines/>
+      if @east is some(east) and @north is some(north) { <Crosshair spot={Spot { east, north }}/> }
+    </Sheet>
+    <label>
+      "East, km"
+      <input required inputmode="numeric" placeholder="0 to {grid.width}" value={edit @east}/>
+    </label>
+    <label>
+      "North, km"
+      <input required inputmode="numeric" placeholder="0 to {grid.height}" value={edit @north}/>
+    </label>
+  </div>
+}
+
+pub view Buttons(problem: Text?, can_remove: Bool, on.remove, on.cancel) {
+  if problem is some(message) { <p class="alert danger" role="alert">{message}</p> }
+  <footer>
+    if can_remove {
+      <button type="button" class="ghost danger remove" on.click={on.remove()}>"Remove"</button>
+    }
+    <button type="button" on.click={on.cancel()}>"Cancel"</button>
+    <button class="primary">"Save"</button>
+  </footer>
+}

@@ -1,0 +1,100 @@
+import unicode
+import widgets/toasts
+import ../rules/grid { East, North, Spot }
+import ../rules/names { site_named }
+import ../rules/region { Id, Machine, Relationship, Site, YearlyHours, Years }
+import ../selection
+import ../workspace
+import ./parts { Buttons, MachinesField, SpotField }
+
+// `site` is none while one is being added.
+pub view SiteForm(id: Id, site: read Site?, spot: Spot?, on.close) {
+  var name: Text = site?.name else ""
+  var machines: List<Machine> = site?.machines else []
+  var hours: YearlyHours? = site?.visit_hours
+  var east: East? = site?.spot.east else spot?.east
+  var north: North? = site?.spot.north else spot?.north
+  var engineer_id: Id? = site?.relationship?.engineer_id
+  var years: Years? = site?.relationship?.years else 0
+  var is_pinned = site?.relationship?.is_pinned else false
+  var problem: Text? = none
+
+  fn find_problem() -> Text? {
+    if unicode.trim(@name).is_empty() { return "Give the site a name." }
+    if site_named(workspace.saved, @name) is some(other) and other.id != id {
+      return "There's already a site called {other.name}."
+    }
+
+    if @machines.is_empty() { return "Add at least one machine type." }
+    none
+  }
+
+  fn relationship() -> Relationship? {
+    engineer = try workspace.saved.engineer(try @engineer_id)
+    Relationship { engineer_id: engineer.id, years: try @years, is_pinned: @is_pinned }
+  }
+
+  // The browser doesn't send the form while one of its numbers is missing or out of range.
+  fn entered() -> Site? {
+    Site {
+      id,
+      name: unicode.trim(@name),
+      spot: Spot { east: try @east, north: try @north },
+      machines: @machines,
+      visit_hours: try @hours,
+      relationship: relationship(),
+    }
+  }
+
+  fn save() {
+    @problem = find_problem()
+    if @problem is not none { return }
+    changed = entered() else return
+    workspace.change(region => region.put_site(changed))
+    selection.pick(:site(id))
+    on.close()
+  }
+
+  fn remove() {
+    toasts.show("Removed {site?.name else return}. Undo brings it back.")
+    workspace.change(region => region.remove_site(id))
+    on.close()
+  }
+
+  <form on.submit={save()}>
+    <h2 id="editor-title">
+      if site is none { "New site" } else { "Edit site" }
+    </h2>
+    <div class="pair">
+      <label>"Name" <input autofocus maxlength="60" value={edit @name}/></label>
+      <label>"Visit hours a year" <input required inputmode="numeric" value={edit @hours}/></label>
+    </div>
+    <MachinesField label="Machine types" machines={edit @machines}/>
+    <SpotField east={edit @east} north={edit @north}/>
+    <div class="pair">
+      <label>
+        "Engineer today"
+        <select value={edit @engineer_id}>
+          <option value="">"Nobody yet"</option>
+          for engineer in workspace.saved.engineers {
+            <option value={engineer.id}>{engineer.name}</option>
+          }
+        </select>
+      </label>
+      if @engineer_id is not none {
+        <label>"Years with them" <input required inputmode="numeric" value={edit @years}/></label>
+      }
+    </div>
+    if @engineer_id is not none {
+      <label>
+        <input type="checkbox" checked={edit @is_pinned}/>"Pin it to them, whatever the sliders say"
+      </label>
+    }
+    <Buttons
+      problem={@problem}
+      can_remove={site is not none}
+      on.remove={remove()}
+      on.cancel={on.close()}
+    />
+  </form>
+}

@@ -1,0 +1,88 @@
+import test_tabs { BrowserTab, css }
+import ../pages { open_small }
+
+with test_tabs
+
+// The new site is 30 minutes from Bernd.
+fn fill_in_new_site() -> BrowserTab {
+  tab = open_small()
+  tab.click("Add site")
+  tab.type("Name", " Neu GmbH ")
+  tab.type("Visit hours a year", "60")
+  tab.type("Machine types", "press,")
+  tab.type("East, km", "140")
+  tab.type("North, km", "110")
+  tab
+}
+
+test "a new site is given out, however its machine was spelled, and is still there after a reload" {
+  tab = fill_in_new_site()
+  tab.click("Save")
+  expect tab.texts(css(".verdict"))
+    == ["Has no engineer today. Goes to Bernd Busch, at 10 h of driving a year."]
+  tab.reload()
+  expect tab.is_visible("Neu GmbH: Bernd Busch")
+  expect tab.texts(css(".pull-row small")) == ["4 sites · 1,271 h", "2 sites · 377 h"]
+}
+
+test "a form with a mistake adds nothing until it's corrected" {
+  mistakes = [
+    ("Name", "  "), ("Name", " border"), ("Visit hours a year", "0"), ("Visit hours a year", ""),
+    ("East, km", "241"), ("North, km", "far"),
+  ]
+  tab = fill_in_new_site()
+  for (field, mistake) in mistakes {
+    correct = tab.value(field)
+    tab.type(field, mistake)
+    tab.click("Save")
+    expect tab.is_visible("New site") and tab.count(css("#map .site")) == 6
+    tab.type(field, correct)
+  }
+
+  tab.click("Save")
+  expect tab.count(css("#map .site")) == 7
+}
+
+test "a site needs a machine, and one that's typed without Enter still counts" {
+  tab = fill_in_new_site()
+  tab.click(css(".chip-remove"))
+  tab.press_in("Name", "enter")
+  expect tab.is_visible("Add at least one machine type.")
+  tab.type("Machine types", "Robot")
+  tab.click("Save")
+  expect tab.is_visible("Neu GmbH: uncovered")
+}
+
+test "a click on the small map fills in the spot, and a form that was left starts blank" {
+  tab = fill_in_new_site()
+  tab.point_at(css("#spot-picker"), 30.0, 140.0)
+  tab.pointer_down()
+  tab.pointer_up()
+  expect (tab.value("East, km"), tab.value("North, km")) == ("30", "20")
+  tab.click("Cancel")
+  tab.click("Add site")
+  expect (tab.value("Name"), tab.value("East, km")) == ("", "")
+}
+
+test "saving a site untouched changes nothing, and pinning it holds it against any pull" {
+  tab = open_small()
+  tab.click("Border: Anna Adler")
+  tab.click("Edit")
+  tab.click("Save")
+  expect tab.is_disabled("Undo")
+  tab.click("Edit")
+  tab.click("Pin it to them, whatever the sliders say")
+  tab.click("Save")
+  tab.type("Pull of Bernd Busch", "100")
+  expect tab.is_visible("Border: Anna Adler") and tab.is_visible("Near: Bernd Busch")
+}
+
+test "a removed site comes back with Undo" {
+  tab = open_small()
+  tab.click("Border: Anna Adler")
+  tab.click("Edit")
+  tab.click("Remove")
+  expect not tab.is_visible("Border: Anna Adler")
+  tab.click("Undo")
+  expect tab.is_visible("Border: Anna Adler")
+}

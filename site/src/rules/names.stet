@@ -1,0 +1,39 @@
+// Names as people type them. Machine types are plain words, so "laser" has to be taken for "Laser",
+// or a slip of the Shift key would leave a site uncovered.
+import unicode
+import ./region { Engineer, Machine, Region, Site }
+
+pub fn are_same(a: Str, b: Str) -> Bool { unicode.name_key(a) == unicode.name_key(b) }
+
+pub fn engineer_named(region: Region, name: Str) -> Engineer? {
+  region.engineers.first_where(engineer => are_same(engineer.name, name))
+}
+
+pub fn site_named(region: Region, name: Str) -> Site? {
+  region.sites.first_where(site => are_same(site.name, name))
+}
+
+// Every type that someone is trained on or that stands at a site.
+pub fn machine_types(region: Region) -> List<Machine> {
+  var types = List<Machine>()
+  for machine in region.engineers.flat_map(it => it.training)
+      + region.sites.flat_map(it => it.machines) {
+    if not types.has(machine) { types.push(machine) }
+  }
+
+  types.sorted()
+}
+
+// Gives each type its known spelling, and leaves out blanks and repeats.
+pub fn tidy_machines(typed: [Text], known: [Machine]) -> List<Machine> {
+  var machines = List<Machine>()
+  for entry in typed {
+    name = unicode.trim(entry)
+    if name.is_empty() or machines.any(it => are_same(it, name)) { continue }
+    machines.push(known.first_where(it => are_same(it, name)) else name)
+  }
+
+  machines
+}
+
+expect tidy_machines([" laser", "", "Fräse", "LASER", "FRÄSE"], ["Laser"]) == ["Laser", "Fräse"]
