@@ -30,18 +30,22 @@ view Page() {
   <div class="shell" on.keydown={press(event)}>
     <header>
       <h1 class="brand"><Icon name={icons.land_plot}/>"Territory Balancer"</h1>
-      <div class="row end">
-        <button aria-label="Add site" on.click={editor.add_site()}>
-          <Icon name={icons.factory}/><span class="wide-only">"Add site"</span>
-        </button>
-        <UndoButtons/>
-      </div>
+      <div class="row end"><AddButtons/><UndoButtons/></div>
     </header>
     <main><Board/></main>
     <Editor/>
     <toasts.ToastList/>
     <tooltips.Tooltips/>
   </div>
+}
+
+view AddButtons() {
+  <button aria-label="Add site" on.click={editor.add_site()}>
+    <Icon name={icons.factory}/><span class="wide-only">"Add site"</span>
+  </button>
+  <button aria-label="Add engineer" on.click={editor.add_engineer()}>
+    <Icon name={icons.user_plus}/><span class="wide-only">"Add engineer"</span>
+  </button>
 }
 
 view UndoButtons() {

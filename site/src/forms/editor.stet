@@ -3,6 +3,7 @@ import widgets/dialog
 import ../rules/grid { Spot }
 import ../selection { Subject }
 import ../workspace
+import ./engineer_form { EngineerForm }
 import ./site_form { SiteForm }
 
 // `spot` is where something new was asked for, if that was on the map.
@@ -16,16 +17,27 @@ pub fn add_site(spot: Spot? = none) {
   @request = Request { subject: :site(workspace.new_id()), spot }
 }
 
+pub fn add_engineer(spot: Spot? = none) {
+  @request = Request { subject: :engineer(workspace.new_id()), spot }
+}
+
 // A click outside doesn't close it, since that would lose what had been typed.
 pub view Editor() {
   open = @request else return
 
   <dialog.AlertDialog class="editor" aria-labelledby="editor-title" on.close={@request = none}>
-    if open.subject is :site(id) {
-      <SiteForm
+    match open.subject {
+      :site(id) => <SiteForm
         key={id}
         id={id}
         site={workspace.saved.site(id)}
+        spot={open.spot}
+        on.close={@request = none}
+      />
+      :engineer(id) => <EngineerForm
+        key={id}
+        id={id}
+        engineer={workspace.saved.engineer(id)}
         spot={open.spot}
         on.close={@request = none}
       />

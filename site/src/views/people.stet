@@ -7,6 +7,11 @@ pub const tint_count = 10
 
 pub fn tint(engineer: Engineer) -> Int { engineer.color % tint_count }
 
+pub fn rarest_color(engineers: [Engineer]) -> u8 {
+  colors = List.filled_by(tint_count, color => u8(color))
+  colors.min_by(color => engineers.count(it => tint(it) == color)) else panic("there are colors")
+}
+
 pub fn first_name(engineer: Engineer) -> Str { engineer.name.cut(' ').0 }
 
 pub fn initials(engineer: Engineer) -> Text {

@@ -1,0 +1,79 @@
+import unicode
+import widgets/toasts
+import ../rules/grid { East, North, Spot }
+import ../rules/names { engineer_named }
+import ../rules/region { Engineer, Id, Machine, YearlyHours }
+import ../selection
+import ../views/people { rarest_color }
+import ../workspace
+import ./parts { Buttons, MachinesField, SpotField }
+
+const usual_capacity = 1500
+
+// `engineer` is none while one is being added.
+pub view EngineerForm(id: Id, engineer: read Engineer?, spot: Spot?, on.close) {
+  var name: Text = engineer?.name else ""
+  var training: List<Machine> = engineer?.training else []
+  var capacity: YearlyHours? = engineer?.capacity else usual_capacity
+  var east: East? = engineer?.home.east else spot?.east
+  var north: North? = engineer?.home.north else spot?.north
+  var problem: Text? = none
+
+  fn find_problem() -> Text? {
+    if unicode.trim(@name).is_empty() { return "Give the engineer a name." }
+    if engineer_named(workspace.saved, @name) is some(other) and other.id != id {
+      return "There's already an engineer called {other.name}."
+    }
+
+    none
+  }
+
+  // The browser doesn't send the form while one of its numbers is missing or out of range.
+  fn entered() -> Engineer? {
+    Engineer {
+      id,
+      name: unicode.trim(@name),
+      home: Spot { east: try @east, north: try @north },
+      training: @training,
+      capacity: try @capacity,
+      color: engineer?.color else rarest_color(workspace.saved.engineers),
+      pull: engineer?.pull else 0,
+    }
+  }
+
+  fn save() {
+    @problem = find_problem()
+    if @problem is not none { return }
+    changed = entered() else return
+    workspace.change(region => region.put_engineer(changed))
+    selection.pick(:engineer(id))
+    on.close()
+  }
+
+  fn remove() {
+    toasts.show("Removed {engineer?.name else return}. Undo brings them back.")
+    workspace.change(region => region.remove_engineer(id))
+    on.close()
+  }
+
+  <form on.submit={save()}>
+    <h2 id="editor-title">
+      if engineer is none { "New engineer" } else { "Edit engineer" }
+    </h2>
+    <div class="pair">
+      <label>"Name" <input autofocus maxlength="60" value={edit @name}/></label>
+      <label>"Hours a year" <input required inputmode="numeric" value={edit @capacity}/></label>
+    </div>
+    <MachinesField label="Trained on" machines={edit @training}/>
+    <SpotField east={edit @east} north={edit @north}/>
+    <small class="muted">
+      "The spot is their home. Their hours are for visits and driving together."
+    </small>
+    <Buttons
+      problem={@problem}
+      can_remove={engineer is not none}
+      on.remove={remove()}
+      on.cancel={on.close()}
+    />
+  </form>
+}
