@@ -4,26 +4,29 @@ import widgets/shortcuts { Command }
 import widgets/toasts
 import widgets/tooltips
 import ./forms/editor { Editor }
+import ./map/moving
 import ./selection
 import ./views/board { Board }
 import ./workspace
 
-type Step = undo | redo | deselect
+type Step = undo | redo | cancel
 
 const commands = [
   Command { id: Step.undo, label: "Undo", keys: "mod+z" },
   Command { id: Step.redo, label: "Redo", keys: "mod+shift+z" },
-  Command { id: Step.deselect, label: "Close the details", keys: "escape" },
+  Command { id: Step.cancel, label: "Call off a drag, or close the details", keys: "escape" },
 ]
 
 view Page() {
   var listener = shortcuts.Listener()
 
   fn press(key: KeyEvent) {
-    match @listener.press(key, commands) else return {
+    step = @listener.press(key, commands) else return
+    if moving.is_dragging { return moving.cancel() }
+    match step {
       :undo => workspace.step_back()
       :redo => workspace.step_forward()
-      :deselect => selection.clear()
+      :cancel => selection.clear()
     }
   }
 

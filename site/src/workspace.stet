@@ -33,9 +33,14 @@ fn forget_history() {
 }
 
 // Ends whatever is in motion, so that the saved region is what's shown.
-fn settle() {
+pub fn settle() {
   glide.stop()
   (@preview, @held_slider) = (none, none)
+}
+
+pub fn show_preview(shown: Region) {
+  settle()
+  @preview = shown
 }
 
 // Makes a change that's one step to undo.

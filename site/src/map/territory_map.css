@@ -1,3 +1,6 @@
 .piece { cursor: pointer; outline: none; }
 .piece:hover { --halo: color-mix(in srgb, var(--foreground) 30%, transparent); }
 .piece:focus-visible, .piece[aria-pressed="true"] { --halo: var(--foreground); }
+
+/* While a piece is picked, a finger has to be able to drag it without scrolling the page. */
+.territories:has([aria-pressed="true"]) { touch-action: none; }

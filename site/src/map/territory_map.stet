@@ -1,17 +1,44 @@
 // The map that the manager works on.
+import extra/zoomable { Zoomable }
+import widgets/floating
+import widgets/menus
+import ../forms/editor
 import ../rules/division { Territory }
+import ../rules/grid { Spot }
 import ../rules/handovers { handover, planned_engineer }
 import ../rules/region { Site }
 import ../selection { Subject }
 import ../workspace
 import ./drawing { GridLines, Ground, HomeMark, Routes, Sheet, SiteMark }
+import ./moving
 
 pub view TerritoryMap() {
+  var menu: (floating.Anchor, Spot)? = none
+
+  <Zoomable label="Map" most={4.0}>
+    <Territories
+      on.contextmenu.prevent={
+        @menu = (:point(event.client_x, event.client_y), drawing.spot_at(event))
+      }
+    />
+  </Zoomable>
+  if @menu is some((anchor, spot)) {
+    <menus.ContextMenu anchor={anchor} on.close={@menu = none}>
+      <menus.MenuItem on.click={editor.add_site(spot)}>"Add a site here"</menus.MenuItem>
+      <menus.MenuItem on.click={editor.add_engineer(spot)}>"Add an engineer here"</menus.MenuItem>
+    </menus.ContextMenu>
+  }
+}
+
+view Territories(...Sheet) {
   <Sheet
     id="map"
+    class="territories"
     role="group"
     aria-label="Territories"
     on.click={if event.target_is_self { selection.clear() }}
+    on.pointermove={moving.drag(event)}
+    ...
   >
     <Ground engineers={workspace.current.engineers} weights={workspace.current.weights}/>
     <GridLines/>
@@ -42,6 +69,7 @@ view Home(territory: Territory) {
   </Piece>
 }
 
+// The empty handler makes the piece hold on to the pointer, whose moves then bubble to the Sheet.
 view Piece(subject: Subject, label: Str, children: view()) {
   <g
     class="piece"
@@ -51,6 +79,11 @@ view Piece(subject: Subject, label: Str, children: view()) {
     aria-pressed={selection.subject == subject}
     data-tip={label}
     on.click={selection.pick(subject)}
+    on.pointerdown={moving.grab(subject, event)}
+    on.pointermove={}
+    on.pointerup={moving.drop()}
+    on.pointercancel={moving.cancel()}
+    on.keydown={moving.nudge(subject, event)}
     on.keydown.enter={selection.pick(subject)}
     on.keydown.space.prevent={selection.pick(subject)}
   >
