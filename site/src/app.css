@@ -2,3 +2,11 @@
 .shell > header { padding-inline: var(--gutter); }
 h1 { margin: 0; font-size: 1rem; }
 main { padding: 1rem var(--gutter) 3rem; }
+.screens { align-self: stretch; border: 0; box-shadow: none; }
+.screen { margin: 0; padding: 0; }
+.document { max-width: 72rem; margin: 0.5rem auto; }
+
+@media (max-width: 60rem) {
+  .shell > header { position: static; flex-wrap: wrap; row-gap: 0; height: auto; padding-block: 0.5rem 0; }
+  .screens { order: 1; width: 100%; }
+}

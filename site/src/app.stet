@@ -1,12 +1,17 @@
 // The frame round every screen.
 import icons { Icon }
 import widgets/shortcuts { Command }
+import widgets/tabs
 import widgets/toasts
 import widgets/tooltips
 import ./forms/editor { Editor }
 import ./map/moving
+import ./screens { Screen }
 import ./selection
 import ./views/board { Board }
+import ./views/people { Person }
+import ./views/site_table { SiteTable }
+import ./views/workload_table { WorkloadTable }
 import ./workspace
 
 type Step = undo | redo | cancel
@@ -33,13 +38,41 @@ view Page() {
   <div class="shell" on.keydown={press(event)}>
     <header>
       <h1 class="brand"><Icon name={icons.land_plot}/>"Territory Balancer"</h1>
+      <tabs.Tabs
+        id="screens"
+        class="screens"
+        aria-label="Screens"
+        items={Screen.all}
+        selected={screens.showing}
+        on.select={screens.show(value)}
+      >
+        view label(screen) { {screen.title} }
+      </tabs.Tabs>
       <div class="row end"><AddButtons/><UndoButtons/></div>
     </header>
-    <main><Board/></main>
+    <main>
+      <tabs.Panel id="screens" class="screen">
+        match screens.showing {
+          :map => <Board/>
+          :sites => <div class="document"><SiteTable region={workspace.saved}/></div>
+          :engineers => <div class="document"><Engineers/></div>
+        }
+      </tabs.Panel>
+    </main>
     <Editor/>
     <toasts.ToastList/>
     <tooltips.Tooltips/>
   </div>
+}
+
+view Engineers() {
+  <WorkloadTable region={workspace.saved}>
+    view name(id, label) {
+      <button class="link" aria-label="Edit {label.name}" on.click={editor.change(:engineer(id))}>
+        <Person label={label}/>
+      </button>
+    }
+  </WorkloadTable>
 }
 
 view AddButtons() {

@@ -1,4 +1,5 @@
 .piece { cursor: pointer; outline: none; }
+.piece.faded { opacity: 0.22; }
 .piece:hover { --halo: color-mix(in srgb, var(--foreground) 30%, transparent); }
 .piece:focus-visible, .piece[aria-pressed="true"] { --halo: var(--foreground); }
 

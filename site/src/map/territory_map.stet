@@ -6,7 +6,7 @@ import ../forms/editor
 import ../rules/division { Territory }
 import ../rules/grid { Spot }
 import ../rules/handovers { handover, planned_engineer }
-import ../rules/region { Site }
+import ../rules/region { Machine, Site }
 import ../selection { Subject }
 import ../workspace
 import ./drawing { GridLines, Ground, HomeMark, Routes, Sheet, SiteMark }
@@ -30,7 +30,12 @@ pub view TerritoryMap() {
   }
 }
 
+fn has_shown_machine(machines: [Machine]) -> Bool {
+  machines.has(selection.machine else return true)
+}
+
 view Territories(...Sheet) {
+  trained = workspace.current.engineers.filter(it => has_shown_machine(it.training))
   <Sheet
     id="map"
     class="territories"
@@ -40,11 +45,12 @@ view Territories(...Sheet) {
     on.pointermove={moving.drag(event)}
     ...
   >
-    <Ground engineers={workspace.current.engineers} weights={workspace.current.weights}/>
+    <Ground engineers={trained} weights={workspace.current.weights}/>
     <GridLines/>
     for territory in workspace.plan.territories key territory.engineer.id {
+      sites = territory.sites.filter(site => has_shown_machine(site.machines))
       <Routes
-        territory={territory}
+        territory={Territory { ..territory, sites }}
         is_bold={selection.subject == :engineer(territory.engineer.id)}
       />
     }
@@ -58,21 +64,30 @@ view Territories(...Sheet) {
 view Customer(site: Site) {
   engineer = planned_engineer(workspace.current, site)
 
-  <Piece subject={:site(site.id)} label="{site.name}: {engineer?.name else "uncovered"}">
+  <Piece
+    subject={:site(site.id)}
+    machines={site.machines}
+    label="{site.name}: {engineer?.name else "uncovered"}"
+  >
     <SiteMark site={site} engineer={engineer} leaves={handover(workspace.current, site)?.from}/>
   </Piece>
 }
 
 view Home(territory: Territory) {
-  <Piece subject={:engineer(territory.engineer.id)} label="Home of {territory.engineer.name}">
+  <Piece
+    subject={:engineer(territory.engineer.id)}
+    machines={territory.engineer.training}
+    label="Home of {territory.engineer.name}"
+  >
     <HomeMark territory={territory}/>
   </Piece>
 }
 
 // The empty handler makes the piece hold on to the pointer, whose moves then bubble to the Sheet.
-view Piece(subject: Subject, label: Str, children: view()) {
+view Piece(subject: Subject, machines: [Machine], label: Str, children: view()) {
   <g
     class="piece"
+    class.faded={not has_shown_machine(machines)}
     role="button"
     tabindex="0"
     aria-label={label}

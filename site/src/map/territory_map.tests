@@ -28,3 +28,13 @@ test "a pull moves the border, and a site that changes hands keeps a ring of its
   expect tab.count(css("#map .ring")) == 1
   expect tab.count(css(`[aria-label="Border: Bernd Busch"] .ring.tint-0 + .dot.tint-1`)) == 1
 }
+
+test "for one machine type, only those who are trained on it have ground" {
+  tab = open_small()
+  tab.type("Machine type to show", "Press only")
+  expect (tab.count(css("#map .ground.tint-0")), tab.count(css("#map .ground.tint-1"))) == (0, 1)
+  expect (tab.count(css(".faded .site")), tab.count(css(".faded .home.tint-0"))) == (4, 1)
+  expect tab.count(css("#map .routes line")) == 1
+  tab.type("Machine type to show", "All machine types")
+  expect (tab.count(css("#map .ground")), tab.count(css(".faded"))) == (2, 0)
+}

@@ -18,6 +18,10 @@ pub fn planned_engineer(region: Region, site: Site) -> read Engineer? {
   region.engineers[try winner(region, site)]
 }
 
+pub fn current_engineer(region: Region, site: Site) -> read Engineer? {
+  region.engineer(try site.relationship?.engineer_id)
+}
+
 // A site that has no engineer today has no hands to change from.
 pub fn handover(region: Region, site: Site) -> Handover? {
   relationship = try site.relationship

@@ -4,6 +4,7 @@ import widgets/toasts
 import ../rules/balancing { balanced }
 import ../rules/division { planned }
 import ../rules/workload { Summary }
+import ../map/legend { Legend }
 import ../map/territory_map { TerritoryMap }
 import ../workspace
 import ./figures { Figures, load_range }
@@ -24,6 +25,7 @@ pub view Board() {
         <div class="frame"><TerritoryMap/></div>
         <Inspector/>
       </div>
+      <Legend/>
     </div>
     <section class="consequences">
       <UncoveredList sites={workspace.plan.uncovered}/>
