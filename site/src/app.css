@@ -10,3 +10,7 @@ main { padding: 1rem var(--gutter) 3rem; }
   .shell > header { position: static; flex-wrap: wrap; row-gap: 0; height: auto; padding-block: 0.5rem 0; }
   .screens { order: 1; width: 100%; }
 }
+
+@media print {
+  .shell > header { display: none; }
+}

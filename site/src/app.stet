@@ -1,11 +1,13 @@
 // The frame round every screen.
 import icons { Icon }
+import widgets/dialog
 import widgets/shortcuts { Command }
 import widgets/tabs
 import widgets/toasts
 import widgets/tooltips
 import ./forms/editor { Editor }
 import ./map/moving
+import ./plans/gallery { Gallery }
 import ./screens { Screen }
 import ./selection
 import ./views/board { Board }
@@ -56,10 +58,12 @@ view Page() {
           :map => <Board/>
           :sites => <div class="document"><SiteTable region={workspace.saved}/></div>
           :engineers => <div class="document"><Engineers/></div>
+          :plans => <div class="document"><Gallery/></div>
         }
       </tabs.Panel>
     </main>
     <Editor/>
+    <dialog.ConfirmDialog/>
     <toasts.ToastList/>
     <tooltips.Tooltips/>
   </div>

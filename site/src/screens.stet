@@ -4,6 +4,7 @@ pub table Screen | title: Str {
   map            | "Map"
   sites          | "Sites"
   engineers      | "Engineers"
+  plans          | "Plans"
 }
 
 pub var showing = Screen.map

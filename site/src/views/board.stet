@@ -1,6 +1,7 @@
 // The first screen, where the map and the sliders are side by side.
 import icons { Icon }
 import widgets/toasts
+import ../plans/save_button { SaveButton }
 import ../rules/balancing { balanced }
 import ../rules/division { planned }
 import ../rules/workload { Summary }
@@ -40,6 +41,7 @@ view Actions() {
     <button class="primary" disabled={workspace.saved.engineers.size < 2} on.click={balance()}>
       <Icon name={icons.scale}/>"Balance"
     </button>
+    <SaveButton/>
     <button
       class="ghost"
       disabled={workspace.saved.pulls().all(pull => pull == 0)}

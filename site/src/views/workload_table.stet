@@ -39,12 +39,12 @@ fn rows_of(region: Region) -> List<WorkloadRow> {
 const columns = [
   column("engineer.name", "Engineer", width: 170),
   column("training", "Trained on", width: 210),
-  column("pull", "Pull", width: 70),
-  column("work.site_count", "Sites", width: 70),
+  column("pull", "Pull", width: 75),
+  column("work.site_count", "Sites", width: 85),
   column("work.visit_hours", "Visits", width: 90),
-  column("work.driving_hours", "Driving", width: 90),
-  column("work.capacity", "Capacity", width: 100),
-  column("load_today", "Today", width: 80),
+  column("work.driving_hours", "Driving", width: 100),
+  column("work.capacity", "Capacity", width: 110),
+  column("load_today", "Today", width: 90),
   column("load", "In this plan", width: 190),
 ]
 

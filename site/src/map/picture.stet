@@ -1,0 +1,23 @@
+import ../rules/division
+import ../rules/handovers { handover, planned_engineer }
+import ../rules/region { Region }
+import ./drawing { GridLines, Ground, HomeMark, Routes, Sheet, SiteMark }
+
+// A map that's only to be looked at.
+pub view Picture(region: Region, label: Str) {
+  live territories = division.planned(region).territories
+
+  <Sheet role="img" aria-label={label}>
+    <Ground engineers={region.engineers} weights={region.weights}/>
+    <GridLines/>
+    for territory in @territories key territory.engineer.id { <Routes territory={territory}/> }
+    for site in region.sites {
+      <SiteMark
+        site={site}
+        engineer={planned_engineer(region, site)}
+        leaves={handover(region, site)?.from}
+      />
+    }
+    for territory in @territories key territory.engineer.id { <HomeMark territory={territory}/> }
+  </Sheet>
+}

@@ -1,0 +1,74 @@
+import test_tabs { BrowserTab, css, open_tab, wait }
+import ../pages { open_small, rows }
+
+with test_tabs
+
+fn save_plan(tab: BrowserTab, name: Str, pull: Str) {
+  tab.type("Pull of Bernd Busch", pull)
+  tab.click("Save plan")
+  tab.type("Name", name)
+  tab.click("Save")
+}
+
+test "a saved plan lists its driving, workloads and handovers, whatever is edited later" {
+  tab = open_small()
+  save_plan(tab, "Spring", "13")
+  tab.click("Border: Bernd Busch")
+  tab.click("Edit")
+  tab.click("Remove")
+  tab.reload()
+  tab.click("Plans")
+  expect tab.texts(css(".figure")) == ["88–90%", "0 of 2", "315 h", "1 of 6", "1"]
+  expect rows(tab, ".workloads")[1]
+    == "Bernd Busch | Lathe, Press | +13 | 2 | 540 h | 159 h | 800 h | 39% | 88%"
+  expect rows(tab, ".handovers") == ["Border | Anna Adler | Bernd Busch | 1 | 300 h | +17 h"]
+  expect tab.count(css(".report .ring.tint-0 + .dot.tint-1")) == 1
+  expect tab.texts(css(".uncovered strong")) == ["Mixed"]
+  expect tab.is_visible(css(".report .warning"))
+}
+
+test "plans are compared side by side, and one's sliders can be brought back" {
+  tab = open_small()
+  save_plan(tab, "Spring", "13")
+  save_plan(tab, " ", "31")
+  tab.click("View")
+  expect tab.texts(css(".report h2")) == ["Plan 2"]
+  expect tab.texts(css(".plan-card b")) == ["88–90%", "315 h", "1", "74–106%", "302 h", "2"]
+  tab.click("Open Spring")
+  expect not tab.is_visible(css(".report .warning"))
+  tab.click("Use its sliders")
+  wait(2s)
+  expect tab.value("Pull of Bernd Busch") == "13"
+}
+
+test "a plan is deleted only once that's confirmed" {
+  tab = open_small()
+  save_plan(tab, "Spring", "13")
+  tab.click("Plans")
+  tab.click("Delete")
+  tab.click("Cancel")
+  tab.click("Delete")
+  tab.click("Delete plan")
+  expect tab.is_visible("No saved plans yet")
+}
+
+test "plans that two tabs save are both kept" {
+  first = open_small()
+  first.click("Save plan")
+  save_plan(open_tab("/"), "Theirs", "13")
+  first.click("Save")
+  first.click("Plans")
+  expect first.texts(css(".plan-card strong")) == ["Theirs", "Plan 2"]
+}
+
+test "a plan that there's no room for isn't called saved, and can be tried again" {
+  tab = open_small()
+  tab.click("Save plan")
+  tab.set_storage_full(true)
+  tab.click("Save")
+  expect not tab.is_visible("View")
+  tab.set_storage_full(false)
+  tab.click("Save")
+  tab.click("View")
+  expect tab.texts(css(".plan-card strong")) == ["Plan 1"]
+}

@@ -1,0 +1,65 @@
+// One saved plan in full, laid out to be printed too.
+import icons { Icon }
+import locale
+import widgets/dialog
+import ../map/picture { Picture }
+import ../rules/division { planned }
+import ../rules/plan { Plan }
+import ../screens
+import ../views/figures { Figures }
+import ../views/handover_table { HandoverTable, UncoveredList }
+import ../views/workload_table { WorkloadTable }
+import ../workspace
+import ./shelf
+
+pub view Report(plan: Plan) {
+  <article class="report">
+    <header>
+      <hgroup>
+        <h2>{plan.name}</h2>
+        <p>"Saved on {locale.date_time(plan.saved_at)}"</p>
+      </hgroup>
+      <Buttons plan={plan}/>
+    </header>
+    if plan.is_outdated(workspace.saved) {
+      <p class="alert warning">
+        "Sites or engineers have changed since. This shows them as they were."
+      </p>
+    }
+    <div class="summary">
+      <div class="frame"><Picture region={plan.region} label="Map of {plan.name}"/></div>
+      <Figures region={plan.region}/>
+    </div>
+    <UncoveredList sites={planned(plan.region).uncovered}/>
+    <h3>"Workloads and driving"</h3>
+    <WorkloadTable region={plan.region}/>
+    <h3>"Customers who would change hands"</h3>
+    <HandoverTable region={plan.region}/>
+  </article>
+}
+
+view Buttons(plan: Plan) {
+  fn load() {
+    screens.show(:map)
+    workspace.glide_to(plan.applied_to(workspace.saved))
+  }
+
+  <div class="row buttons">
+    <button class="primary" on.click={load()}>"Use its sliders"</button>
+    <button class="ghost" on.click={Window.print()}><Icon name={icons.printer}/>"Print"</button>
+    <button class="ghost danger" on.click={delete(plan)}>"Delete"</button>
+  </div>
+}
+
+action delete(plan: Plan) {
+  skip if running
+
+  if await dialog.confirm(
+    "Delete “{plan.name}”?",
+    detail: "This can't be undone.",
+    accept: "Delete plan",
+    is_destructive: true,
+  ) {
+    shelf.remove(plan.id)
+  }
+}

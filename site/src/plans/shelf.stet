@@ -1,0 +1,35 @@
+// The plans that have been saved in this browser, from the oldest to the newest.
+import storage
+import ../rules/plan { Plan }
+import ../rules/region { Id }
+
+live store = storage.slot("plans", List<Plan>())
+
+var opened_id: Id? = none
+
+pub live plans = @store.value
+pub live opened: Plan? = @plans.first_where(plan => plan.id == @opened_id) else @plans.last()
+
+pub fn open(id: Id) { @opened_id = id }
+
+// Returns false if the browser had no room for it.
+pub fn add(plan: Plan) -> Bool {
+  if @plans.any(it => it.id == plan.id) { return true }
+  @store.change(plans => plans.push(plan))
+  if @store.has_failed {
+    // The slot would go on showing it until the page was closed, as if it had been saved.
+    remove(plan.id)
+    return false
+  }
+
+  open(plan.id)
+  true
+}
+
+pub fn remove(id: Id) { @store.change(plans => plans.retain(plan => plan.id != id)) }
+
+pub fn unused_name() -> Text {
+  var number = @plans.size + 1
+  while @plans.any(plan => plan.name == "Plan {number}") { number += 1 }
+  "Plan {number}"
+}
