@@ -5,6 +5,7 @@ import widgets/shortcuts { Command }
 import widgets/tabs
 import widgets/toasts
 import widgets/tooltips
+import ./files/file_menu { FileMenu }
 import ./forms/editor { Editor }
 import ./map/moving
 import ./plans/gallery { Gallery }
@@ -50,7 +51,7 @@ view Page() {
       >
         view label(screen) { {screen.title} }
       </tabs.Tabs>
-      <div class="row end"><AddButtons/><UndoButtons/></div>
+      <div class="row end"><AddButtons/><UndoButtons/><FileMenu/></div>
     </header>
     <main>
       <tabs.Panel id="screens" class="screen">

@@ -1,7 +1,9 @@
 // One saved plan in full, laid out to be printed too.
+import browser
 import icons { Icon }
 import locale
 import widgets/dialog
+import ../files/spreadsheet { write_handovers }
 import ../map/picture { Picture }
 import ../rules/division { planned }
 import ../rules/plan { Plan }
@@ -44,8 +46,15 @@ view Buttons(plan: Plan) {
     workspace.glide_to(plan.applied_to(workspace.saved))
   }
 
+  fn download() {
+    Files.download(File([write_handovers(plan.region)], "{plan.name}.csv"))
+  }
+
   <div class="row buttons">
     <button class="primary" on.click={load()}>"Use its sliders"</button>
+    <button class="ghost" on.click={download()}>
+      <Icon name={icons.download}/>"Handovers as CSV"
+    </button>
     <button class="ghost" on.click={Window.print()}><Icon name={icons.printer}/>"Print"</button>
     <button class="ghost danger" on.click={delete(plan)}>"Delete"</button>
   </div>

@@ -11,6 +11,9 @@ import ./people { Label, Person, tint }
 pub view Pulls() {
   <section aria-label="Pulls">
     <header><h2>"Workload and pull"</h2><LoadKey/></header>
+    if workspace.plan.territories.is_empty() {
+      <p class="empty">"Add an engineer, and their territory appears on the grid."</p>
+    }
     <ul>
       for territory in workspace.plan.territories key territory.engineer.id {
         <PullRow territory={territory}/>

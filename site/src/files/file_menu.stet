@@ -1,0 +1,126 @@
+// Getting a region in and out of the browser, and starting afresh.
+import browser
+import icons { Icon }
+import json { Json }
+import uploads
+import widgets/dialog
+import widgets/menus { MenuItem }
+import widgets/toasts
+import ../plans/shelf
+import ../rules/plan { Plan }
+import ../rules/region { Region }
+import ../rules/sample { sample_region }
+import ../workspace
+import ./spreadsheet { Unreadable }
+
+data Backup { region: Region, plans: List<Plan> }
+Backup is Json { is_saved = true }
+
+pub view FileMenu() {
+  var is_importing = false
+
+  <menus.Menu class="ghost icon" aria-label="Files" data-tip="Files">
+    view label() { <Icon name={icons.folder_open}/> }
+    <MenuItem on.click={@is_importing = true}>"Import sites or a backup…"</MenuItem>
+    <MenuItem on.click={export_sites()}>"Export sites as CSV"</MenuItem>
+    <MenuItem on.click={download_backup()}>"Download a backup"</MenuItem>
+    <hr/>
+    <MenuItem on.click={start_over(Region())}>"Start with an empty grid"</MenuItem>
+    <MenuItem on.click={start_over(sample_region())}>"Start with the sample"</MenuItem>
+  </menus.Menu>
+  if @is_importing { <ImportDialog on.close={@is_importing = false}/> }
+}
+
+fn export_sites() {
+  Files.download(File([spreadsheet.write_sites(workspace.saved)], "sites.csv"))
+}
+
+fn download_backup() {
+  backup = Backup { region: workspace.saved, plans: shelf.plans }
+  Files.download(File([json.encode(backup)], "territories.json"))
+}
+
+// Undo doesn't outlast a reload, so this asks before it replaces anything that the manager entered.
+action start_over(region: Region) {
+  skip if running
+
+  is_own_work = workspace.saved != sample_region() and workspace.saved != Region()
+  if is_own_work
+      and not await dialog.confirm(
+        "Replace all sites and engineers?",
+        detail: "Your saved plans are kept.",
+        accept: "Replace",
+        is_destructive: true,
+      ) {
+    return
+  }
+
+  workspace.change_to(region)
+}
+
+view ImportDialog(on.close) {
+  var problem: Text? = none
+
+  action take_in(files: List<File>) {
+    skip if running
+
+    outcome = await import_file(files.first() else return) catch e {
+      @problem = e.reason
+      return
+    }
+
+    toasts.show(outcome)
+    await on.close()
+  }
+
+  <dialog.Dialog aria-label="Import" on.close={on.close()}>
+    <div class="stack">
+      <h2>"Import sites or a backup"</h2>
+      <p>
+        "A CSV file adds sites, and updates those whose names are known. Its columns are "
+        <b>"customer, east, north, machines"</b> " and " <b>"visit_hours"</b>
+        ", and it may have "
+        <b>"engineer_today"</b>
+        " and "
+        <b>"years"</b>
+        ". Export the sites for an example."
+      </p>
+      <p>"A backup replaces all sites and engineers, and adds its plans to yours."</p>
+      <uploads.DropZone class="empty" on.files={take_in(value)}>
+        <uploads.FileButton accept=".csv,.json" multiple={false} on.files={take_in(value)}>
+          "Choose a file"
+        </uploads.FileButton>
+        <small>"or drop one here"</small>
+      </uploads.DropZone>
+      if @problem is some(reason) {
+        <p class="alert danger" role="alert">"Nothing was imported. {reason}"</p>
+      }
+      <button on.click={on.close()}>"Cancel"</button>
+    </div>
+  </dialog.Dialog>
+}
+
+// Returns a sentence that says what was done.
+fn import_file(file: File) -> Text {
+  text = await Files.read_text(file)
+    else fail Unreadable { reason: "Save the file as “CSV UTF-8”, and try again." }
+  if text.trim().starts_with("\{") { return restore(text) }
+  merged = spreadsheet.with_sites_from(workspace.saved, text, workspace.new_id())
+  added = merged.sites.size - workspace.saved.sites.size
+  changed = workspace.saved.sites.count(site => merged.site(site.id) != site)
+  workspace.change_to(merged)
+  "Added {added.with_noun("site")}, and changed {changed}."
+}
+
+fn restore(text: Str) -> Text {
+  backup = json.try_decode<Backup>(text)
+    else fail Unreadable { reason: "That isn't a backup from this page, or it's damaged." }
+  workspace.change_to(backup.region)
+  for plan in backup.plans {
+    if not shelf.add(plan) {
+      return "Restored the sites and engineers, but there wasn't room for every plan."
+    }
+  }
+
+  "Restored the backup."
+}

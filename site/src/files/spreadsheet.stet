@@ -1,0 +1,129 @@
+// Sites and handovers as CSV, for a manager who keeps them in a spreadsheet.
+import csv
+import unicode
+import ../rules/grid { East, North, Spot }
+import ../rules/handovers { current_engineer, handovers, planned_engineer }
+import ../rules/names { engineer_named, machine_types, site_named, tidy_machines }
+import ../rules/region { Id, Machine, Region, Relationship, Site, YearlyHours, Years }
+
+// Excel in Germany expects semicolons, and needs this mark to show umlauts.
+const separator = ';'
+const byte_order_mark = "\u{feff}"
+
+pub data Unreadable { reason: Text }
+
+data SiteLine {
+  customer: Text,
+  east: East,
+  north: North,
+  machines: Text,
+  visit_hours: YearlyHours,
+  engineer_today: Text?,
+  years: Years?,
+}
+
+SiteLine is csv.Csv
+
+fn as_csv(rows: [List<Text>]) -> Text {
+  var writer = csv.Writer.for_people(separator)
+  for row in rows { writer.write_row(row) }
+  "{byte_order_mark}{writer.take_text()}"
+}
+
+pub fn write_sites(region: Region) -> Text {
+  var rows: List<List<Text>> = [csv.column_names<SiteLine>() + ["engineer_planned"]]
+  for site in region.sites {
+    rows.push([
+      "{site.name}",
+      "{site.spot.east}",
+      "{site.spot.north}",
+      site.machines.join(", "),
+      "{site.visit_hours}",
+      "{current_engineer(region, site)?.name else ""}",
+      site.relationship.map(it => "{it.years}") else "",
+      "{planned_engineer(region, site)?.name else "UNCOVERED"}",
+    ])
+  }
+
+  as_csv(rows)
+}
+
+pub fn write_handovers(region: Region) -> Text {
+  var rows: List<List<Text>> = [
+    ["customer", "from", "to", "years", "visit_hours", "extra_driving_hours"],
+  ]
+  for it in handovers(region) {
+    rows.push([
+      "{it.site.name}",
+      "{it.from.name}",
+      "{it.to?.name else "UNCOVERED"}",
+      "{it.years}",
+      "{it.site.visit_hours}",
+      "{it.extra_driving()}",
+    ])
+  }
+
+  as_csv(rows)
+}
+
+// Returns the region with the file's sites in it. One whose name is known is updated, and the
+// others get ids from `first_id` up. One bad row refuses the whole file.
+pub fn with_sites_from(region: Region, text: Str, first_id: Id) -> Region {
+  var merged = region
+  var seen = Set<Text>()
+  var types = machine_types(region)
+  for index, line in read_lines(text) {
+    if not seen.add(unicode.name_key(line.customer)) {
+      fail Unreadable { reason: "{line.customer} is listed twice." }
+    }
+
+    site = line.to_site(region, types, first_id + index)
+    types = tidy_machines(types + site.machines, [])
+    merged.put_site(site)
+  }
+
+  merged
+}
+
+fn read_lines(text: Str) -> List<SiteLine> {
+  options = csv.RecordOptions {
+    allow_missing: ["engineer_today", "years"],
+    trim_cells: true,
+    unescape_formulas: true,
+  }
+
+  lines = csv.decode<SiteLine>(text, csv.guess_separator(text), options) catch e {
+    fail Unreadable { reason: "{e}" }
+  }
+
+  if lines.is_empty() { fail Unreadable { reason: "The file has no sites." } }
+  lines
+}
+
+fn SiteLine.to_site(self, region: Region, types: [Machine], new_id: Id) -> Site {
+  name = unicode.trim(@customer)
+  machines = tidy_machines(@machines.split(',').list().map(it => Text(it)), types)
+  if name.is_empty() { fail Unreadable { reason: "One row has no customer." } }
+  if machines.is_empty() { fail Unreadable { reason: "{name} has no machines." } }
+  known = site_named(region, name)
+  Site {
+    id: known?.id else new_id,
+    name,
+    spot: Spot { east: @east, north: @north },
+    machines,
+    visit_hours: @visit_hours,
+    relationship: @relationship(region, known?.relationship),
+  }
+}
+
+// What the file leaves blank stays as it was, and so does a pin, unless the engineer has changed.
+fn SiteLine.relationship(self, region: Region, known: Relationship?) -> Relationship? {
+  name = @engineer_today else return known
+  engineer = engineer_named(region, name)
+    else fail Unreadable { reason: "There's no engineer called {name}. Add them first." }
+  if known is some(kept) and kept.engineer_id == engineer.id {
+    Relationship { ..kept, years: @years else kept.years }
+  } else {
+    Relationship { engineer_id: engineer.id, years: @years else 0 }
+  }
+}

@@ -1,0 +1,57 @@
+import ../rules/fixtures { anna, bernd, border, near, small_region }
+
+const header = "customer,east,north,machines,visit_hours,engineer_today,years"
+
+test "sites are written with today's engineer and the plan's" {
+  lines = write_sites(small_region().with_pull(bernd.id, 13)).lines()
+  expect write_sites(small_region()).starts_with("\u{feff}")
+  expect lines[0] == "{header.replace(",", ";")};engineer_planned"
+  expect lines[2] == "Border;85;80;Lathe;300;Anna Adler;1;Bernd Busch"
+  expect lines[6] == `"Mixed";"200";"130";"Laser, Press";"70";"";"";"UNCOVERED"`
+}
+
+test "handovers are written with what they cost" {
+  rows = csv.rows(write_handovers(small_region().with_pull(bernd.id, 31)), ';')
+  expect rows[1..].map(cells => cells.join(";"))
+    == ["Border;Anna Adler;Bernd Busch;1;300;17", "Loyal;Anna Adler;Bernd Busch;25;120;-13"]
+}
+
+test "exported sites read back, even with awkward names" {
+  var area = small_region()
+  area.put_site(Site { ..near, name: each("Near", `Müller; "Söhne", KG`, "=SUM(A1)") })
+  expect with_sites_from(Region([anna, bernd]), write_sites(area), near.id) == area
+  expect with_sites_from(area, write_sites(area), 500) == area
+}
+
+test "a known site is updated, and keeps its history and its pin" {
+  pinned = Site {
+    ..border,
+    relationship: Relationship { engineer_id: anna.id, years: 7, is_pinned: true },
+  }
+
+  file = each(
+    "{header}\nBorder,85,80,lathe,12,anna adler,",
+    "customer;east;north;machines;visit_hours\nBorder;85;80;Lathe;12",
+  )
+  expect with_sites_from(Region([anna], [pinned]), file, 500).sites
+    == [Site { ..pinned, visit_hours: 12 }]
+}
+
+test "a new machine type has one spelling throughout a file" {
+  area = with_sites_from(Region(), "{header}\nA,1,1,Robot,6,,\nB,2,2,ROBOT,6,,", 500)
+  expect machine_types(area) == ["Robot"]
+}
+
+test "a bad row is refused, with the reason" {
+  (rows, clue) = each(
+    ("A,241,1,Lathe,6,,", "must be from 0 to 240"),
+    ("A,1,1,Lathe,6,Zoe,", "no engineer called Zoe"),
+    ("A,1,1, ,6,,", "A has no machines"),
+    (",1,1,Lathe,6,,", "no customer"),
+    ("A,1,1,Lathe,6,,\na,2,2,Lathe,6,,", "a is listed twice"),
+    ("", "no sites"),
+  )
+  var reason = ""
+  _ = with_sites_from(small_region(), "{header}\n{rows}", 500) catch e { reason = e.reason }
+  expect reason.contains(clue)
+}
