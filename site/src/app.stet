@@ -12,6 +12,7 @@ import ./plans/gallery { Gallery }
 import ./screens { Screen }
 import ./selection
 import ./views/board { Board }
+import ./views/help { HelpButton }
 import ./views/people { Person }
 import ./views/site_table { SiteTable }
 import ./views/workload_table { WorkloadTable }
@@ -51,7 +52,12 @@ view Page() {
       >
         view label(screen) { {screen.title} }
       </tabs.Tabs>
-      <div class="row end"><AddButtons/><UndoButtons/><FileMenu/></div>
+      <div class="row end">
+        <AddButtons/>
+        <UndoButtons/>
+        <FileMenu/>
+        <HelpButton><shortcuts.Sheet commands={commands}/></HelpButton>
+      </div>
     </header>
     <main>
       <tabs.Panel id="screens" class="screen">
