@@ -1,9 +1,11 @@
 // The first screen, where the map and the sliders are side by side.
 import icons { Icon }
+import widgets/dialog
 import widgets/toasts
 import ../plans/save_button { SaveButton }
 import ../rules/balancing { balanced }
 import ../rules/division { planned }
+import ../rules/handovers { carried_out }
 import ../rules/workload { Summary }
 import ../map/legend { Legend }
 import ../map/territory_map { TerritoryMap }
@@ -30,7 +32,12 @@ pub view Board() {
     </div>
     <section class="consequences">
       <UncoveredList sites={workspace.plan.uncovered}/>
-      <h2>"Customers who would change hands"</h2>
+      <header class="row">
+        <h2>"Customers who would change hands"</h2>
+        <button class="end" disabled={workspace.plan == workspace.today} on.click={carry_out()}>
+          "Carry out this plan"
+        </button>
+      </header>
       <HandoverTable region={workspace.current}/>
     </section>
   </div>
@@ -64,4 +71,13 @@ fn balance() {
 
 fn reset_pulls() {
   workspace.glide_to(workspace.saved.with_pulls(workspace.saved.pulls().map(_ => 0)))
+}
+
+action carry_out() {
+  skip if running
+
+  detail = "It becomes how things are today. Customers who change hands start again from no years."
+  if await dialog.confirm("Carry out this plan?", detail: detail, accept: "Carry it out") {
+    workspace.change_to(carried_out(workspace.saved))
+  }
 }

@@ -101,3 +101,13 @@ test "Reset pulls leaves the weights alone" {
   wait(2s)
   expect tab.texts(css(".reading")) == ["0", "0", "1.5 a minute", "2.0 a year"]
 }
+
+test "a plan that's carried out becomes what later plans are compared with" {
+  tab = open_small()
+  expect tab.is_disabled("Carry out this plan")
+  tab.type("Pull of Bernd Busch", "13")
+  tab.click("Carry out this plan")
+  tab.click("Carry it out")
+  expect tab.texts(css(".figure")) == ["88–90%", "0 of 2", "315 h", "0 of 6", "1"]
+  expect tab.texts(css(".figures .note"))[..3] == ["today 88–90%", "today 0", "same as today"]
+}
