@@ -55,7 +55,7 @@ pub fn write_handovers(region: Region) -> Text {
   for it in handovers(region) {
     rows.push([
       "{it.site.name}",
-      "{it.from.name}",
+      "{it.from?.name else ""}",
       "{it.to?.name else "UNCOVERED"}",
       "{it.years}",
       "{it.site.visit_hours}",

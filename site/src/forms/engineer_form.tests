@@ -1,5 +1,5 @@
 import test_tabs { css }
-import ../pages { open_small }
+import ../pages { open_small, rows }
 
 with test_tabs
 
@@ -37,6 +37,7 @@ test "a removed engineer's sites go to whoever is trained, and the rest are flag
   tab.click("Edit")
   tab.click("Remove")
   expect tab.is_visible("Near: Bernd Busch") and tab.is_visible("Optics: uncovered")
+  expect rows(tab, ".handovers")[0] == "Near | Nobody | Bernd Busch | 0 | 600 h | +347 h"
   tab.click("Undo")
   expect tab.is_visible("Loyal: Anna Adler")
 }

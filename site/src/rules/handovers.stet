@@ -4,14 +4,15 @@ import ./division { planned }
 import ./region { Engineer, Region, Relationship, Site, Years }
 import ./workload { driving_hours }
 
-// `years` is the length of the relationship that would end. `to` is none if the site would be left
-// uncovered.
-pub data Handover { site: Site, years: Years, from: Engineer, to: Engineer? }
+// `years` is the length of the relationship that would end. `from` is none if the site has nobody
+// today, as when its engineer has left, and `to` is none if it would be left uncovered.
+pub data Handover { site: Site, years: Years, from: Engineer?, to: Engineer? }
 
 // How many more hours a year would be driven for this site. It's negative for a saving.
 pub fn Handover.extra_driving(self) -> Int {
-  after = if @to is some(engineer) { driving_hours(engineer, @site) } else { 0 }
-  after - driving_hours(@from, @site)
+  before = @from.map(engineer => driving_hours(engineer, @site)) else 0
+  after = @to.map(engineer => driving_hours(engineer, @site)) else 0
+  after - before
 }
 
 pub fn planned_engineer(region: Region, site: Site) -> read Engineer? {
@@ -22,13 +23,11 @@ pub fn current_engineer(region: Region, site: Site) -> read Engineer? {
   region.engineer(try site.relationship?.engineer_id)
 }
 
-// A site that has no engineer today has no hands to change from.
 pub fn handover(region: Region, site: Site) -> Handover? {
-  relationship = try site.relationship
-  from = try region.engineer(relationship.engineer_id)
+  from = current_engineer(region, site)
   to = planned_engineer(region, site)
-  if to?.id == from.id { return none }
-  Handover { site, years: relationship.years, from, to }
+  if to?.id == from?.id { return none }
+  Handover { site, years: site.relationship?.years else 0, from, to }
 }
 
 pub fn handovers(region: Region) -> List<Handover> {
@@ -42,6 +41,15 @@ pub proof fn no_handover_goes_unlisted(region: Region, position: Size, site: Sit
 
   spec is_listed = any listed in handovers(region) { listed.site == site }
   claim is_listed != planned(region).territories[position].sites.has(site)
+}
+
+// Nor does any site come into a territory without being on the list.
+pub proof fn no_newcomer_goes_unlisted(region: Region, position: Size, site: Site) {
+  require position < region.engineers.size
+    and not site.is_customer_of(region.engineers[position].id)
+  claim if planned(region).territories[position].sites.has(site) {
+    any listed in handovers(region) { listed.site == site }
+  }
 }
 
 // Makes the plan today's state of affairs. A customer who changes hands starts again from no years.

@@ -15,8 +15,16 @@ test "a customer who would be left uncovered is listed" {
   expect handovers(region).map(it => (it.site, it.to, it.extra_driving())) == [(optics, none, -16)]
 }
 
-test "a new customer isn't listed" {
-  expect handovers(Region([anna], [Site { ..near, relationship: none }])).is_empty()
+test "the customers of an engineer who has left are listed" {
+  var region = Region([anna, bernd], [near])
+  region.remove_engineer(anna.id)
+  expect handovers(region).map(it => (it.from, it.to, it.extra_driving())) == [(none, bernd, 347)]
+}
+
+test "the handovers account for all the change in driving" (seed: u64) {
+  area = random_region(seed)
+  (plan, today) = (workload.Summary.of(planned(area)), workload.Summary.of(division.today(area)))
+  expect handovers(area).sum(it => it.extra_driving()) == plan.driving_hours - today.driving_hours
 }
 
 test "carrying a plan out restarts only the relationships that changed" {

@@ -9,7 +9,7 @@ import ./people { Assignee, Label, Person }
 data HandoverRow {
   id: Id,
   customer: Text,
-  from: Label,
+  from: Label?,
   to: Label?,
   years: Int,
   visit_hours: Int,
@@ -22,7 +22,7 @@ fn HandoverRow.of(handover: Handover) -> HandoverRow {
   HandoverRow {
     id: handover.site.id,
     customer: handover.site.name,
-    from: Label.of(handover.from),
+    from: handover.from.map(it => Label.of(it)),
     to: handover.to.map(it => Label.of(it)),
     years: handover.years,
     visit_hours: handover.site.visit_hours,
@@ -52,7 +52,11 @@ pub view HandoverTable(region: Region) {
   >
     view cell(row, field) {
       match field {
-        "from.name" => <Person label={row.from}/>
+        "from.name" => if row.from is some(label) {
+          <Person label={label}/>
+        } else {
+          <span class="muted">"Nobody"</span>
+        }
         "to.name" => <Assignee label={row.to}/>
         "visit_hours" => "{hours(row.visit_hours)}"
         "extra_driving" => "{signed(row.extra_driving)} h"

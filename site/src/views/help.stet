@@ -6,11 +6,20 @@ import ../rules/workload { hours_per_trip }
 pub view HelpButton(children: view()) {
   var is_open = false
 
-  <button class="ghost icon" aria-label="How it works" data-tip="How it works" on.click={@is_open = true}><Icon name={icons.info}/></button>
+  <button
+    class="ghost icon"
+    aria-label="How it works"
+    data-tip="How it works"
+    on.click={@is_open = true}
+  >
+    <Icon name={icons.info}/>
+  </button>
   if @is_open {
     <dialog.Sheet side={:right} aria-label="Help" on.close={@is_open = false}>
       <div class="stack">
-        <div class="row"><h2>"How it works"</h2><button class="end" on.click={@is_open = false}>"Close"</button></div>
+        <div class="row">
+          <h2>"How it works"</h2><button class="end" on.click={@is_open = false}>"Close"</button>
+        </div>
         <Explanation/>
         children()
       </div>
