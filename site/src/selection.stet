@@ -1,11 +1,26 @@
 // What the map is singling out: a site or an engineer to explain, and a machine type.
 import ./rules/names { machine_types }
 import ./rules/region { Id, Machine }
+import ./rules/tipping { Border, border_of }
 import ./workspace
+
+const border_length = 3
 
 pub type Subject = site(Id) | engineer(Id)
 
 pub var subject: Subject? = none
+
+// The few customers who are nearest to joining or leaving the engineer who's picked.
+pub live border = nearest_border()
+
+fn nearest_border() -> Border {
+  some(:engineer(id)) = @subject else return Border {}
+  engineer = workspace.current.engineer(id) else return Border {}
+  var nearest = border_of(workspace.current, engineer)
+  nearest.joining.truncate(border_length)
+  nearest.leaving.truncate(border_length)
+  nearest
+}
 
 var chosen_machine: Machine? = none
 

@@ -1,7 +1,6 @@
 // The ground that's colored for each engineer, which is where they would win a new customer. It's
 // only for drawing, and no site is assigned by it.
 import math { tau }
-import ../rules/grid { Spot }
 import ../rules/region { Engineer, Weights }
 
 const ray_count = 720

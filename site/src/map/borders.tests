@@ -1,5 +1,6 @@
 import ../rules/bidding
 import ../rules/fixtures { anna, bernd, random_region }
+import ../rules/grid { Spot }
 import ../rules/region { Site }
 
 fn encloses(outline: [Point], spot: Spot) -> Bool {

@@ -95,6 +95,12 @@ fn anchor(spot: Spot) -> Literal {
   if spot.east < 15 { "start" } else if spot.east > grid.width - 15 { "end" } else { "middle" }
 }
 
+pub view NameTag(site: Site) {
+  <text class="label tag" x={site.spot.east} y={y(site.spot) - 5} text-anchor={anchor(site.spot)}>
+    {site.name}
+  </text>
+}
+
 pub view HomeMark(territory: Territory) {
   engineer = territory.engineer
   work = Workload.of(territory)

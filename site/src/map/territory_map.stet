@@ -9,7 +9,7 @@ import ../rules/handovers { handover, planned_engineer }
 import ../rules/region { Machine, Site }
 import ../selection { Subject }
 import ../workspace
-import ./drawing { GridLines, Ground, HomeMark, Routes, Sheet, SiteMark }
+import ./drawing { GridLines, Ground, HomeMark, NameTag, Routes, Sheet, SiteMark }
 import ./moving
 
 pub view TerritoryMap() {
@@ -57,6 +57,9 @@ view Territories(...Sheet) {
     for site in workspace.current.sites { <Customer site={site}/> }
     for territory in workspace.plan.territories key territory.engineer.id {
       <Home territory={territory}/>
+    }
+    for tip in selection.border.joining + selection.border.leaving key tip.site.id {
+      <NameTag site={tip.site}/>
     }
   </Sheet>
 }

@@ -10,8 +10,8 @@
   overflow-wrap: anywhere;
 }
 
-header { display: flex; align-items: start; gap: 0.25rem; }
-header div { flex: 1; }
+header { display: grid; grid-template-columns: 1fr auto auto; align-items: center; column-gap: 0.25rem; }
+header small { grid-column: 1 / -1; }
 h2, h3, p, ol { margin: 0; }
 h2 { font-size: 1.05rem; }
 h3 { font-size: 0.85rem; }

@@ -5,7 +5,7 @@ import ../rules/bidding { bid, is_trained }
 import ../rules/grid { Spot }
 import ../rules/handovers { planned_engineer }
 import ../rules/region { Engineer, Site }
-import ../rules/tipping { TippingPoint, border_of }
+import ../rules/tipping { TippingPoint }
 import ../rules/workload { driving_hours }
 import ../selection
 import ../workspace
@@ -27,11 +27,12 @@ pub view Inspector() {
 view Card(title: Str, detail: Str, spot: Spot, children: view()) {
   <section class="inspector" class.west={spot.east > grid.width / 2} aria-label="Details">
     <header>
-      <div><h2>{title}</h2><small>{detail}</small></div>
+      <h2>{title}</h2>
       <button class="small" on.click={editor.change(selection.subject else return)}>"Edit"</button>
       <button class="ghost icon small" aria-label="Close" on.click={selection.clear()}>
         <Icon name={icons.x}/>
       </button>
+      <small>{detail}</small>
     </header>
     children()
   </section>
@@ -96,7 +97,7 @@ view BidRow(engineer: Engineer, site: Site) {
 }
 
 view EngineerCard(engineer: Engineer) {
-  border = border_of(workspace.current, engineer)
+  border = selection.border
   training = if engineer.training.is_empty() { "No training" } else { engineer.training.join(", ") }
 
   <Card
@@ -119,12 +120,10 @@ view EngineerCard(engineer: Engineer) {
   </Card>
 }
 
-const tips_shown = 4
-
 view TippingList(title: Str, engineer: Engineer, tips: [TippingPoint], ...ol) {
   <h3>{title}</h3>
   <ol ...>
-    for tip in tips[..min(tips.size, tips_shown)] key tip.site.id {
+    for tip in tips key tip.site.id {
       <li>
         <span>{tip.site.name}</span>
         <button

@@ -32,6 +32,7 @@ test "an engineer's card lists the border customers, and a click draws one in" {
   tab.click("About Bernd Busch")
   expect tab.texts(css(".joining span")) == ["Border", "Loyal", "Near"]
   expect tab.texts(css(".joining button")) == ["at +13", "at +31", "at +81"]
+  expect tab.texts(css("#map .tag")) == ["Border", "Loyal", "Near"]
   tab.click("Set the pull to +13 for Border")
   wait(2s)
   expect tab.is_visible("Border: Bernd Busch")
