@@ -2,6 +2,7 @@
 .shell > header { padding-inline: var(--gutter); }
 h1 { margin: 0; font-size: 1rem; }
 main { padding: 1rem var(--gutter) 3rem; }
+.unreadable { margin-bottom: 1rem; }
 .screens { align-self: stretch; border: 0; box-shadow: none; }
 .screen { margin: 0; padding: 0; }
 .document { max-width: 72rem; margin: 0.5rem auto; }

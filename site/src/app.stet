@@ -9,6 +9,7 @@ import ./files/file_menu { FileMenu }
 import ./forms/editor { Editor }
 import ./map/moving
 import ./plans/gallery { Gallery }
+import ./plans/shelf
 import ./screens { Screen }
 import ./selection
 import ./views/board { Board }
@@ -60,6 +61,11 @@ view Page() {
       </div>
     </header>
     <main>
+      if workspace.is_unreadable or shelf.is_unreadable {
+        <p class="alert warning unreadable" role="alert">
+          "Some of what this browser had saved can't be read. If you have a backup, import it from the Files menu."
+        </p>
+      }
       <tabs.Panel id="screens" class="screen">
         match screens.showing {
           :map => <Board/>

@@ -1,4 +1,5 @@
 import test_tabs { css, open_tab }
+import ./pages { open_small }
 
 with test_tabs
 
@@ -14,4 +15,17 @@ test "the help explains the driving, and lists the keys" {
     and tab.has_text(css("dialog"), "Redo")
   tab.click("Close")
   expect tab.count(css("dialog")) == 0
+}
+
+test "damaged saved data is reported, and isn't quietly replaced by the sample" {
+  tab = open_tab("/")
+  expect not tab.is_visible(css(".unreadable"))
+  tab.store(:local, each("region", "plans"), "[broken")
+  tab.reload()
+  expect tab.is_visible(css(".unreadable"))
+}
+
+test "random clicking and typing never breaks the page" {
+  set_time_limit(120s)
+  open_small().run_random_steps(80)
 }

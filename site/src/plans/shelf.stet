@@ -8,6 +8,7 @@ live store = storage.slot("plans", List<Plan>())
 var opened_id: Id? = none
 
 pub live plans = @store.value
+pub live is_unreadable = @store.is_unreadable
 pub live opened: Plan? = @plans.first_where(plan => plan.id == @opened_id) else @plans.last()
 
 pub fn open(id: Id) { @opened_id = id }
