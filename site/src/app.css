@@ -15,3 +15,9 @@ main { padding: 1rem var(--gutter) 3rem; }
 @media print {
   .shell > header { display: none; }
 }
+
+@media (max-width: 30rem) {
+  .shell > header { column-gap: 0; }
+  h1 { width: 6.5rem; font-size: 0.85rem; line-height: 1.1; white-space: normal; }
+  .row { --gap: 0.125rem; }
+}

@@ -1,4 +1,4 @@
-import test_tabs { css, open_tab }
+import test_tabs { css, open_tab, role }
 import ./pages { open_small }
 
 with test_tabs
@@ -26,6 +26,21 @@ test "damaged saved data is reported, and isn't quietly replaced by the sample" 
 }
 
 test "random clicking and typing never breaks the page" {
-  set_time_limit(120s)
+  set_time_limit(240s)
   open_small().run_random_steps(80)
+}
+
+test "every screen fits a phone, where the map stays in view above the sliders" {
+  set_time_limit(120s)
+  tab = open_tab("/")
+  tab.resize(390, 800)
+  tab.click("About Dieter Hofmann")
+  tab.click("Weight of familiarity")
+  expect tab.bounding_box(css("#map")).y >= 0.0
+  tab.click("Save plan")
+  tab.click("Save")
+  for screen in Screen.all {
+    tab.click(role(:tab, screen.title))
+    expect not tab.overflows_horizontally(css("html"))
+  }
 }

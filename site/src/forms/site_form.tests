@@ -26,6 +26,7 @@ test "a new site is given out, however its machine was spelled, and is still the
 }
 
 test "a form with a mistake adds nothing until it's corrected" {
+  set_time_limit(120s)
   mistakes = [
     ("Name", "  "), ("Name", " border"), ("Visit hours a year", "0"), ("Visit hours a year", ""),
     ("East, km", "241"), ("North, km", "far"),

@@ -33,7 +33,7 @@ text { dominant-baseline: central; }
   paint-order: stroke;
 }
 
-.label.tag { font-size: 2.7px; font-weight: 400; stroke-width: 0.8; }
+.label.tag { font-size: 3.1px; font-weight: 400; stroke-width: 0.8; }
 .label .overloaded { fill: var(--alarm); }
 .crosshair { fill: none; stroke: var(--foreground); stroke-width: 1.2; }
 

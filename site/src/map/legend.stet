@@ -5,7 +5,7 @@ import ../workspace
 pub view Legend() {
   <div class="legend">
     <ul>
-      <li><i class="ground"></i>"who would get a new customer here"</li>
+      <li><i class="ground"></i>"who gets new customers"</li>
       <li><i class="dot"></i>"site, sized by hours"</li>
       <li><i class="dot ringed"></i>"changes hands"</li>
       <li><i class="flag"></i>"uncovered"</li>

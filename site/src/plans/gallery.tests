@@ -23,6 +23,7 @@ test "a saved plan lists its driving, workloads and handovers, whatever is edite
     == "Bernd Busch | Lathe, Press | +13 | 2 | 540 h | 159 h | 800 h | 39% | 88%"
   expect rows(tab, ".handovers") == ["Border | Anna Adler | Bernd Busch | 1 | 300 h | +17 h"]
   expect tab.count(css(".report .ring.tint-0 + .dot.tint-1")) == 1
+  expect tab.has_text(css(".report hgroup"), "distance 1.0 a minute · familiarity 2.0 a year")
   expect tab.texts(css(".uncovered strong")) == ["Mixed"]
   expect tab.is_visible(css(".report .warning"))
 }

@@ -15,11 +15,15 @@ import ../workspace
 import ./shelf
 
 pub view Report(plan: Plan) {
+  weights = plan.region.weights
+
   <article class="report">
     <header>
       <hgroup>
         <h2>{plan.name}</h2>
-        <p>"Saved on {locale.date_time(plan.saved_at)}"</p>
+        <p>
+          "{locale.date_time(plan.saved_at)} · distance {weights.distance} a minute · familiarity {weights.familiarity} a year"
+        </p>
       </hgroup>
       <Buttons plan={plan}/>
     </header>

@@ -21,7 +21,7 @@ test "raising a pull draws in customers, and the figures say what that costs" {
     "today 39–128%",
     "today 1",
     "+4 h on today",
-    "26 years of history lost",
+    "26 years at stake",
     "nobody is trained",
   ]
 }

@@ -27,7 +27,7 @@ pub view Figures(region: Region) {
     <Figure
       label="Changing hands"
       figure="{moves.size} of {region.sites.size}"
-      note="{moves.sum(it => it.years).with_noun("year")} of history lost"
+      note="{moves.sum(it => it.years).with_noun("year")} at stake"
     />
     <Figure
       label="Uncovered"

@@ -42,7 +42,7 @@ view Explanation() {
   <p>
     <b>"Balance. "</b>
     "This looks for pulls that even out the workloads, and leaves the weights to you. Make "
-    "familiarity count for more to protect old relationships, or distance to save driving, and balance again."
+    "familiarity count for more to protect old relationships, or distance to favor short drives, and balance again."
   </p>
   <p>
     <b>"The map. "</b>

@@ -1,7 +1,6 @@
 .inspector {
   display: grid;
   gap: 0.5rem;
-  margin-top: 0.75rem;
   padding: 0.85rem 1rem;
   border: 1px solid var(--border);
   border-radius: 0.75rem;
@@ -26,12 +25,12 @@ li button { min-width: 4.2rem; }
 @media (min-width: 48rem) {
   .inspector {
     position: absolute;
-    inset: 0 0.75rem auto auto;
+    inset: 0.75rem 0.75rem auto auto;
     width: min(19rem, 45%);
     max-height: calc(100% - 1.5rem);
     overflow-y: auto;
     box-shadow: 0 8px 28px rgb(0 0 0 / 0.16);
   }
 
-  .inspector.west { inset: 0 auto auto 0.75rem; }
+  .inspector.west { inset: 0.75rem auto auto 0.75rem; }
 }

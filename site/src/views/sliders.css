@@ -4,7 +4,7 @@ h2 { font-size: 0.95rem; }
 ul { margin: 0.25rem -0.5rem 0; padding: 0; list-style: none; }
 small { color: var(--muted-foreground); font-size: 0.78rem; line-height: 1.35; }
 
-.pull-row { display: grid; gap: 0.3rem; padding: 0.5rem; border-radius: var(--radius); }
+.pull-row { display: grid; gap: 0.25rem; padding: clamp(0.2rem, 4dvh - 1.6rem, 0.6rem) 0.5rem; border-radius: var(--radius); }
 .picked { background: color-mix(in oklab, var(--tint) 10%, transparent); }
 .name { width: auto; font-weight: 600; overflow-wrap: anywhere; }
 .name:hover { text-decoration: underline; }

@@ -13,6 +13,8 @@ pub view Pulls() {
     <header><h2>"Workload and pull"</h2><LoadKey/></header>
     if workspace.plan.territories.is_empty() {
       <p class="empty">"Add an engineer, and their territory appears on the grid."</p>
+    } else {
+      <small>"Raise someone's pull to draw in border customers."</small>
     }
     <ul>
       for territory in workspace.plan.territories key territory.engineer.id {
