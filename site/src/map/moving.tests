@@ -1,4 +1,4 @@
-import test_tabs { BrowserTab, css, wait }
+import test_tabs { BrowserTab, css, open_tab, wait }
 import ../pages { open_small }
 
 with test_tabs
@@ -82,4 +82,17 @@ test "a right click on the ground adds something at that spot" {
   tab.right_click(css("#map"))
   tab.click("Add a site here")
   expect (tab.value("East, km"), tab.value("North, km")) == ("30", "140")
+}
+
+test "a site that another tab removes in mid-drag doesn't stick to the pointer when it comes back" {
+  tab = open_small()
+  other = open_tab("/")
+  other.click("Border: Anna Adler")
+  other.click("Edit")
+  hold_and_move(tab, (85.0, 80.0), (70.0, 60.0))
+  other.click("Remove")
+  tab.pointer_up()
+  other.click("Undo")
+  tab.point_at(css("#map"), 20.0, 20.0)
+  expect place_of(tab, "Border") == "translate(85 80)"
 }

@@ -18,6 +18,7 @@ pub view TerritoryMap() {
   <Zoomable label="Map" most={4.0}>
     <Territories
       on.contextmenu.prevent={
+        moving.cancel()  // A long press on a piece opens the menu too.
         @menu = (:point(event.client_x, event.client_y), drawing.spot_at(event))
       }
     />
@@ -43,6 +44,8 @@ view Territories(...Sheet) {
     aria-label="Territories"
     on.click={if event.target_is_self { selection.clear() }}
     on.pointermove={moving.drag(event)}
+    on.pointerup={moving.drop()}
+    on.pointercancel={moving.cancel()}
     ...
   >
     <Ground engineers={trained} weights={workspace.current.weights}/>
@@ -99,8 +102,6 @@ view Piece(subject: Subject, machines: [Machine], label: Str, children: view()) 
     on.click={selection.pick(subject)}
     on.pointerdown={moving.grab(subject, event)}
     on.pointermove={}
-    on.pointerup={moving.drop()}
-    on.pointercancel={moving.cancel()}
     on.keydown={moving.nudge(subject, event)}
     on.keydown.enter={selection.pick(subject)}
     on.keydown.space.prevent={selection.pick(subject)}
