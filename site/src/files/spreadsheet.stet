@@ -102,7 +102,7 @@ fn read_lines(text: Str) -> List<SiteLine> {
 
 fn SiteLine.to_site(self, region: Region, types: [Machine], new_id: Id) -> Site {
   name = unicode.trim(@customer)
-  machines = tidy_machines(@machines.split(',').list().map(it => Text(it)), types)
+  machines = tidy_machines([@machines], types)
   if name.is_empty() { fail Unreadable { reason: "One row has no customer." } }
   if machines.is_empty() { fail Unreadable { reason: "{name} has no machines." } }
   known = site_named(region, name)

@@ -24,10 +24,11 @@ pub fn machine_types(region: Region) -> List<Machine> {
   types.sorted()
 }
 
-// Gives each type its known spelling, and leaves out blanks and repeats.
+// Gives each type its known spelling, and leaves out blanks and repeats. A comma always separates
+// two types, as it does in a CSV file.
 pub fn tidy_machines(typed: [Text], known: [Machine]) -> List<Machine> {
   var machines = List<Machine>()
-  for entry in typed {
+  for entry in typed.join(",").split(',') {
     name = unicode.trim(entry)
     if name.is_empty() or machines.any(it => are_same(it, name)) { continue }
     machines.push(known.first_where(it => are_same(it, name)) else name)
@@ -37,3 +38,4 @@ pub fn tidy_machines(typed: [Text], known: [Machine]) -> List<Machine> {
 }
 
 expect tidy_machines([" laser", "", "Fräse", "LASER", "FRÄSE"], ["Laser"]) == ["Laser", "Fräse"]
+expect tidy_machines(["Lathe, Mill"], []) == ["Lathe", "Mill"]
