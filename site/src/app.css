@@ -8,7 +8,14 @@ main { padding: 1rem var(--gutter) 3rem; }
 .document { max-width: 72rem; margin: 0.5rem auto; }
 
 @media (max-width: 60rem) {
-  .shell > header { position: static; flex-wrap: wrap; row-gap: 0; height: auto; padding-block: 0.5rem 0; }
+  .shell > header {
+    position: static;
+    flex-wrap: wrap;
+    row-gap: 0;
+    height: auto;
+    padding-block: 0.5rem 0;
+  }
+
   .screens { order: 1; width: 100%; }
 }
 

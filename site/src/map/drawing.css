@@ -17,10 +17,25 @@ text { dominant-baseline: central; }
 .halo { fill: transparent; stroke: var(--halo, none); stroke-width: 0.4; }
 .dot { fill: var(--tint); stroke: var(--paper); stroke-width: 0.4; transition: fill 0.25s; }
 .ring { fill: var(--paper); stroke: var(--tint); stroke-width: 0.8; }
-.flag { fill: var(--alarm); stroke: var(--paper); stroke-width: 0.8; stroke-linejoin: round; paint-order: stroke; }
+
+.flag {
+  fill: var(--alarm);
+  stroke: var(--paper);
+  stroke-width: 0.8;
+  stroke-linejoin: round;
+  paint-order: stroke;
+}
+
 .exclamation { stroke: var(--paper); stroke-width: 0.7; stroke-linecap: round; }
 
-.house { fill: var(--tint); stroke: var(--paper); stroke-width: 1.4; stroke-linejoin: round; paint-order: stroke; }
+.house {
+  fill: var(--tint);
+  stroke: var(--paper);
+  stroke-width: 1.4;
+  stroke-linejoin: round;
+  paint-order: stroke;
+}
+
 .initials { fill: var(--paper); font-size: 3.6px; font-weight: 700; text-anchor: middle; }
 
 .label {

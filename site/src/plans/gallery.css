@@ -1,4 +1,12 @@
-.gallery { display: grid; grid-template-columns: repeat(auto-fill, minmax(min(12.5rem, 45%), 1fr)); gap: 1rem; margin: 0 0 2rem; padding: 0; list-style: none; }
+.gallery {
+  display: grid;
+  grid-template-columns: repeat(auto-fill, minmax(min(12.5rem, 45%), 1fr));
+  gap: 1rem;
+  margin: 0 0 2rem;
+  padding: 0;
+  list-style: none;
+}
+
 li { margin: 0; }
 
 .plan-card {

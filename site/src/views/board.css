@@ -1,6 +1,18 @@
 .board { display: grid; grid-template-columns: minmax(0, 1fr); gap: 1.5rem; align-items: start; }
-.overview, .consequences, aside { display: grid; grid-template-columns: minmax(0, 1fr); gap: 0.75rem; }
-aside { padding: 1rem; border: 1px solid var(--border); border-radius: 0.75rem; background: var(--card); }
+
+.overview, .consequences, aside {
+  display: grid;
+  grid-template-columns: minmax(0, 1fr);
+  gap: 0.75rem;
+}
+
+aside {
+  padding: 1rem;
+  border: 1px solid var(--border);
+  border-radius: 0.75rem;
+  background: var(--card);
+}
+
 .stage { position: relative; }
 .frame { overflow: hidden; border: 1px solid var(--border); border-radius: 0.75rem; }
 
@@ -13,9 +25,18 @@ aside { padding: 1rem; border: 1px solid var(--border); border-radius: 0.75rem; 
 
 @media screen and (min-width: 60rem) {
   /* The map is as wide as the window's height allows. */
-  .board { grid-template-columns: minmax(0, max(46rem, (100dvh - 14rem) * 1.46)) 23rem; justify-content: center; }
+  .board {
+    grid-template-columns: minmax(0, max(46rem, (100dvh - 14rem) * 1.46)) 23rem;
+    justify-content: center;
+  }
 
-  aside { position: sticky; top: 4.5rem; grid-area: 1 / 2 / span 2; max-height: calc(100dvh - 5.5rem); overflow-y: auto; }
+  aside {
+    position: sticky;
+    top: 4.5rem;
+    grid-area: 1 / 2 / span 2;
+    max-height: calc(100dvh - 5.5rem);
+    overflow-y: auto;
+  }
 }
 
 /* The sliders come first for the Tab key, but on a narrow screen the map is above them. */
@@ -25,5 +46,13 @@ aside { padding: 1rem; border: 1px solid var(--border); border-radius: 0.75rem; 
 @media screen and (width < 48rem) and (max-aspect-ratio: 2 / 3) {
   .board { gap: 0.75rem; }
   .overview, .stage { display: contents; }
-  .frame { position: sticky; top: 0; z-index: 3; margin-inline: calc(-1 * var(--gutter)); border-inline: 0; border-radius: 0; }
+
+  .frame {
+    position: sticky;
+    top: 0;
+    z-index: 3;
+    margin-inline: calc(-1 * var(--gutter));
+    border-inline: 0;
+    border-radius: 0;
+  }
 }

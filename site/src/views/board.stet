@@ -2,13 +2,13 @@
 import icons { Icon }
 import widgets/dialog
 import widgets/toasts
+import ../map/legend { Legend }
+import ../map/territory_map { TerritoryMap }
 import ../plans/save_button { SaveButton }
 import ../rules/balancing { balanced }
 import ../rules/division { planned }
 import ../rules/handovers { carried_out }
 import ../rules/workload { Summary }
-import ../map/legend { Legend }
-import ../map/territory_map { TerritoryMap }
 import ../workspace
 import ./figures { Figures, load_range }
 import ./handover_table { HandoverTable, UncoveredList }

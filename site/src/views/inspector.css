@@ -9,14 +9,30 @@
   overflow-wrap: anywhere;
 }
 
-header { display: grid; grid-template-columns: 1fr auto auto; align-items: center; column-gap: 0.25rem; }
+header {
+  display: grid;
+  grid-template-columns: 1fr auto auto;
+  align-items: center;
+  column-gap: 0.25rem;
+}
+
 header small { grid-column: 1 / -1; }
 h2, h3, p, ol { margin: 0; }
 h2 { font-size: 1.05rem; }
 h3 { font-size: 0.85rem; }
 small { color: var(--muted-foreground); font-size: 0.76rem; }
 ol { padding: 0; list-style: none; }
-li { display: grid; grid-template-columns: 1fr auto; align-items: center; column-gap: 0.5rem; margin: 0; padding-block: 0.3rem; border-top: 1px solid var(--border); }
+
+li {
+  display: grid;
+  grid-template-columns: 1fr auto;
+  align-items: center;
+  column-gap: 0.5rem;
+  margin: 0;
+  padding-block: 0.3rem;
+  border-top: 1px solid var(--border);
+}
+
 li button { min-width: 4.2rem; }
 .bids small { grid-column: 1 / -1; padding-left: 0.95rem; }
 .bids li:first-child > :global(span) { font-weight: 700; }

@@ -4,7 +4,13 @@ h2 { font-size: 0.95rem; }
 ul { margin: 0.25rem -0.5rem 0; padding: 0; list-style: none; }
 small { color: var(--muted-foreground); font-size: 0.78rem; line-height: 1.35; }
 
-.pull-row { display: grid; gap: 0.25rem; padding: clamp(0.2rem, 4dvh - 1.6rem, 0.6rem) 0.5rem; border-radius: var(--radius); }
+.pull-row {
+  display: grid;
+  gap: 0.25rem;
+  padding: clamp(0.2rem, 4dvh - 1.6rem, 0.6rem) 0.5rem;
+  border-radius: var(--radius);
+}
+
 .picked { background: color-mix(in oklab, var(--tint) 10%, transparent); }
 .name { width: auto; font-weight: 600; overflow-wrap: anywhere; }
 .name:hover { text-decoration: underline; }
@@ -36,8 +42,24 @@ input {
   cursor: ew-resize;
 }
 
-input::-webkit-slider-thumb { appearance: none; box-shadow: none; width: 1.1rem; height: 1.1rem; border: 4px solid var(--tint); border-radius: 50%; background: var(--paper); }
-input::-moz-range-thumb { box-sizing: border-box; width: 1.1rem; height: 1.1rem; border: 4px solid var(--tint); border-radius: 50%; background: var(--paper); }
+input::-webkit-slider-thumb {
+  appearance: none;
+  box-shadow: none;
+  width: 1.1rem;
+  height: 1.1rem;
+  border: 4px solid var(--tint);
+  border-radius: 50%;
+  background: var(--paper);
+}
+
+input::-moz-range-thumb {
+  box-sizing: border-box;
+  width: 1.1rem;
+  height: 1.1rem;
+  border: 4px solid var(--tint);
+  border-radius: 50%;
+  background: var(--paper);
+}
 
 @media (pointer: coarse) {
   input { height: 2.25rem; }

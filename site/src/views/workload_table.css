@@ -1,1 +1,6 @@
-.planned { display: grid; grid-template-columns: minmax(5rem, 1fr) 3rem; align-items: center; text-align: right; }
+.planned {
+  display: grid;
+  grid-template-columns: minmax(5rem, 1fr) 3rem;
+  align-items: center;
+  text-align: right;
+}
