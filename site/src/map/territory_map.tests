@@ -1,6 +1,8 @@
 import test_tabs { css }
 import ../pages { open_small, open_with }
-import ../rules/fixtures { bernd, small_region }
+import ../rules/fixtures { anna, bernd, small_region }
+import ../rules/grid { Spot }
+import ../rules/region { Engineer, Region }
 
 with test_tabs
 
@@ -37,4 +39,18 @@ test "for one machine type, only those who are trained on it have ground" {
   expect tab.count(css("#map .routes line")) == 1
   tab.type("Machine type to show", "All machine types")
   expect (tab.count(css("#map .ground")), tab.count(css(".faded"))) == (2, 0)
+}
+
+test "north is up for the ground too" {
+  // The border is 110 km north, which is 50 km from the top.
+  tab = open_with(Region([anna, Engineer { ..bernd, home: Spot { east: 40, north: 140 } }]))
+  expect (tab.attribute(css("#map .ground.tint-0"), "points") else "").contains(" 40.00,50.00 ")
+}
+
+test "a site with twice the hours has a dot with twice the area" {
+  tab = open_small()
+  radii = ["Near", "Border"].filter_map(
+    name => tab.attribute(css("[aria-label^={name}] .dot"), "r")?.to_float()
+  )
+  expect (radii[0] * radii[0] / (radii[1] * radii[1])).to_fixed(3) == "2.000"
 }

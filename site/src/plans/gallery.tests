@@ -24,6 +24,7 @@ test "a saved plan lists its driving, workloads and handovers, whatever is edite
   expect rows(tab, ".handovers") == ["Border | Anna Adler | Bernd Busch | 1 | 300 h | +17 h"]
   expect tab.count(css(".report .ring.tint-0 + .dot.tint-1")) == 1
   expect tab.has_text(css(".report hgroup"), "distance 1.0 a minute · familiarity 2.0 a year")
+  expect tab.texts(css(".figures .note"))[..3] == ["today 39–128%", "today 1", "+17 h on today"]
   expect tab.texts(css(".uncovered strong")) == ["Mixed"]
   expect tab.is_visible(css(".report .warning"))
 }
@@ -35,6 +36,8 @@ test "plans are compared side by side, and one's sliders can be brought back" {
   tab.click("View")
   expect tab.texts(css(".report h2")) == ["Plan 2"]
   expect tab.texts(css(".plan-card b")) == ["88–90%", "315 h", "1", "74–106%", "302 h", "2"]
+  expect ["Spring", "Plan 2"].map(name => tab.count(css("[aria-label='Open {name}'] .ring")))
+    == [1, 2]
   tab.click("Open Spring")
   expect not tab.is_visible(css(".report .warning"))
   tab.click("Use its sliders")

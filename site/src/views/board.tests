@@ -111,3 +111,11 @@ test "a plan that's carried out becomes what later plans are compared with" {
   expect tab.texts(css(".figure")) == ["88–90%", "0 of 2", "315 h", "0 of 6", "1"]
   expect tab.texts(css(".figures .note"))[..3] == ["today 88–90%", "today 0", "same as today"]
 }
+
+test "two moves of the same slider are two steps to undo" {
+  tab = open_small()
+  tab.press_in("Pull of Bernd Busch", "right")
+  tab.press("right")
+  tab.click("Undo")
+  expect tab.value("Pull of Bernd Busch") == "1"
+}
