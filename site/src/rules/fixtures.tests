@@ -95,10 +95,16 @@ fn random_machines(edit rng: random.Rng, percent: Int) -> List<Machine> {
 }
 
 // In a generated Region, the ids and the machines would seldom match each other, so this builds one
-// where they do.
+// where they do. One in four is of a size that a real team might have.
 pub fn random_region(seed: u64) -> Region {
   var rng = random.new(seed)
-  engineers = List.filled_by(1 + rng.below(5), id => Engineer {
+  (most_engineers, most_sites) = if rng.below(4) == 0 { (20, 500) } else { (5, 15) }
+  (engineer_count, site_count) = (1 + rng.below(most_engineers), rng.below(most_sites + 1))
+  draw_region(edit rng, engineer_count, site_count)
+}
+
+pub fn draw_region(edit rng: random.Rng, engineer_count: Size, site_count: Size) -> Region {
+  engineers = List.filled_by(engineer_count, id => Engineer {
     id,
     name: "Engineer {id}",
     home: random_spot(edit rng),
@@ -107,7 +113,7 @@ pub fn random_region(seed: u64) -> Region {
     pull: rng.below(201) - 100,
   })
 
-  sites = List.filled_by(rng.below(16), id => {
+  sites = List.filled_by(site_count, id => {
     relationship = Relationship {
       engineer_id: rng.below(engineers.size),
       years: rng.below(30),
