@@ -1,6 +1,6 @@
 // Moving a site or a home, with the pointer or the arrow keys. Nothing is saved until it's let go.
 import ../rules/grid { East, North, Spot }
-import ../rules/region { Engineer, Region, Site }
+import ../rules/region { Region }
 import ../selection { Subject }
 import ../workspace
 import ./drawing
@@ -69,13 +69,8 @@ fn spot_of(subject: Subject) -> Spot? {
 }
 
 fn moved(subject: Subject, spot: Spot) -> Region {
-  var after = workspace.saved
   match subject {
-    :site(id) => if workspace.saved.site(id) is some(site) { after.put_site(Site { ..site, spot }) }
-    :engineer(id) => if workspace.saved.engineer(id) is some(engineer) {
-      after.put_engineer(Engineer { ..engineer, home: spot })
-    }
+    :site(id) => workspace.saved.with_site_at(id, spot)
+    :engineer(id) => workspace.saved.with_home_at(id, spot)
   }
-
-  after
 }

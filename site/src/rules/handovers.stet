@@ -52,15 +52,39 @@ pub proof fn no_newcomer_goes_unlisted(region: Region, position: Size, site: Sit
   }
 }
 
-// Makes the plan today's state of affairs. A customer who changes hands starts again from no years.
+// Makes the plan today's state of affairs.
 pub fn carried_out(region: Region) -> Region {
-  var after = region
-  for site in region.sites {
-    engineer = planned_engineer(region, site)
-    if engineer?.id == site.relationship?.engineer_id { continue }
-    relationship = engineer.map(it => Relationship { engineer_id: it.id, years: 0 })
-    after.put_site(Site { ..copy site, relationship })
+  // Nothing changes but relationships.
+  claim result.engineers == region.engineers and result.weights == region.weights
+  claim result.sites.size == region.sites.size
+  claim every i, site in region.sites {
+    result.sites[i] == Site { ..site, relationship: result.sites[i].relationship }
   }
 
-  after
+  // A customer who stays keeps their years and their pin. One who changes hands starts again with
+  // neither, and one who's uncovered has nobody.
+  claim every i, site in region.sites {
+    every territory in planned(region).territories {
+      if territory.sites.has(site) {
+        result.sites[i].relationship
+          == if site.is_customer_of(territory.engineer.id) {
+            site.relationship
+          } else {
+            some(Relationship { engineer_id: territory.engineer.id, years: 0, is_pinned: false })
+          }
+      }
+    }
+  }
+
+  claim every i, site in region.sites {
+    if planned(region).uncovered.has(site) { result.sites[i].relationship is none }
+  }
+
+  region.with_relationships(region.sites.map(site => relationship_after(region, site)))
+}
+
+fn relationship_after(region: Region, site: Site) -> Relationship? {
+  engineer = try planned_engineer(region, site)
+  if site.is_customer_of(engineer.id) { return site.relationship }
+  Relationship { engineer_id: engineer.id, years: 0 }
 }

@@ -1,4 +1,4 @@
-import ./fixtures { anna, bernd, border, loyal, near, optics, random_region, small_region }
+import ./fixtures { anna, bernd, border, loyal, mixed, near, optics, random_region, small_region }
 
 test "each handover names both engineers and what it costs" {
   listed = handovers(small_region().with_pull(bernd.id, 31))
@@ -31,6 +31,15 @@ test "carrying a plan out restarts only the relationships that changed" {
   after = carried_out(small_region().with_pull(bernd.id, 13))
   expect after.site(border.id)?.relationship == Relationship { engineer_id: bernd.id, years: 0 }
   expect after.site(loyal.id) == loyal
+}
+
+test "a pin outlasts carrying a plan out, unless its engineer lacks the training" {
+  pin = Relationship { engineer_id: bernd.id, years: 9, is_pinned: true }
+  sites = [near, optics, mixed].map(site => Site { ..site, relationship: pin })
+  after = carried_out(Region([anna, bernd], sites))
+  expect after.sites[0] == sites[0]
+  expect after.sites[1].relationship == Relationship { engineer_id: anna.id, years: 0 }
+  expect after.sites[2] == mixed
 }
 
 test "a plan that's been carried out is today's division, and asks for no more changes" (

@@ -110,6 +110,25 @@ pub fn Region.remove_site(edit self, id: Id) {
   _ = @sites.remove(position)
 }
 
+pub fn Region.without_sites(self) -> Region { Region { ..self, sites: [] } }
+
+pub fn Region.with_site_at(self, id: Id, spot: Spot) -> Region {
+  Region { ..self, sites: @sites.map(it => if it.id == id { Site { ..it, spot } } else { it }) }
+}
+
+pub fn Region.with_home_at(self, id: Id, home: Spot) -> Region {
+  engineers = @engineers.map(it => if it.id == id { Engineer { ..it, home } } else { it })
+  Region { ..self, engineers }
+}
+
+// `relationships` has one for each site, in order.
+pub fn Region.with_relationships(self, relationships: [Relationship?]) -> Region {
+  require relationships.size == @sites.size
+
+  sites = List.filled_by(@sites.size, i => Site { ..@sites[i], relationship: relationships[i] })
+  Region { ..self, sites }
+}
+
 pub fn Region.with_weights(self, weights: Weights) -> Region { Region { ..self, weights } }
 
 pub fn Region.with_pull(self, id: Id, pull: Pull) -> Region {

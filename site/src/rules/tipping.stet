@@ -10,7 +10,7 @@ pub data Border { joining: List<TippingPoint> = [], leaving: List<TippingPoint> 
 
 pub fn border_of(region: Region, engineer: Engineer) -> Border {
   // This is copied for each pull that's tried, so it leaves the sites out.
-  team = Region(region.engineers).with_weights(region.weights)
+  team = region.without_sites()
   var border = Border {}
   for site in region.sites {
     needed = least_winning_pull(team, engineer, site) else continue
