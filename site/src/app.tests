@@ -1,5 +1,5 @@
 import test_tabs { css, open_tab, role }
-import ./pages { open_small }
+import ./pages { open_small, rows }
 
 with test_tabs
 
@@ -42,5 +42,29 @@ test "every screen fits a phone, where the map stays in view above the sliders" 
   for screen in Screen.all {
     tab.click(role(:tab, screen.title))
     expect not tab.overflows_horizontally(css("html"))
+  }
+}
+
+test "a flawed backup that the first version took in costs neither the region nor the plans" {
+  flawed = `{"engineers":[{"id":1,"name":"Anna","home":{"east":40,"north":80},"training":["Lathe"],`
+    + `"capacity":1000,"color":0,"pull":7}],"sites":[`
+    + `{"id":11,"name":"Near","spot":{"east":40,"north":110},"machines":["lathe"],"visit_hours":600,`
+    + `"relationship":{"engineer_id":9,"years":3,"is_pinned":true}},`
+    + `{"id":12,"name":"Near","spot":{"east":85,"north":80},"machines":[],"visit_hours":300}],`
+    + `"weights":{"distance":0.5,"familiarity":2.0}}`
+  tab = open_tab("/")
+  tab.store(:local, "region", flawed)
+  tab.store(
+    :local,
+    "plans",
+    `[{"id":1,"name":"Spring","saved_at":"2027-01-04T09:00:00Z","region":` + flawed + "}]",
+  )
+  tab.reload()
+  expect not tab.is_visible(css(".unreadable"))
+  expect tab.texts(css(".reading")) == ["+7", "0.5 a minute", "2.0 a year"]
+  for screen in [Screen.map, :plans] {
+    tab.click(role(:tab, screen.title))
+    expect rows(tab, ".handovers") == ["Near | Nobody | Anna | 0 | 600 h | +100 h"]
+    expect tab.texts(css(".uncovered strong")) == ["Near (2)"]
   }
 }

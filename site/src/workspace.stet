@@ -50,7 +50,8 @@ pub fn change_to(next: Region) {
   save(next)
 }
 
-pub fn change(make_change: fn(edit Region)) {
+// A change that fails saves nothing.
+pub fn change<E>(make_change: fn(edit Region) fails E) fails E {
   var next = copy @saved
   make_change(edit next)
   change_to(next)

@@ -7,6 +7,7 @@ import widgets/dialog
 import widgets/menus { MenuItem }
 import widgets/toasts
 import ../plans/shelf
+import ../rules/draft { Draft }
 import ../rules/plan { Plan }
 import ../rules/region { Region }
 import ../rules/sample { sample_region }
@@ -15,6 +16,11 @@ import ./spreadsheet { Unreadable }
 
 data Backup { region: Region, plans: List<Plan> }
 Backup is Json { is_saved = true }
+
+// A backup just as it's written. Reading it as a Backup would mend its flaws without a word.
+data DraftBackup { region: Draft, plans: List<DraftPlan> }
+data DraftPlan { name: Text, region: Draft }
+DraftBackup is Json
 
 pub view FileMenu() {
   var is_importing = false
@@ -25,7 +31,7 @@ pub view FileMenu() {
     <MenuItem on.click={export_sites()}>"Export sites as CSV"</MenuItem>
     <MenuItem on.click={download_backup()}>"Download a backup"</MenuItem>
     <hr/>
-    <MenuItem on.click={start_over(Region())}>"Start with an empty grid"</MenuItem>
+    <MenuItem on.click={start_over(Region.empty())}>"Start with an empty grid"</MenuItem>
     <MenuItem on.click={start_over(sample_region())}>"Start with the sample"</MenuItem>
   </menus.Menu>
   if @is_importing { <ImportDialog on.close={@is_importing = false}/> }
@@ -44,7 +50,7 @@ fn download_backup() {
 action start_over(region: Region) {
   skip if running
 
-  is_own_work = workspace.saved != sample_region() and workspace.saved != Region()
+  is_own_work = workspace.saved != sample_region() and workspace.saved != Region.empty()
   if is_own_work
       and not await dialog.confirm(
         "Replace all sites and engineers?",
@@ -113,8 +119,7 @@ fn import_file(file: File) -> Text {
 }
 
 fn restore(text: Str) -> Text {
-  backup = json.try_decode<Backup>(text)
-    else fail Unreadable { reason: "That isn't a backup from this page, or it's damaged." }
+  backup = read_backup(text)
   workspace.change_to(backup.region)
   for plan in backup.plans {
     if not shelf.add(plan) {
@@ -123,4 +128,17 @@ fn restore(text: Str) -> Text {
   }
 
   "Restored the backup."
+}
+
+fn read_backup(text: Str) -> Backup {
+  damaged = Unreadable { reason: "That isn't a backup from this page, or it's damaged." }
+  written = json.try_decode<DraftBackup>(text) else fail damaged
+  _ = Region.from_draft(written.region) catch flaw { fail Unreadable { reason: flaw.reason } }
+  for plan in written.plans {
+    _ = Region.from_draft(plan.region) catch flaw {
+      fail Unreadable { reason: "In “{plan.name}”: {flaw.reason}" }
+    }
+  }
+
+  json.try_decode<Backup>(text) else fail damaged
 }

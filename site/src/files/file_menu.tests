@@ -1,5 +1,6 @@
 import test_tabs { BrowserTab, css, open_tab }
 import ../pages { open_small }
+import ../rules/fixtures { small_region }
 
 with test_tabs
 
@@ -44,6 +45,41 @@ test "a backup carries the region and its plans to another browser, and can be r
   expect other.texts(css(".pull-row .load")) == ["90%", "88%"]
   other.click("Plans")
   expect other.texts(css(".plan-card strong")) == ["Plan 1"]
+}
+
+// Each region is given as JSON, so that it can have been edited.
+fn backup_of(current: Str, in_plan: Str) -> Text {
+  plan = `{"id":1,"name":"Spring","saved_at":"2027-01-04T09:00:00Z","region":` + in_plan + "}"
+  `{"region":` + current + `,"plans":[` + plan + "]}"
+}
+
+test "an edited backup that breaks a rule is refused whole, with the reason" {
+  sound = json.encode(small_region())
+  edits = [
+    (`"engineer_id":2`, `"engineer_id":3`, "The engineer of Stamping doesn't exist."),
+    (`["Press"]`, `[]`, "Stamping has no machines."),
+    (`"Mixed"`, `"near"`, "Two sites are called near."),
+  ]
+  tab = open_tab("/")
+  choose(tab, "Import sites or a backup…")
+  for i, (was, edited, reason) in edits {
+    drop_in(tab, "region{i}.json", backup_of(sound.replace(was, edited), sound))
+    expect tab.texts(css("dialog .alert")) == ["Nothing was imported. {reason}"]
+    drop_in(tab, "plan{i}.json", backup_of(sound, sound.replace(was, edited)))
+    expect tab.texts(css("dialog .alert")) == ["Nothing was imported. In “Spring”: {reason}"]
+  }
+
+  expect tab.stored(:local, "region") is none and tab.stored(:local, "plans") is none
+}
+
+test "a backup with lathe beside Lathe leaves no site uncovered by it" {
+  edited = json.encode(small_region()).replace(`"machines":["Lathe"]`, `"machines":["lathe"]`)
+  tab = open_tab("/")
+  choose(tab, "Import sites or a backup…")
+  drop_in(tab, "edited.json", backup_of(edited, edited))
+  expect tab.texts(css(".uncovered strong")) == ["Mixed"]
+  tab.click("Plans")
+  expect tab.texts(css(".report .uncovered strong")) == ["Mixed"]
 }
 
 test "the sites are exported as they are now, and a plan's handovers as they were saved" {

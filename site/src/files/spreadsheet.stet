@@ -4,7 +4,7 @@ import unicode
 import ../rules/grid { East, North, Spot }
 import ../rules/handovers { current_engineer, handovers, planned_engineer }
 import ../rules/names { engineer_named, machine_types, site_named, tidy_machines }
-import ../rules/region { Id, Machine, Region, Relationship, Site, YearlyHours, Years }
+import ../rules/region { Id, Machine, Region, Relationship, Site, YearlyHours, Years, put_among }
 
 // Excel in Germany expects semicolons, and needs this mark to show umlauts.
 const separator = ';'
@@ -69,20 +69,19 @@ pub fn write_handovers(region: Region) -> Text {
 // Returns the region with the file's sites in it. One whose name is known is updated, and the
 // others get ids from `first_id` up. One bad row refuses the whole file.
 pub fn with_sites_from(region: Region, text: Str, first_id: Id) -> Region {
-  var merged = region
+  var sites = region.sites
   var seen = Set<Text>()
-  var types = machine_types(region)
+  types = machine_types(region)
   for index, line in read_lines(text) {
     if not seen.add(unicode.name_key(line.customer)) {
       fail Unreadable { reason: "{line.customer} is listed twice." }
     }
 
-    site = line.to_site(region, types, first_id + index)
-    types = tidy_machines(types + site.machines, [])
-    merged.put_site(site)
+    put_among(edit sites, line.to_site(region, types, first_id + index))
   }
 
-  merged
+  merged = Region(region.engineers, sites) catch flaw { fail Unreadable { reason: flaw.reason } }
+  merged.with_weights(region.weights)
 }
 
 fn read_lines(text: Str) -> List<SiteLine> {

@@ -42,6 +42,14 @@ test "a new machine type has one spelling throughout a file" {
   expect machine_types(area) == ["Robot"]
 }
 
+test "an import leaves the sliders and the other sites alone" {
+  area = small_region().with_pulls([-4, 9]).with_weights(region.Weights { distance: 0.5 })
+  var merged = with_sites_from(area, "{header}\nNeu,1,1,LATHE,6,,", 500)
+  expect merged.site(500)?.machines == ["Lathe"]
+  merged.remove_site(500)
+  expect merged == area
+}
+
 test "a bad row is refused, with the reason" {
   (rows, clue) = each(
     ("A,241,1,Lathe,6,,", "must be from 0 to 240"),
@@ -51,7 +59,8 @@ test "a bad row is refused, with the reason" {
     ("A,1,1,Lathe,6,,\na,2,2,Lathe,6,,", "a is listed twice"),
     ("", "no sites"),
   )
+  area = small_region()
   var reason = ""
-  _ = with_sites_from(small_region(), "{header}\n{rows}", 500) catch e { reason = e.reason }
+  _ = with_sites_from(area, "{header}\n{rows}", 500) catch e { reason = e.reason }
   expect reason.contains(clue)
 }

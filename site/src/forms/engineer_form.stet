@@ -45,7 +45,11 @@ pub view EngineerForm(id: Id, engineer: read Engineer?, spot: Spot?, on.close) {
     @problem = find_problem()
     if @problem is not none { return }
     changed = entered() else return
-    workspace.change(region => region.put_engineer(changed))
+    workspace.change(region => region.put_engineer(changed)) catch flaw {
+      @problem = flaw.reason
+      return
+    }
+
     selection.pick(:engineer(id))
     on.close()
   }

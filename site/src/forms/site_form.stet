@@ -50,7 +50,11 @@ pub view SiteForm(id: Id, site: read Site?, spot: Spot?, on.close) {
     @problem = find_problem()
     if @problem is not none { return }
     changed = entered() else return
-    workspace.change(region => region.put_site(changed))
+    workspace.change(region => region.put_site(changed)) catch flaw {
+      @problem = flaw.reason
+      return
+    }
+
     selection.pick(:site(id))
     on.close()
   }

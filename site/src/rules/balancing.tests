@@ -21,7 +21,8 @@ test "the sample ends with nobody overloaded, from wherever the pulls were left"
 }
 
 test "with nothing to trade, the pulls are left alone" {
-  area = each(Region(), Region([], [near]), Region([Engineer { ..anna, pull: 40 }], [near]))
+  stranger = region.Site { ..near, relationship: none }
+  area = each(Region(), Region([], [stranger]), Region([Engineer { ..anna, pull: 40 }], [near]))
   expect balanced(area) == area
 }
 

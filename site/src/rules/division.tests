@@ -55,5 +55,7 @@ test "a pin holds against any pull, but not without training" {
 }
 
 test "with no engineers, every site is uncovered" {
-  expect names(planned(Region([], [border, optics]))) == ["Border Optics"]
+  var region = Region([anna], [border, optics])
+  region.remove_engineer(anna.id)
+  expect names(planned(region)) == ["Border Optics"]
 }

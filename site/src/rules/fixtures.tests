@@ -89,9 +89,13 @@ fn random_spot(edit rng: random.Rng) -> Spot {
   Spot { east: rng.below(grid.width + 1), north: rng.below(grid.height + 1) }
 }
 
-fn random_machines(edit rng: random.Rng, percent: Int) -> List<Machine> {
-  kinds: List<Machine> = ["Lathe", "Laser", "Press"]
-  kinds.filter(_ => rng.below(100) < percent)
+const kinds: List<Machine> = ["Lathe", "Laser", "Press"]
+
+fn random_training(edit rng: random.Rng) -> List<Machine> { kinds.filter(_ => rng.below(4) > 0) }
+
+fn random_machines(edit rng: random.Rng) -> List<Machine> {
+  certain = kinds[rng.below(kinds.size)]
+  kinds.filter(kind => kind == certain or rng.below(4) == 0)
 }
 
 // In a generated Region, the ids and the machines would seldom match each other, so this builds one
@@ -108,7 +112,7 @@ pub fn draw_region(edit rng: random.Rng, engineer_count: Size, site_count: Size)
     id,
     name: "Engineer {id}",
     home: random_spot(edit rng),
-    training: random_machines(edit rng, 75),
+    training: random_training(edit rng),
     capacity: 200 + rng.below(1500),
     pull: rng.below(201) - 100,
   })
@@ -124,7 +128,7 @@ pub fn draw_region(edit rng: random.Rng, engineer_count: Size, site_count: Size)
       id,
       name: "Site {id}",
       spot: random_spot(edit rng),
-      machines: random_machines(edit rng, 40),
+      machines: random_machines(edit rng),
       visit_hours: 1 + rng.below(400),
       relationship: if rng.below(5) > 0 { relationship } else { none },
     }

@@ -15,13 +15,30 @@ pub fn site_named(region: Region, name: Str) -> Site? {
 
 // Every type that someone is trained on or that stands at a site.
 pub fn machine_types(region: Region) -> List<Machine> {
+  machine_types_of(region.engineers, region.sites).sorted()
+}
+
+// The same, in the order in which they first appear.
+pub fn machine_types_of(engineers: [Engineer], sites: [Site]) -> List<Machine> {
+  claim every engineer in engineers {
+    every machine in engineer.training { result.has(machine) }
+  }
+
+  claim every site in sites {
+    every machine in site.machines { result.has(machine) }
+  }
+
+  claim every machine in result {
+    (any engineer in engineers { engineer.training.has(machine) })
+      or (any site in sites { site.machines.has(machine) })
+  }
+
   var types = List<Machine>()
-  for machine in region.engineers.flat_map(it => it.training)
-      + region.sites.flat_map(it => it.machines) {
+  for machine in engineers.flat_map(it => it.training) + sites.flat_map(it => it.machines) {
     if not types.has(machine) { types.push(machine) }
   }
 
-  types.sorted()
+  types
 }
 
 // Gives each type its known spelling, and leaves out blanks and repeats. A comma always separates
@@ -31,10 +48,16 @@ pub fn tidy_machines(typed: [Text], known: [Machine]) -> List<Machine> {
   for entry in typed.join(",").split(',') {
     name = unicode.trim(entry)
     if name.is_empty() or machines.any(it => are_same(it, name)) { continue }
-    machines.push(known.first_where(it => are_same(it, name)) else name)
+    machines.push(known_spelling(name, known))
   }
 
   machines
+}
+
+// Every saved plan passes through here as the page loads, and nearly all are spelled right.
+fn known_spelling(name: Str, known: [Machine]) -> Machine {
+  if known.any(it => it == name) { return name }
+  known.first_where(it => are_same(it, name)) else name
 }
 
 expect tidy_machines([" laser", "", "Fräse", "LASER", "FRÄSE"], ["Laser"]) == ["Laser", "Fräse"]

@@ -14,7 +14,7 @@ test "a plan brings back its pulls and weights" {
 test "pulls go to the same people after the team has changed" {
   var later = small_region()
   later.remove_engineer(anna.id)
-  later.put_engineer(Engineer { ..bernd, id: 3, pull: 50 })
+  later.put_engineer(Engineer { ..bernd, id: 3, name: "Clara Conrad", pull: 50 })
   expect saved_plan().applied_to(later).pulls() == [9, 0]
   expect saved_plan().is_outdated(later)
 }

@@ -1,7 +1,11 @@
 // All that the manager enters: the engineers, the sites and the sliders. Who gets which site is
 // never stored, and is always worked out from this.
-import json { Json }
+import ./draft {
+  Draft, Flaw, are_all_engineers_known, are_sound_sites, has_one_spelling, inspect, is_sound_team,
+}
 import ./grid { Spot }
+import ./mending { mended }
+import ./names { machine_types, tidy_machines }
 
 pub const max_pull = 100
 
@@ -54,22 +58,34 @@ pub type Region {
   pub readonly sites: List<Site> = [],
   pub readonly weights: Weights = Weights {},
 }
-  // allow(slow-guard): A manager has tens of engineers.
-  claim every i in 0..@engineers.size {
-    every j in 0..i { @engineers[i].id != @engineers[j].id }
-  }
-  // allow(slow-guard): A region has hundreds of sites.
-  claim every i in 0..@sites.size {
-    every j in 0..i { @sites[i].id != @sites[j].id }
+  claim is_sound_team(@engineers)
+  claim are_sound_sites(@sites)
+  claim are_all_engineers_known(@engineers, @sites)
+  claim has_one_spelling(@engineers, @sites)
+
+pub Region is StandIn {
+  fn stand_in(self) -> Draft {
+    Draft { engineers: @engineers, sites: @sites, weights: @weights }
   }
 
-pub Region is Json
+  fn from_stand_in(take saved: Draft) -> Region? { if_sound(saved) else if_sound(mended(saved)) }
+}
+
+fn if_sound(entered: Draft) -> Region? {
+  Region.from_draft(entered) catch Flaw(_) { none }
+}
+
+pub fn Region.empty() -> Region { Region {} }
 
 pub fn Region.new(engineers: [Engineer] = [], sites: [Site] = []) -> Region {
-  var region = Region {}
-  for engineer in engineers { region.put_engineer(engineer) }
-  for site in sites { region.put_site(site) }
-  region
+  Region.from_draft(Draft { engineers, sites })
+}
+
+// Evens out the spelling of machine types, and fails if any Flaw is left.
+pub fn Region.from_draft(entered: Draft) -> Region {
+  Draft { engineers, sites, weights } = entered.tidied()
+  inspect(engineers, sites)
+  Region { engineers, sites, weights }
 }
 
 pub fn Region.engineer(self, id: Id) -> read Engineer? {
@@ -78,19 +94,40 @@ pub fn Region.engineer(self, id: Id) -> read Engineer? {
 
 pub fn Region.site(self, id: Id) -> read Site? { @sites.first_where(site => site.id == id) }
 
-// Adds the engineer, or replaces the one who has the same id.
-pub fn Region.put_engineer(edit self, engineer: Engineer) {
-  match @engineers.find_where(other => other.id == engineer.id) {
-    some(position) => @engineers[position] = engineer
-    none => @engineers.push(engineer)
+// Adds the engineer, or replaces the one who has the same id. It fails if that would leave a Flaw.
+pub fn Region.put_engineer(edit self, entered: Engineer) {
+  claim if fails { identical(self, old self) }
+  claim @sites == old @sites and @weights == old @weights
+  claim every i, other in old @engineers { other.id == entered.id or @engineers[i] == other }
+
+  engineer = Engineer { ..entered, training: tidy_machines(entered.training, machine_types(self)) }
+  var engineers = @engineers
+  match engineers.find_where(other => other.id == engineer.id) {
+    some(position) => engineers[position] = engineer
+    none => engineers.push(engineer)
   }
+
+  inspect(engineers, @sites)
+  @engineers = engineers
 }
 
-// Adds the site, or replaces the one that has the same id.
-pub fn Region.put_site(edit self, site: Site) {
-  match @sites.find_where(other => other.id == site.id) {
-    some(position) => @sites[position] = site
-    none => @sites.push(site)
+// The same for a site.
+pub fn Region.put_site(edit self, entered: Site) {
+  claim if fails { identical(self, old self) }
+  claim @engineers == old @engineers and @weights == old @weights
+  claim every i, other in old @sites { other.id == entered.id or @sites[i] == other }
+
+  site = Site { ..entered, machines: tidy_machines(entered.machines, machine_types(self)) }
+  var sites = @sites
+  put_among(edit sites, site)
+  inspect(@engineers, sites)
+  @sites = sites
+}
+
+pub fn put_among(edit sites: List<Site>, site: Site) {
+  match sites.find_where(other => other.id == site.id) {
+    some(position) => sites[position] = site
+    none => sites.push(site)
   }
 }
 
@@ -124,6 +161,11 @@ pub fn Region.with_home_at(self, id: Id, home: Spot) -> Region {
 // `relationships` has one for each site, in order.
 pub fn Region.with_relationships(self, relationships: [Relationship?]) -> Region {
   require relationships.size == @sites.size
+  proved require every relationship in relationships {
+    if relationship is some(it) {
+      any engineer in @engineers { engineer.id == it.engineer_id }
+    }
+  }
 
   sites = List.filled_by(@sites.size, i => Site { ..@sites[i], relationship: relationships[i] })
   Region { ..self, sites }

@@ -82,7 +82,7 @@ pub fn sample_region() -> Region {
     site(159, "Zorn Leichtbau", (152, 146), ["Grinder", "Laser", "Press"], 84, none),
   ]
 
-  Region(engineers, sites)
+  Region(engineers, sites) catch _ { panic("the sample is sound") }
 }
 
 fn engineer(
