@@ -24,10 +24,35 @@ pub fn planned(region: Region) -> Division {
 
 // Shares out the sites by who looks after them today, for plans to be compared with.
 pub fn today(region: Region) -> Division {
-  share_out(region, site => region.engineers.find_where(it => site.is_customer_of(it.id)))
+  claim result.territories.size == region.engineers.size
+  claim every position, engineer in region.engineers {
+    result.territories[position].engineer == engineer
+      and result.territories[position].sites
+        == region.sites.filter(site => site.relationship?.engineer_id == engineer.id)
+  }
+
+  claim result.uncovered == region.sites.filter(site => site.relationship is none)
+
+  share_out(region, site => position_today(region, site))
+}
+
+fn position_today(region: Region, site: Site) -> Size? {
+  claim every position, engineer in region.engineers {
+    (result == position) == (site.relationship?.engineer_id == engineer.id)
+  }
+
+  region.engineers.find_where(it => site.is_customer_of(it.id))
 }
 
 fn share_out(region: Region, owner: fn(Site) -> Size?) -> Division {
+  claim result.territories.size == region.engineers.size
+  claim every position, engineer in region.engineers {
+    result.territories[position].engineer == engineer
+      and result.territories[position].sites == region.sites.filter(site => owner(site) == position)
+  }
+
+  claim result.uncovered == region.sites.filter(site => owner(site) is none)
+
   var territories = region.engineers.map(engineer => Territory { engineer, sites: [] })
   var uncovered = List<Site>()
   for site in region.sites {

@@ -1,6 +1,6 @@
 // The customers who would change hands if a plan were carried out.
 import ./bidding { winner }
-import ./division { planned }
+import ./division { Division, planned, today }
 import ./region { Engineer, Region, Relationship, Site, Years }
 import ./workload { driving_hours }
 
@@ -52,6 +52,40 @@ pub proof fn no_newcomer_goes_unlisted(region: Region, position: Size, site: Sit
   }
 }
 
+// No customer is listed twice, and nobody is listed who isn't a customer.
+pub proof fn each_handover_is_listed_once(region: Region) {
+  claim handovers(region).all_distinct(listed => listed.site.id)
+  claim every listed in handovers(region) { region.sites.has(listed.site) }
+}
+
+// "From" has the site today, "to" has it in the plan, and the years are those on its record.
+pub proof fn each_handover_is_true(region: Region, listed: Handover) {
+  require handovers(region).has(listed)
+
+  spec before = today(region)
+  spec after = planned(region)
+  claim gives(before, listed.site, listed.from)
+  claim gives(after, listed.site, listed.to)
+  claim listed.from != listed.to
+  claim listed.years == if listed.site.relationship is some(it) { it.years } else { 0 }
+
+  prove region.sites.has(listed.site) and handover(region, listed.site) == listed
+  prove if winner(region, listed.site) is some(position) {
+    listed.to == after.territories[position].engineer
+      and after.territories[position].sites.has(listed.site)
+  }
+}
+
+// Whether the division gives the site to this engineer, or to nobody if that's none.
+spec fn gives(shared: Division, site: Site, engineer: Engineer?) -> Bool {
+  match engineer {
+    some(it) => any territory in shared.territories {
+      territory.engineer == it and territory.sites.has(site)
+    }
+    none => shared.uncovered.has(site)
+  }
+}
+
 // Makes the plan today's state of affairs.
 pub fn carried_out(region: Region) -> Region {
   // Nothing changes but relationships.
@@ -87,4 +121,13 @@ fn relationship_after(region: Region, site: Site) -> Relationship? {
   engineer = try planned_engineer(region, site)
   if site.is_customer_of(engineer.id) { return site.relationship }
   Relationship { engineer_id: engineer.id, years: 0 }
+}
+
+// Once a plan has been carried out, it's what later plans are compared with.
+pub proof fn the_plan_becomes_today(region: Region, position: Size, i: Size) {
+  require position < region.engineers.size and i < region.sites.size
+
+  spec after = carried_out(region)
+  claim today(after).territories[position].sites.has(after.sites[i])
+    == planned(region).territories[position].sites.has(region.sites[i])
 }
