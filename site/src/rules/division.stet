@@ -52,10 +52,19 @@ fn share_out(region: Region, owner: fn(Site) -> Size?) -> Division {
   }
 
   claim result.uncovered == region.sites.filter(site => owner(site) is none)
+  claim result.territories.sum(it => it.sites.sum(site => site.visit_hours))
+    == region.sites.sum(site => if owner(site) is none { 0 } else { site.visit_hours })
 
   var territories = region.engineers.map(engineer => Territory { engineer, sites: [] })
   var uncovered = List<Site>()
-  for site in region.sites {
+  for done, site in region.sites {
+    invariant territories.sum(it => it.sites.sum(earlier => earlier.visit_hours))
+      == region.sites[..done].sum(earlier => if owner(earlier) is none {
+        0
+      } else {
+        earlier.visit_hours
+      })
+
     match owner(site) {
       some(position) => territories[position].sites.push(site)
       none => uncovered.push(site)

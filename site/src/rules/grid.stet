@@ -11,6 +11,12 @@ pub data Spot { east: East, north: North }
 
 // The drive between two spots, in a straight line at 60 km/h, to the nearest minute.
 pub fn minutes_between(from: Spot, to: Spot) -> Int {
+  // The straight line is within half a kilometer of it. Both sides are doubled and squared.
+  spec squared = (from.east - to.east) * (from.east - to.east)
+    + (from.north - to.north) * (from.north - to.north)
+  claim result >= 0 and 4 * squared < (2 * result + 1) * (2 * result + 1)
+  claim result == 0 or (2 * result - 1) * (2 * result - 1) <= 4 * squared
+
   (across, up) = (from.east - to.east, from.north - to.north)
   half_minutes = (4 * (across * across + up * up)).isqrt()
   (half_minutes + 1) / 2
