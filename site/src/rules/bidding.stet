@@ -96,3 +96,31 @@ pub proof fn only_the_raised_can_take_over(region: Region, raised: Size, pull: P
     other == raised or after.engineers[other] == region.engineers[other]
   }
 }
+
+// The score as README.md gives it, in tenths of a point.
+spec fn score(engineer: Engineer, site: Site, weights: Weights) -> Int {
+  years = if site.relationship is some(it) and it.engineer_id == engineer.id { it.years } else { 0 }
+  10 * engineer.pull
+    + weights.familiarity.units * years
+    - weights.distance.units * minutes_between(engineer.home, site.spot)
+}
+
+// Unless a site is pinned to its winner, no trained engineer has a higher score. One with the same
+// score isn't today's engineer, and unless the winner is, lives farther off or is listed later.
+pub proof fn the_best_score_wins(region: Region, site: Site, best: Size, other: Size) {
+  require winner(region, site) == best
+  require other < region.engineers.size
+    and other != best
+    and is_trained(region.engineers[other], site)
+
+  spec leader = region.engineers[best]
+  spec rival = region.engineers[other]
+  spec lead = score(leader, site, region.weights) - score(rival, site, region.weights)
+  spec minutes_saved =
+    minutes_between(rival.home, site.spot) - minutes_between(leader.home, site.spot)
+  claim match site.relationship {
+    some(it) if it.engineer_id == leader.id => it.is_pinned or lead >= 0
+    some(it) if it.engineer_id == rival.id => lead > 0
+    else => lead > 0 or (lead == 0 and (minutes_saved > 0 or (minutes_saved == 0 and best < other)))
+  }
+}

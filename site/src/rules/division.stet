@@ -1,6 +1,7 @@
 // The region's sites, shared out into territories. The three rules of the specification are proved
 // here.
 import ./bidding { winner }
+import ./names { are_same }
 import ./region { Engineer, Pull, Region, Site }
 
 pub data Territory { engineer: Engineer, sites: List<Site> }
@@ -94,6 +95,16 @@ pub proof fn only_unserviceable_sites_are_uncovered(region: Region) {
       any machine in site.machines { not engineer.training.has(machine) }
     }
   }
+}
+
+// Nor is anyone left without service over how a machine type was spelled.
+pub proof fn spelling_leaves_no_site_uncovered(region: Region, engineer: Engineer, site: Site) {
+  require region.engineers.has(engineer) and region.sites.has(site)
+  require every machine in site.machines {
+    any known in engineer.training { are_same(known, machine) }
+  }
+
+  claim not planned(region).uncovered.has(site)
 }
 
 // Nobody is given a machine they aren't trained on.
