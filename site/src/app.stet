@@ -10,6 +10,7 @@ import ./forms/editor { Editor }
 import ./map/moving
 import ./plans/gallery { Gallery }
 import ./plans/shelf
+import ./rules/handovers { carried_out }
 import ./screens { Screen }
 import ./selection
 import ./views/board { Board }
@@ -19,9 +20,15 @@ import ./views/site_table { SiteTable }
 import ./views/workload_table { WorkloadTable }
 import ./workspace
 
+// A saved plan is deleted, or the customers' history rewritten by a plan, only after a yes.
+claim before shelf.remove(_) { dialog.confirm returned true }
+claim before carried_out(_) { dialog.confirm returned true }
+
 type Step = undo | redo | cancel
 
-const commands = [
+// As a const, this would stop the claims above, since the prover can't tell that its keys are
+// valid.
+live commands = [
   Command { id: Step.undo, label: "Undo", keys: "mod+z" },
   Command { id: Step.redo, label: "Redo", keys: "mod+shift+z" },
   Command { id: Step.cancel, label: "Call off a drag, or close the details", keys: "escape" },
@@ -31,7 +38,7 @@ view Page() {
   var listener = shortcuts.Listener()
 
   fn press(key: KeyEvent) {
-    step = @listener.press(key, commands) else return
+    step = @listener.press(key, @commands) else return
     if moving.is_dragging { return moving.cancel() }
     match step {
       :undo => workspace.step_back()
@@ -57,7 +64,7 @@ view Page() {
         <AddButtons/>
         <UndoButtons/>
         <FileMenu/>
-        <HelpButton><shortcuts.Sheet commands={commands}/></HelpButton>
+        <HelpButton><shortcuts.Sheet commands={@commands}/></HelpButton>
       </div>
     </header>
     <main>

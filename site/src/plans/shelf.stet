@@ -19,7 +19,7 @@ pub fn add(plan: Plan) -> Bool {
   @store.change(plans => plans.push(plan))
   if @store.has_failed {
     // The slot would go on showing it until the page was closed, as if it had been saved.
-    remove(plan.id)
+    take_off(plan.id)
     return false
   }
 
@@ -27,7 +27,10 @@ pub fn add(plan: Plan) -> Bool {
   true
 }
 
-pub fn remove(id: Id) { @store.change(plans => plans.retain(plan => plan.id != id)) }
+// app.stet claims that this is only called once the manager has confirmed it.
+pub fn remove(id: Id) { take_off(id) }
+
+fn take_off(id: Id) { @store.change(plans => plans.retain(plan => plan.id != id)) }
 
 pub fn unused_name() -> Text {
   var number = @plans.size + 1

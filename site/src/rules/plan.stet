@@ -1,5 +1,5 @@
 import json { Json }
-import ./region { Id, Pull, Region }
+import ./region { Engineer, Id, Pull, Region }
 
 // A saved plan has its own copy of the whole region, so later edits never change what it lists.
 pub data Plan { key id: Id, name: Text, saved_at: Moment, region: Region }
@@ -7,6 +7,15 @@ pub Plan is Json
 
 // Sets a region's sliders as they are in the plan. An engineer who has joined since gets no pull.
 pub fn Plan.applied_to(self, region: Region) -> Region {
+  claim result.sites == region.sites and result.weights == @region.weights
+  claim result.engineers.size == region.engineers.size
+  claim every i, engineer in result.engineers {
+    engineer == Engineer { ..region.engineers[i], pull: engineer.pull }
+      and every saved in @region.engineers {
+        saved.id != engineer.id or saved.pull == engineer.pull
+      }
+  }
+
   pulls: List<Pull> = region.engineers.map(engineer => @region.engineer(engineer.id)?.pull else 0)
   region.with_pulls(pulls).with_weights(@region.weights)
 }

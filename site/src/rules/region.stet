@@ -133,6 +133,17 @@ pub fn put_among(edit sites: List<Site>, site: Site) {
 
 // Their customers stay, with nobody as their engineer today.
 pub fn Region.remove_engineer(edit self, id: Id) {
+  claim every engineer in old @engineers { @engineers.has(engineer) == (engineer.id != id) }
+  claim @sites.size == (old @sites).size and @weights == old @weights
+  claim every i, site in old @sites {
+    @sites[i]
+      == if site.relationship?.engineer_id == id {
+        Site { ..site, relationship: none }
+      } else {
+        site
+      }
+  }
+
   position = @engineers.find_where(engineer => engineer.id == id) else return
   _ = @engineers.remove(position)
   @sites = @sites.map(site => if site.is_customer_of(id) {
@@ -143,6 +154,9 @@ pub fn Region.remove_engineer(edit self, id: Id) {
 }
 
 pub fn Region.remove_site(edit self, id: Id) {
+  claim every site in old @sites { @sites.has(site) == (site.id != id) }
+  claim @engineers == old @engineers and @weights == old @weights
+
   position = @sites.find_where(site => site.id == id) else return
   _ = @sites.remove(position)
 }
