@@ -1,4 +1,5 @@
-import ./fixtures { anna, near, random_region, small_region }
+import random
+import ./fixtures { anna, draw_region, near, random_region, small_region }
 import ./handovers { handovers }
 import ./sample { sample_region }
 import ./workload { workloads }
@@ -29,4 +30,30 @@ test "with nothing to trade, the pulls are left alone" {
 test "the check never has to turn the search's answer down" (seed: u64) {
   area = random_region(seed)
   expect highest_load(area.with_pulls(pull_search.even_pulls(area))) <= highest_load(area)
+}
+
+// Each engineer's capacity is just what some hidden pulls would give them, so a highest load of
+// 100% is known to be within reach. The region starts with other pulls.
+fn balanceable_region(seed: Size, engineer_count: Size, site_count: Size) -> Region {
+  var rng = random.new(u64(seed))
+  drawn = draw_region(edit rng, engineer_count, site_count)
+  sites = drawn.sites.map(it => region.Site { ..it, visit_hours: 6 + rng.below(30) })
+  hidden: List<region.Pull> = drawn.pulls().map(_ => rng.below(41) - 20)
+  work = workloads(planned(Region(drawn.engineers, sites).with_pulls(hidden)))
+  engineers = List.filled_by(engineer_count, i => {
+    Engineer { ..drawn.engineers[i], capacity: max(1, work[i].hours()) }
+  })
+
+  Region(engineers, sites)
+}
+
+// The seeds are fixed, since a search has no bound that holds for every region.
+test "where even workloads are possible, it comes close to them, for teams of 2 to 20" {
+  set_time_limit(240s)
+  (engineer_count, site_count) = each((2, 40), (3, 60), (6, 120), (12, 250), (20, 500))
+  areas = List.filled_by(20, seed => balanceable_region(seed, engineer_count, site_count))
+  expect areas.sum(area => highest_load(area)) >= 115 * areas.size
+  highest = areas.map(area => highest_load(balanced(area)))
+  expect highest.sum() <= 105 * areas.size
+  expect highest.all(load => load <= 115)
 }
