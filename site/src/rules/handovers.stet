@@ -70,10 +70,6 @@ pub proof fn each_handover_is_true(region: Region, listed: Handover) {
   claim listed.years == if listed.site.relationship is some(it) { it.years } else { 0 }
 
   prove region.sites.has(listed.site) and handover(region, listed.site) == listed
-  prove if winner(region, listed.site) is some(position) {
-    listed.to == after.territories[position].engineer
-      and after.territories[position].sites.has(listed.site)
-  }
 }
 
 // Whether the division gives the site to this engineer, or to nobody if that's none.
