@@ -57,3 +57,21 @@ test "where even workloads are possible, it comes close to them, for teams of 2 
   expect highest.sum() <= 105 * areas.size
   expect highest.all(load => load <= 115)
 }
+
+// This is the search's own measure, worked out from the real rules.
+fn strain_of(area: Region) -> F64 {
+  workloads(planned(area))
+    .sum(it => F64(it.capacity) * (F64(it.hours()) / F64(it.capacity)).pow(4.0))
+}
+
+test "in a large team, it leaves no pull that a point more or less would improve" {
+  set_time_limit(120s)
+  after = balanced(balanceable_region(each(0..5), 20, 500))
+  reached = strain_of(after)
+  for engineer in after.engineers {
+    for step in [-1, 1] {
+      pull = region.Pull.of(engineer.pull + step) else continue
+      expect strain_of(after.with_pull(engineer.id, pull)) >= reached
+    }
+  }
+}
