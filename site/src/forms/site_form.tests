@@ -87,3 +87,13 @@ test "a removed site comes back with Undo" {
   tab.click("Undo")
   expect tab.is_visible("Border: Anna Adler")
 }
+
+test "a space in place of the years doesn't end the relationship" {
+  tab = open_small()
+  tab.click("Loyal: Anna Adler")
+  tab.click("Edit")
+  tab.type("Years with them", " ")
+  tab.click("Save")
+  tab.reload()
+  expect tab.is_visible("Loyal: Anna Adler")
+}
