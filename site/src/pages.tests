@@ -19,3 +19,8 @@ pub fn rows(tab: BrowserTab, table: Str) -> List<Text> {
   cells = tab.texts(css("{table} tbody td, {table} tbody th"))
   List.filled_by(cells.size / width, row => cells[row * width..(row + 1) * width].join(" | "))
 }
+
+// The region that a reload would show.
+pub fn stored_region(tab: BrowserTab) -> Region? {
+  json.try_decode<Region>(try tab.stored(:local, "region"))
+}
