@@ -28,7 +28,7 @@ pub view EngineerForm(id: Id, engineer: read Engineer?, spot: Spot?, on.close) {
     none
   }
 
-  // The browser doesn't send the form while one of its numbers is missing or out of range.
+  // This is none if a number is missing.
   fn entered() -> Engineer? {
     Engineer {
       id,
@@ -44,7 +44,11 @@ pub view EngineerForm(id: Id, engineer: read Engineer?, spot: Spot?, on.close) {
   fn save() {
     @problem = find_problem()
     if @problem is not none { return }
-    changed = entered() else return
+    changed = entered() else {
+      @problem = parts.missing_number
+      return
+    }
+
     workspace.change(region => region.put_engineer(changed)) catch flaw {
       @problem = flaw.reason
       return

@@ -7,6 +7,9 @@ import ../rules/names { machine_types, tidy_machines }
 import ../rules/region { Machine }
 import ../workspace
 
+// The browser stops a number that's wrong or left out, but lets a space pass for one.
+pub const missing_number = "Fill in every number."
+
 pub view MachinesField(label: Str, edit machines: List<Machine>) {
   var search = ""
   live known = machine_types(workspace.saved)

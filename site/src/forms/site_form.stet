@@ -29,27 +29,31 @@ pub view SiteForm(id: Id, site: read Site?, spot: Spot?, on.close) {
     none
   }
 
-  fn relationship() -> Relationship? {
-    engineer = try workspace.saved.engineer(try @engineer_id)
-    Relationship { engineer_id: engineer.id, years: try @years, is_pinned: @is_pinned }
-  }
-
-  // The browser doesn't send the form while one of its numbers is missing or out of range.
+  // This is none if a number is missing.
   fn entered() -> Site? {
+    relationship: Relationship? = match @engineer_id {
+      some(engineer_id) => Relationship { engineer_id, years: try @years, is_pinned: @is_pinned }
+      none => none
+    }
+
     Site {
       id,
       name: unicode.trim(@name),
       spot: Spot { east: try @east, north: try @north },
       machines: @machines,
       visit_hours: try @hours,
-      relationship: relationship(),
+      relationship,
     }
   }
 
   fn save() {
     @problem = find_problem()
     if @problem is not none { return }
-    changed = entered() else return
+    changed = entered() else {
+      @problem = parts.missing_number
+      return
+    }
+
     workspace.change(region => region.put_site(changed)) catch flaw {
       @problem = flaw.reason
       return
