@@ -1,4 +1,4 @@
-import test_tabs { BrowserTab, css }
+import test_tabs { BrowserTab, css, open_tab }
 import ../pages { open_small }
 
 with test_tabs
@@ -96,4 +96,18 @@ test "a space in place of the years doesn't end the relationship" {
   tab.click("Save")
   tab.reload()
   expect tab.is_visible("Loyal: Anna Adler")
+}
+
+test "a form that was left open doesn't take back a handover that another tab carried out" {
+  set_time_limit(120s)
+  tab = open_small()
+  tab.click("Border: Anna Adler")
+  tab.click("Edit")
+  other = open_tab("/")
+  other.type("Pull of Bernd Busch", "13")
+  other.click("Carry out this plan")
+  other.click("Carry it out")
+  tab.type("Visit hours a year", "77")
+  tab.click("Save")
+  expect other.is_visible("Every customer keeps the engineer they have today.")
 }
