@@ -6,7 +6,7 @@ import ./rules/region { Region }
 
 pub fn open_with(region: Region) -> BrowserTab {
   tab = open_blank_tab()
-  tab.store(:local, "region", json.encode(region))
+  store_region(tab, region)
   tab.visit("/")
   tab
 }
@@ -18,6 +18,11 @@ pub fn rows(tab: BrowserTab, table: Str) -> List<Text> {
   width = tab.count(css("{table} thead th"))
   cells = tab.texts(css("{table} tbody td, {table} tbody th"))
   List.filled_by(cells.size / width, row => cells[row * width..(row + 1) * width].join(" | "))
+}
+
+// An open page takes this for another tab's change.
+pub fn store_region(tab: BrowserTab, region: Region) {
+  tab.store(:local, "region", json.encode(region))
 }
 
 // The region that a reload would show.
