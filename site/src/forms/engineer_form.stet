@@ -10,6 +10,11 @@ import ./parts { Buttons, MachinesField, SpotField }
 
 const usual_capacity = 1500
 
+// The form doesn't show the pull, and saves whichever is the latest.
+fn without_pull(engineer: read Engineer?) -> Engineer? {
+  engineer.map(it => Engineer { ..it, pull: 0 })
+}
+
 // `engineer` is none while one is being added.
 pub view EngineerForm(id: Id, engineer: read Engineer?, spot: Spot?, on.close) {
   var name: Text = engineer?.name else ""
@@ -18,8 +23,10 @@ pub view EngineerForm(id: Id, engineer: read Engineer?, spot: Spot?, on.close) {
   var east: East? = engineer?.home.east else spot?.east
   var north: North? = engineer?.home.north else spot?.north
   var problem: Text? = none
+  var as_opened = without_pull(engineer)
 
   fn find_problem() -> Text? {
+    if without_pull(engineer) != @as_opened { return parts.changed_elsewhere }
     if unicode.trim(@name).is_empty() { return "Give the engineer a name." }
     if engineer_named(workspace.saved, @name) is some(other) and other.id != id {
       return "There's already an engineer called {other.name}."

@@ -10,6 +10,10 @@ import ../workspace
 // The browser stops a number that's wrong or left out, but lets a space pass for one.
 pub const missing_number = "Fill in every number."
 
+// A form saves all its fields, which would erase such a change.
+pub const changed_elsewhere =
+  "Another tab has changed this since you opened it. Cancel, and open it again."
+
 pub view MachinesField(label: Str, edit machines: List<Machine>) {
   var search = ""
   live known = machine_types(workspace.saved)

@@ -18,8 +18,10 @@ pub view SiteForm(id: Id, site: read Site?, spot: Spot?, on.close) {
   var years: Years? = site?.relationship?.years else 0
   var is_pinned = site?.relationship?.is_pinned else false
   var problem: Text? = none
+  var as_opened: Site? = site
 
   fn find_problem() -> Text? {
+    if site != @as_opened { return parts.changed_elsewhere }
     if unicode.trim(@name).is_empty() { return "Give the site a name." }
     if site_named(workspace.saved, @name) is some(other) and other.id != id {
       return "There's already a site called {other.name}."
