@@ -1,5 +1,6 @@
 import test_tabs { css, open_tab, wait }
-import ../pages { open_small }
+import ../pages { open_small, stored_region }
+import ../rules/fixtures { loyal }
 
 with test_tabs
 
@@ -118,4 +119,14 @@ test "two moves of the same slider are two steps to undo" {
   tab.press("right")
   tab.click("Undo")
   expect tab.value("Pull of Bernd Busch") == "1"
+}
+
+test "a yes doesn't carry out a plan that another tab has made since the question" {
+  set_time_limit(120s)
+  tab = open_small()
+  tab.type("Pull of Bernd Busch", "13")
+  tab.click("Carry out this plan")
+  open_tab("/").type("Pull of Bernd Busch", "100")
+  tab.click("Carry it out")
+  expect stored_region(tab)?.site(loyal.id) == loyal
 }
