@@ -1,0 +1,26 @@
+import test_tabs
+import ./pages { open_small, store_region, stored_region }
+import ./rules/fixtures { bernd, near, small_region }
+
+with test_tabs
+
+test "whatever is asked about the region, a yes does nothing once another tab has changed it" {
+  set_time_limit(120s)
+  (clicks, yes): (List<Text>, Text) = each(
+    (["Carry out this plan"], "Carry it out"),
+    (["Files", "Start with an empty grid"], "Replace"),
+    (["Files", "Start with the sample"], "Replace"),
+  )
+  asked_about = small_region().with_pull(bernd.id, 13)
+  var with_new_site = asked_about
+  with_new_site.put_site(region.Site { ..near, id: 99, name: "Neu" })
+  tab = open_small()
+  for theirs in [with_new_site, asked_about.with_weights(Weights { familiarity: 0.0 })] {
+    store_region(tab, asked_about)
+    for target in clicks { tab.click(target) }
+    store_region(tab, theirs)
+    tab.click(yes)
+    expect stored_region(tab) == theirs
+    expect tab.is_visible("Nothing was done, since another tab has made a change meanwhile.")
+  }
+}
