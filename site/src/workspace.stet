@@ -1,6 +1,8 @@
 // The region that's being worked on, which is saved in the browser at every change.
 import storage
 import extra/undo
+import widgets/dialog
+import widgets/toasts
 import ./rules/division
 import ./rules/region { Id, Pull, Region, Weights, nearest_pull }
 import ./rules/sample { sample_region }
@@ -55,6 +57,19 @@ pub fn change<E>(make_change: fn(edit Region) fails E) fails E {
   var next = copy @saved
   make_change(edit next)
   change_to(next)
+}
+
+// Asks before a sweeping change. A yes only counts for the region that it was asked about.
+pub fn confirm(question: Str, detail: Str, accept: Str, is_destructive: Bool = false) -> Bool {
+  asked_about = copy @saved
+  is_yes =
+    await dialog.confirm(question, detail: detail, accept: accept, is_destructive: is_destructive)
+  if is_yes and @saved != asked_about {
+    toasts.show("Nothing was done, since another tab has made a change meanwhile.")
+    return false
+  }
+
+  is_yes
 }
 
 // Ids are random, so that one in a saved plan never comes to mean someone else, as it could after

@@ -52,10 +52,10 @@ action start_over(region: Region) {
 
   is_own_work = workspace.saved != sample_region() and workspace.saved != Region.empty()
   if is_own_work
-      and not await dialog.confirm(
+      and not await workspace.confirm(
         "Replace all sites and engineers?",
-        detail: "Your saved plans are kept.",
-        accept: "Replace",
+        "Your saved plans are kept.",
+        "Replace",
         is_destructive: true,
       ) {
     return

@@ -1,6 +1,5 @@
 // The first screen, where the map and the sliders are side by side.
 import icons { Icon }
-import widgets/dialog
 import widgets/toasts
 import ../map/legend { Legend }
 import ../map/territory_map { TerritoryMap }
@@ -77,7 +76,7 @@ action carry_out() {
   skip if running
 
   detail = "It becomes how things are today. Customers who change hands start again from no years."
-  if await dialog.confirm("Carry out this plan?", detail: detail, accept: "Carry it out") {
+  if await workspace.confirm("Carry out this plan?", detail, "Carry it out") {
     workspace.change_to(carried_out(workspace.saved))
   }
 }
