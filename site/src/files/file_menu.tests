@@ -109,3 +109,12 @@ test "clearing the grid asks first, and then every screen says what to do" {
   tab.click("Engineers")
   expect tab.is_visible("There are no engineers yet. Add one to begin.")
 }
+
+test "an old backup doesn't replace the manager's work without a yes" {
+  earlier = json.encode(small_region().without_sites())
+  tab = open_small()
+  choose(tab, "Import sites or a backup…")
+  drop_in(tab, "last year.json", backup_of(earlier, earlier))
+  tab.reload()
+  expect tab.count(css("#map .site")) == 6
+}
