@@ -1,5 +1,5 @@
 import test_tabs { BrowserTab, css, open_tab }
-import ../pages { open_small }
+import ../pages { open_small, store_region, stored_region }
 import ../rules/fixtures { small_region }
 
 with test_tabs
@@ -117,4 +117,34 @@ test "an old backup doesn't replace the manager's work without a yes" {
   drop_in(tab, "last year.json", backup_of(earlier, earlier))
   tab.reload()
   expect tab.count(css("#map .site")) == 6
+}
+
+// The three ways to replace a region, each of which brings in a different one.
+fn ask_to_replace(tab: BrowserTab, next: Region, file_name: Str) {
+  if next == Region.empty() { return choose(tab, "Start with an empty grid") }
+  if next == sample_region() { return choose(tab, "Start with the sample") }
+  choose(tab, "Import sites or a backup…")
+  drop_in(tab, file_name, backup_of(json.encode(next), json.encode(next)))
+}
+
+test "however the region is replaced, that needs a yes just when it has the manager's own work" {
+  set_time_limit(120s)
+  next = each(Region.empty(), sample_region(), small_region().without_sites())
+  tab = open_tab("/")
+  for i, own_work in [small_region(), sample_region().with_pull(1, 1)] {
+    store_region(tab, own_work)
+    plans = tab.stored(:local, "plans")
+    ask_to_replace(tab, next, "declined{i}.json")
+    tab.press("escape")
+    expect stored_region(tab) == own_work and tab.stored(:local, "plans") == plans
+    ask_to_replace(tab, next, "accepted{i}.json")
+    tab.click("Replace")
+    expect stored_region(tab) == next
+  }
+
+  for i, nothing_to_lose in [Region.empty(), sample_region(), next] {
+    store_region(tab, nothing_to_lose)
+    ask_to_replace(tab, next, "unasked{i}.json")
+    expect stored_region(tab) == next and tab.count(css("dialog")) == 0
+  }
 }
