@@ -46,11 +46,16 @@ fn download_backup() {
   Files.download(File([json.encode(backup)], "territories.json"))
 }
 
-// Undo doesn't outlast a reload, so this asks before it replaces anything that the manager entered.
 action start_over(region: Region) {
   skip if running
 
-  is_own_work = workspace.saved != sample_region() and workspace.saved != Region.empty()
+  _ = await replace_region(region)
+}
+
+// Undo doesn't outlast a reload, so this asks before it replaces anything that the manager entered.
+// Returns false if it didn't get a yes.
+fn replace_region(next: Region) -> Bool {
+  is_own_work = not [sample_region(), Region.empty(), next].has(workspace.saved)
   if is_own_work
       and not await workspace.confirm(
         "Replace all sites and engineers?",
@@ -58,10 +63,11 @@ action start_over(region: Region) {
         "Replace",
         is_destructive: true,
       ) {
-    return
+    return false
   }
 
-  workspace.change_to(region)
+  workspace.change_to(next)
+  true
 }
 
 view ImportDialog(on.close) {
@@ -110,7 +116,7 @@ view ImportDialog(on.close) {
 fn import_file(file: File) -> Text {
   text = await Files.read_text(file)
     else fail Unreadable { reason: "Save the file as “CSV UTF-8”, and try again." }
-  if text.trim().starts_with("\{") { return restore(text) }
+  if text.trim().starts_with("\{") { return await restore(text) }
   merged = spreadsheet.with_sites_from(workspace.saved, text, workspace.new_id())
   added = merged.sites.size - workspace.saved.sites.size
   changed = workspace.saved.sites.count(site => merged.site(site.id) != site)
@@ -120,7 +126,7 @@ fn import_file(file: File) -> Text {
 
 fn restore(text: Str) -> Text {
   backup = read_backup(text)
-  workspace.change_to(backup.region)
+  if not await replace_region(backup.region) { return "Nothing was imported." }
   for plan in backup.plans {
     if not shelf.add(plan) {
       return "Restored the sites and engineers, but there wasn't room for every plan."
