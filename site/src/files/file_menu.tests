@@ -148,3 +148,15 @@ test "however the region is replaced, that needs a yes just when it has the mana
     expect stored_region(tab) == next and tab.count(css("dialog")) == 0
   }
 }
+
+test "a backup's plan isn't dropped for having the id of another" {
+  area = json.encode(sample_region())
+  tab = open_tab("/")
+  for name in ["Spring", "Summer"] {
+    choose(tab, "Import sites or a backup…")
+    drop_in(tab, "{name}.json", backup_of(area, area).replace("Spring", name))
+  }
+
+  tab.click("Plans")
+  expect tab.texts(css(".plan-card strong")) == ["Spring", "Summer"]
+}
