@@ -160,3 +160,28 @@ test "a backup's plan isn't dropped for having the id of another" {
   tab.click("Plans")
   expect tab.texts(css(".plan-card strong")) == ["Spring", "Summer"]
 }
+
+test "restoring keeps every plan that differs in more than its id, once each" {
+  set_time_limit(120s)
+  tab = open_small()
+  tab.click("Save plan")
+  tab.click("Save")
+  choose(tab, "Download a backup")
+  own = copy json.decode<Backup>(tab.downloads()[0].text()).plans[0]
+  var plans = List<Plan>()
+  for name in [own.name, "Summer"] {
+    for saved_at in [own.saved_at, own.saved_at + 1s] {
+      for region in [own.region, own.region.with_pull(1, 1)] {
+        plans.push(Plan { id: own.id, name, saved_at, region })
+      }
+    }
+  }
+
+  for file_name in ["first.json", "again.json"] {
+    choose(tab, "Import sites or a backup…")
+    drop_in(tab, file_name, json.encode(Backup { region: own.region, plans }))
+    kept = json.decode<List<Plan>>(tab.stored(:local, "plans") else "")
+    expect kept.map(it => Plan { ..it, id: own.id }) == plans
+    expect Set.of(kept.map(it => it.id)).size == plans.size
+  }
+}
