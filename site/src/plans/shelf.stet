@@ -2,6 +2,7 @@
 import storage
 import ../rules/plan { Plan }
 import ../rules/region { Id }
+import ../workspace
 
 live store = storage.slot("plans", List<Plan>())
 
@@ -14,8 +15,12 @@ pub live opened: Plan? = @plans.first_where(plan => plan.id == @opened_id) else 
 pub fn open(id: Id) { @opened_id = id }
 
 // Returns false if the browser had no room for it.
-pub fn add(plan: Plan) -> Bool {
-  if @plans.any(it => it.id == plan.id) { return true }
+pub fn add(offered: Plan) -> Bool {
+  if @plans.any(it => it.is_copy_of(offered)) { return true }
+
+  // In a backup that's been edited, two different plans may have one id.
+  is_id_taken = @plans.any(it => it.id == offered.id)
+  plan = Plan { ..offered, id: if is_id_taken { workspace.new_id() } else { offered.id } }
   @store.change(plans => plans.push(plan))
   if @store.has_failed {
     // The slot would go on showing it until the page was closed, as if it had been saved.

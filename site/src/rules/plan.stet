@@ -5,6 +5,11 @@ import ./region { Engineer, Id, Pull, Region }
 pub data Plan { key id: Id, name: Text, saved_at: Moment, region: Region }
 pub Plan is Json
 
+// Whether they're the same in all but their ids.
+pub fn Plan.is_copy_of(self, other: Plan) -> Bool {
+  @name == other.name and @saved_at == other.saved_at and @region == other.region
+}
+
 // Sets a region's sliders as they are in the plan. An engineer who has joined since gets no pull.
 pub fn Plan.applied_to(self, region: Region) -> Region {
   claim result.sites == region.sites and result.weights == @region.weights
