@@ -64,3 +64,12 @@ test "a bad row is refused, with the reason" {
   _ = with_sites_from(area, "{header}\n{rows}", 500) catch e { reason = e.reason }
   expect reason.contains(clue)
 }
+
+test "the years in a file aren't lost to a capital letter, or to a missing engineer's column" {
+  file = each(
+    "customer;east;north;machines;visit_hours;engineer_today;Years\nBorder;85;80;Lathe;300;Anna Adler;26",
+    "customer;east;north;machines;visit_hours;years\nBorder;85;80;Lathe;300;26",
+  )
+  expect with_sites_from(small_region(), file, 500).site(border.id)?.relationship
+    == Relationship { engineer_id: anna.id, years: 26 }
+}
