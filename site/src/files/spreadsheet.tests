@@ -73,3 +73,40 @@ test "the years in a file aren't lost to a capital letter, or to a missing engin
   expect with_sites_from(small_region(), file, 500).site(border.id)?.relationship
     == Relationship { engineer_id: anna.id, years: 26 }
 }
+
+type Spelling = exact | capitals | words
+
+fn spelled(headings: Str, spelling: Spelling) -> Text {
+  match spelling {
+    :exact => headings
+    :capitals => headings.upper_ascii()
+    :words => headings.replace("_", " ").replace(",", " , ")
+  }
+}
+
+test "an import stores each engineer and number of years in it, unless the years are with nobody" (
+  spelling: Spelling,
+  years: Years?,
+) {
+  (customer, has_engineer) = each(("Border", true), ("Mixed", false), ("Neu", false))
+  engineer = each("", "Anna Adler", "Bernd Busch")
+  cells = "{customer},1,1,Lathe,6,{engineer},{years.map(it => "{it}") else ""}"
+  file = "{spelled(header, spelling)}\n{cells}"
+  if engineer == "" and not has_engineer and (years else 0) > 0 {
+    expect with_sites_from(small_region(), file, 500) fails Unreadable { .. }
+    return
+  }
+
+  area = with_sites_from(small_region(), file, 500)
+  site = site_named(area, customer) else panic("it was in the file")
+  expect engineer == "" or current_engineer(area, site)?.name == engineer
+  expect years is none or (site.relationship?.years else 0) == years
+}
+
+test "a spreadsheet's blank rows, line endings and other columns make no difference" {
+  ending = each("\n", "\r\n", "\r")
+  file =
+    ["\u{feff}{header},note,note,Note,", "Neu,1,1,Lathe,6,,,a,b,c,", ",,,,,,,,,,", ""].join(ending)
+  expect with_sites_from(Region(), file, 500)
+    == with_sites_from(Region(), "{header}\nNeu,1,1,Lathe,6,,", 500)
+}
