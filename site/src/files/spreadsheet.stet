@@ -91,12 +91,26 @@ fn read_lines(text: Str) -> List<SiteLine> {
     unescape_formulas: true,
   }
 
-  lines = csv.decode<SiteLine>(text, csv.guess_separator(text), options) catch e {
+  guessed = csv.guess_separator(text)
+  lines = csv.decode<SiteLine>(with_plain_headings(text, guessed), guessed, options) catch e {
     fail Unreadable { reason: "{e}" }
   }
 
   if lines.is_empty() { fail Unreadable { reason: "The file has no sites." } }
   lines
+}
+
+// Some columns may be left out, so "Engineer today" would otherwise be skipped without a word.
+fn with_plain_headings(text: Str, between_cells: csv.Separator) -> Text {
+  repaired = csv.repair(text, between_cells)
+  var reader = csv.reader(repaired, between_cells)
+  if not reader.next() { return repaired }
+  var changes = List<csv.Change>()
+  for column, heading in reader.row {
+    changes.push(:set(reader.row_number, column, unicode.name_key(heading).replace(" ", "_")))
+  }
+
+  csv.with_changes(repaired, csv.Writer.for_programs(between_cells), changes)
 }
 
 fn SiteLine.to_site(self, region: Region, types: [Machine], new_id: Id) -> Site {
@@ -117,7 +131,14 @@ fn SiteLine.to_site(self, region: Region, types: [Machine], new_id: Id) -> Site 
 
 // What the file leaves blank stays as it was, and so does a pin, unless the engineer has changed.
 fn SiteLine.relationship(self, region: Region, known: Relationship?) -> Relationship? {
-  name = @engineer_today else return known
+  name = @engineer_today else {
+    if known is none and (@years else 0) > 0 {
+      fail Unreadable { reason: "{@customer} has years, but no engineer_today." }
+    }
+
+    return known.map(kept => Relationship { ..kept, years: @years else kept.years })
+  }
+
   engineer = engineer_named(region, name)
     else fail Unreadable { reason: "There's no engineer called {name}. Add them first." }
   if known is some(kept) and kept.engineer_id == engineer.id {
