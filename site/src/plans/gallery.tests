@@ -76,3 +76,12 @@ test "a plan that there's no room for isn't called saved, and can be tried again
   tab.click("View")
   expect tab.texts(css(".plan-card strong")) == ["Plan 1"]
 }
+
+test "the dialog says so when there's no room for another plan" {
+  tab = open_small()
+  save_plan(tab, "Spring", "13")
+  tab.click("Save plan")
+  tab.set_storage_full(true)
+  tab.click("Save")
+  expect tab.has_text(css("dialog"), "couldn't be saved")
+}
