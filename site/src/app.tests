@@ -68,3 +68,21 @@ test "a flawed backup that the first version took in costs neither the region no
     expect tab.texts(css(".uncovered strong")) == ["Near (2)"]
   }
 }
+
+test "whatever there's no room for, the page says that it wasn't saved" {
+  set_time_limit(120s)
+  clicks: List<Text> = each(
+    ["Balance"],
+    ["Carry out this plan", "Carry it out"],
+    ["About Anna Adler", "Edit", "Remove"],
+    ["Save plan", "Save"],
+  )
+  tab = open_small()
+  tab.type("Pull of Bernd Busch", "31")
+  tab.click("Save plan")
+  tab.click("Save")
+  expect not tab.screen().contains("couldn't be saved")
+  tab.set_storage_full(true)
+  for target in clicks { tab.click(target) }
+  expect tab.screen().contains("couldn't be saved")
+}
