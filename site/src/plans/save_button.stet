@@ -20,11 +20,13 @@ pub view SaveButton() {
 
 view NameForm(on.close) {
   var typed = ""
+  var has_failed = false
 
   fn save() {
     name = if unicode.trim(@typed).is_empty() { shelf.unused_name() } else { unicode.trim(@typed) }
     plan = Plan { id: workspace.new_id(), name, saved_at: Clock.now(), region: workspace.saved }
-    if not shelf.add(plan) { return }
+    @has_failed = not shelf.add(plan)
+    if @has_failed { return }
     announce(plan)
     on.close()
   }
@@ -34,6 +36,11 @@ view NameForm(on.close) {
     <label>
       "Name" <input autofocus maxlength="60" placeholder={shelf.unused_name()} value={edit @typed}/>
     </label>
+    if @has_failed {
+      <p class="alert danger" role="alert">
+        "The plan couldn't be saved. To make room, download a backup and delete some older plans."
+      </p>
+    }
     <footer>
       <button type="button" on.click={on.close()}>"Cancel"</button>
       <button class="primary">"Save"</button>
