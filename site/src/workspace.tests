@@ -24,3 +24,15 @@ test "whatever is asked about the region, a yes does nothing once another tab ha
     expect tab.is_visible("Nothing was done, since another tab has made a change meanwhile.")
   }
 }
+
+test "a tab that once had no room doesn't erase what another has saved since" {
+  tab = open_small()
+  tab.set_storage_full(true)
+  tab.type("Pull of Bernd Busch", "13")
+  tab.set_storage_full(false)
+  theirs = small_region().with_site_at(near.id, bernd.home)
+  store_region(tab, theirs)
+  tab.type("Pull of Bernd Busch", "14")
+  expect stored_region(tab) == theirs
+  expect tab.screen().contains("couldn't be saved")
+}
