@@ -126,5 +126,7 @@ pub fn step_forward() {
 
 fn save(next: Region) {
   settle()
-  @store.set(next)
+
+  // A slot whose save has failed stops following other tabs, so `set` could erase their work.
+  @store.change(stored => stored = next)
 }
