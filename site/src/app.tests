@@ -86,3 +86,13 @@ test "whatever there's no room for, the page says that it wasn't saved" {
   for target in clicks { tab.click(target) }
   expect tab.screen().contains("couldn't be saved")
 }
+
+// A test can't kill its browser, so this looks in the one area that outlasts that.
+test "the region and the plans are saved where a crash can't take them" {
+  tab = open_small()
+  tab.type("Pull of Bernd Busch", "13")
+  tab.click("Save plan")
+  tab.click("Save")
+  expect tab.stored_keys(:unsent) == ["plans", "region"]
+  expect tab.stored_keys(:local).is_empty()
+}
