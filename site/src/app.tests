@@ -20,7 +20,7 @@ test "the help explains the driving, and lists the keys" {
 test "damaged saved data is reported, and isn't quietly replaced by the sample" {
   tab = open_tab("/")
   expect not tab.is_visible(css(".unreadable"))
-  tab.store(:local, each("region", "plans"), "[broken")
+  tab.store(each(:local, :unsent), each("region", "plans"), "[broken")
   tab.reload()
   expect tab.is_visible(css(".unreadable"))
 }

@@ -4,9 +4,10 @@ import test_tabs { BrowserTab, css, open_blank_tab }
 import ./rules/fixtures { small_region }
 import ./rules/region { Region }
 
+// A blank tab can't reach :unsent, so this leaves the region for the page to move there.
 pub fn open_with(region: Region) -> BrowserTab {
   tab = open_blank_tab()
-  store_region(tab, region)
+  tab.store(:local, "region", json.encode(region))
   tab.visit("/")
   tab
 }
@@ -22,10 +23,10 @@ pub fn rows(tab: BrowserTab, table: Str) -> List<Text> {
 
 // An open page takes this for another tab's change.
 pub fn store_region(tab: BrowserTab, region: Region) {
-  tab.store(:local, "region", json.encode(region))
+  tab.store(:unsent, "region", json.encode(region))
 }
 
 // The region that a reload would show.
 pub fn stored_region(tab: BrowserTab) -> Region? {
-  json.try_decode<Region>(try tab.stored(:local, "region"))
+  json.try_decode<Region>(try tab.stored(:unsent, "region"))
 }

@@ -3,6 +3,7 @@ import storage
 import extra/undo
 import widgets/dialog
 import widgets/toasts
+import ./lasting
 import ./rules/division
 import ./rules/region { Id, Pull, Region, Weights, nearest_pull }
 import ./rules/sample { sample_region }
@@ -16,8 +17,11 @@ var history = undo.History<Region>.new(max_steps: 200)
 // One drag of a slider makes many changes, and they're undone together.
 var held_slider: Slider? = none
 
+var area = lasting.area_for("region")
+
 // After another tab has saved, an Undo here would erase its work.
-live store = storage.slot("region", sample_region(), on.outside_change: forget_history())
+live store =
+  storage.slot("region", sample_region(), area: @area, on.outside_change: forget_history())
 
 // What's shown in place of the saved region while something is moving.
 var preview: Region? = none

@@ -69,7 +69,7 @@ test "an edited backup that breaks a rule is refused whole, with the reason" {
     expect tab.texts(css("dialog .alert")) == ["Nothing was imported. In “Spring”: {reason}"]
   }
 
-  expect tab.stored(:local, "region") is none and tab.stored(:local, "plans") is none
+  expect tab.stored(:unsent, "region") is none and tab.stored(:unsent, "plans") is none
 }
 
 test "a backup with lathe beside Lathe leaves no site uncovered by it" {
@@ -133,10 +133,10 @@ test "however the region is replaced, that needs a yes just when it has the mana
   tab = open_tab("/")
   for i, own_work in [small_region(), sample_region().with_pull(1, 1)] {
     store_region(tab, own_work)
-    plans = tab.stored(:local, "plans")
+    plans = tab.stored(:unsent, "plans")
     ask_to_replace(tab, next, "declined{i}.json")
     tab.press("escape")
-    expect stored_region(tab) == own_work and tab.stored(:local, "plans") == plans
+    expect stored_region(tab) == own_work and tab.stored(:unsent, "plans") == plans
     ask_to_replace(tab, next, "accepted{i}.json")
     tab.click("Replace")
     expect stored_region(tab) == next
@@ -180,7 +180,7 @@ test "restoring keeps every plan that differs in more than its id, once each" {
   for file_name in ["first.json", "again.json"] {
     choose(tab, "Import sites or a backup…")
     drop_in(tab, file_name, json.encode(Backup { region: own.region, plans }))
-    kept = json.decode<List<Plan>>(tab.stored(:local, "plans") else "")
+    kept = json.decode<List<Plan>>(tab.stored(:unsent, "plans") else "")
     expect kept.map(it => Plan { ..it, id: own.id }) == plans
     expect Set.of(kept.map(it => it.id)).size == plans.size
   }

@@ -1,10 +1,12 @@
 // The plans that have been saved in this browser, from the oldest to the newest.
 import storage
+import ../lasting
 import ../rules/plan { Plan }
 import ../rules/region { Id }
 import ../workspace
 
-live store = storage.slot("plans", List<Plan>())
+var area = lasting.area_for("plans")
+live store = storage.slot("plans", List<Plan>(), area: @area)
 
 var opened_id: Id? = none
 
