@@ -75,3 +75,7 @@ test "in a large team, it leaves no pull that a point more or less would improve
     }
   }
 }
+
+test "it doesn't overload one of two engineers who have room for all the work" {
+  expect highest_load(balanced(balanceable_region(1, 2, 40))) == 100
+}
