@@ -54,8 +54,17 @@ test "where even workloads are possible, it comes close to them, for teams of 2 
   areas = List.filled_by(20, seed => balanceable_region(seed, engineer_count, site_count))
   expect areas.sum(area => highest_load(area)) >= 115 * areas.size
   highest = areas.map(area => highest_load(balanced(area)))
-  expect highest.sum() <= 105 * areas.size
-  expect highest.all(load => load <= 115)
+  expect highest.sum() <= 101 * areas.size
+  expect highest.all(load => load <= 105)
+}
+
+test "in a team of up to six, it overloads nobody when nobody has to be" {
+  set_time_limit(240s)
+  engineer_count = each(2..=6)
+  for seed in 0..40 {
+    expect highest_load(balanced(balanceable_region(seed, engineer_count, 20 * engineer_count)))
+      <= 100
+  }
 }
 
 // This is the search's own measure, worked out from the real rules.
