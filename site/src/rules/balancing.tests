@@ -68,19 +68,25 @@ test "in a team of up to six, it overloads nobody when nobody has to be" {
 }
 
 // This is the search's own measure, worked out from the real rules.
-fn strain_of(area: Region) -> F64 {
-  workloads(planned(area))
-    .sum(it => F64(it.capacity) * (F64(it.hours()) / F64(it.capacity)).pow(4.0))
+fn overload_and_strain(area: Region) -> (F64, F64) {
+  var overload = 0.0, strain = 0.0
+  for work in workloads(planned(area)) {
+    load = F64(work.hours()) / F64(work.capacity)
+    overload += max(0.0, load - 1.0).pow(2.0)
+    strain += F64(work.capacity) * load.pow(4.0)
+  }
+
+  (overload, strain)
 }
 
 test "in a large team, it leaves no pull that a point more or less would improve" {
   set_time_limit(120s)
   after = balanced(balanceable_region(each(0..5), 20, 500))
-  reached = strain_of(after)
+  reached = overload_and_strain(after)
   for engineer in after.engineers {
     for step in [-1, 1] {
       pull = region.Pull.of(engineer.pull + step) else continue
-      expect strain_of(after.with_pull(engineer.id, pull)) >= reached
+      expect overload_and_strain(after.with_pull(engineer.id, pull)) >= reached
     }
   }
 }

@@ -14,20 +14,28 @@ data Offer { engineer: Size, tenths: Int, hours: Int }
 // `ceiling` is the highest load before the search, which it mustn't exceed.
 data Market { offers_by_site: List<List<Offer>>, capacities: List<Int>, ceiling: Int = 0 }
 
-data Trial { pulls: List<Pull>, is_over_ceiling: Bool, strain: F64 }
+// `overload` adds up the squares of how far each load is over 100%.
+data Trial { pulls: List<Pull>, is_over_ceiling: Bool, overload: F64, strain: F64 }
 
-// Returns the region's own pulls unless it finds some with less strain.
+// Strain alone would overload one engineer to spare another some driving. But a search that never
+// passes through an overload can end with uneven loads, so it takes both aims.
+type Aim = less_strain | less_overload
+
+// Returns the region's own pulls unless it finds some with less overload, or else less strain.
 pub fn even_pulls(region: Region) -> List<Pull> {
   market = Market(region)
   start = market.trial(region.pulls())
-  (from_here, from_scratch) = (market.refine(start), market.refine(market.nudge_all()))
-  best = if from_scratch.beats(from_here) { from_scratch } else { from_here }
-  if best.strain < start.strain { best.pulls } else { start.pulls }
+  from_here = market.refine(market.refine(start, :less_strain), :less_overload)
+  from_scratch = market.refine(market.nudge_all(), :less_overload)
+  best = if from_scratch.beats(from_here, :less_overload) { from_scratch } else { from_here }
+  is_better = (best.overload, best.strain) < (start.overload, start.strain)
+  if is_better { best.pulls } else { start.pulls }
 }
 
 // Of two trials that share out the work equally well, the one with gentler pulls is better.
-fn Trial.beats(self, other: Trial) -> Bool {
+fn Trial.beats(self, other: Trial, aim: Aim) -> Bool {
   if @is_over_ceiling != other.is_over_ceiling { return other.is_over_ceiling }
+  if aim == :less_overload and @overload != other.overload { return @overload < other.overload }
   if @strain != other.strain { return @strain < other.strain }
   @pulls.sum(pull => pull.abs()) < other.pulls.sum(pull => pull.abs())
 }
@@ -80,13 +88,14 @@ fn Market.highest_load(self, hours: [Int]) -> Int {
 // their spread, it can't be lowered by sending someone on needlessly long drives.
 fn Market.trial(self, take pulls: List<Pull>) -> Trial {
   hours = @hours(pulls)
-  var strain = 0.0
+  var overload = 0.0, strain = 0.0
   for i, capacity in @capacities {
     load = F64(hours[i]) / F64(capacity)
+    if load > 1.0 { overload += (load - 1.0) * (load - 1.0) }
     strain += F64(capacity) * load * load * load * load
   }
 
-  Trial { pulls, is_over_ceiling: @highest_load(hours) > @ceiling, strain }
+  Trial { pulls, is_over_ceiling: @highest_load(hours) > @ceiling, overload, strain }
 }
 
 // Moves every pull at once toward the average load, by less each round, and returns the best that
@@ -103,29 +112,29 @@ fn Market.nudge_all(self) -> Trial {
     }
 
     trial = @trial(levels.map(nearest_pull))
-    if trial.beats(best) { best = trial }
+    if trial.beats(best, :less_overload) { best = trial }
   }
 
   best
 }
 
 // Changes one pull at a time, until no such change helps.
-fn Market.refine(self, take start: Trial) -> Trial {
+fn Market.refine(self, take start: Trial, aim: Aim) -> Trial {
   var best = start
   loop {
     before = copy best.pulls
-    for engineer in 0..@capacities.size { @refine_one(edit best, engineer) }
+    for engineer in 0..@capacities.size { @refine_one(edit best, engineer, aim) }
     if best.pulls == before { return best }
   }
 }
 
-fn Market.refine_one(self, edit best: Trial, engineer: Size) {
+fn Market.refine_one(self, edit best: Trial, engineer: Size, aim: Aim) {
   for size in step_sizes {
     for step in [size, -size] {
       var pulls = copy best.pulls
       pulls[engineer] = Pull.of(pulls[engineer] + step) else continue
       trial = @trial(pulls)
-      if trial.beats(best) { best = trial }
+      if trial.beats(best, aim) { best = trial }
     }
   }
 }
