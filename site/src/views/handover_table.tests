@@ -1,7 +1,7 @@
 import test_tabs { css }
 import ../pages { open_small, open_with, rows }
-import ../rules/fixtures { anna, small_region }
-import ../rules/region { Engineer }
+import ../rules/fixtures { anna, bernd, border, small_region }
+import ../rules/region { Engineer, Site }
 
 with test_tabs
 
@@ -24,4 +24,10 @@ test "a customer whose engineer lacks the training is flagged, and listed as a l
     "Optics is uncovered (20 h a year). It needs someone who is trained on Lathe + Laser.",
     "Mixed is uncovered (70 h a year). It needs someone who is trained on Laser + Press.",
   ]
+}
+
+test "a customer's name isn't cut short" {
+  var area = small_region().with_pull(bernd.id, 13)
+  area.put_site(Site { ..border, name: "Albrecht Drehteile GmbH, Werk Ulm" })
+  expect not open_with(area).overflows_horizontally(css(".handovers tbody :is(td, th)"))
 }
