@@ -1,5 +1,7 @@
 import test_tabs { css, open_tab, role }
-import ./pages { open_small, rows }
+import ./pages { open_small, open_with, rows }
+import ./rules/fixtures { anna, bernd, border }
+import ./rules/region { Engineer, Region, Site }
 
 with test_tabs
 
@@ -95,4 +97,23 @@ test "the region and the plans are saved where a crash can't take them" {
   tab.click("Save")
   expect tab.stored_keys(:unsent) == ["plans", "region"]
   expect tab.stored_keys(:local).is_empty()
+}
+
+test "no table cuts a name or a machine type short, on any screen" {
+  set_time_limit(120s)
+  machines: List<Text> = ["Fünfachs-Bearbeitungszentrum", "Drahterodiermaschine", "Abkantpresse"]
+  team = [anna, bernd].map(it => {
+    Engineer { ..it, name: "Dr. {it.name}-Lüdenscheidt zu Hohenlohe", training: machines }
+  })
+
+  name = "Schwäbische Präzisionswerkzeugmaschinenfabrik GmbH, Werk Ulm"
+  tab = open_with(Region(team, [Site { ..border, name, machines }]).with_pull(bernd.id, 13))
+  tab.resize(each(1280, 800, 390), 800)
+  tab.click("Save plan")
+  tab.click("Save")
+  cells = css("tbody :is(td, th)")
+  for screen in Screen.all {
+    tab.click(role(:tab, screen.title))
+    expect tab.count(cells) > 0 and not tab.overflows_horizontally(cells)
+  }
 }
