@@ -40,3 +40,6 @@
   gap: 1rem;
   align-items: end;
 }
+
+/* Two names may differ only in their last word, and one German word can be wider than a column. */
+table .wrap { white-space: normal; overflow-wrap: anywhere; }

@@ -12,13 +12,18 @@ const window_height = 800.0
 const a4_width = 718
 const a4_height = 1047
 
+// Some names wrap, so that the rows differ in height.
+fn customer(number: Size) -> Text {
+  "Customer {number}{" with a longer name".repeat(number % 3)}"
+}
+
 // Bernd draws in every site. The rest of the team have no training, and only lengthen their table.
 fn open_long_plan(site_count: Size, team_size: Size = 2) -> BrowserTab {
   trainees = List.filled_by(team_size - 2, i => {
     Engineer { ..anna, id: 100 + i, name: "Trainee {i}", training: [] }
   })
 
-  sites = List.filled_by(site_count, i => Site { ..border, id: i, name: "Customer {i}" })
+  sites = List.filled_by(site_count, i => Site { ..border, id: i, name: customer(i) })
   tab = open_with(Region([anna, Engineer { ..bernd, pull: 13 }] + trainees, sites))
   tab.click("Save plan")
   tab.click("Save")
@@ -27,7 +32,7 @@ fn open_long_plan(site_count: Size, team_size: Size = 2) -> BrowserTab {
 }
 
 fn expected_rows(site_count: Size) -> List<Text> {
-  List.filled_by(site_count, i => "Customer {i} | Anna Adler | Bernd Busch | 1 | 300 h | +17 h")
+  List.filled_by(site_count, i => "{customer(i)} | Anna Adler | Bernd Busch | 1 | 300 h | +17 h")
 }
 
 // A box that's smaller than its table scrolls on a screen, but cuts the table off on paper.
@@ -75,5 +80,5 @@ test "a long plan's CSV file has every handover" {
   tab = open_long_plan(400)
   tab.click("Handovers as CSV")
   expect tab.downloads()[0].text().lines()[1..].map(line => "{line}")
-    == List.filled_by(400, i => "Customer {i};Anna Adler;Bernd Busch;1;300;17")
+    == List.filled_by(400, i => "{customer(i)};Anna Adler;Bernd Busch;1;300;17")
 }

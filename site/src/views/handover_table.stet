@@ -31,12 +31,12 @@ fn HandoverRow.of(handover: Handover) -> HandoverRow {
 }
 
 const columns = [
-  column("customer", "Customer"),
-  column("from.name", "From"),
-  column("to.name", "To"),
-  column("years", "Years together"),
-  column("visit_hours", "Visits"),
-  column("extra_driving", "Extra driving"),
+  column("customer", "Customer", cell_class: "wrap"),
+  column("from.name", "From", cell_class: "wrap"),
+  column("to.name", "To", cell_class: "wrap"),
+  column("years", "Years together", width: 140),
+  column("visit_hours", "Visits", width: 90),
+  column("extra_driving", "Extra driving", width: 130),
 ]
 
 pub view HandoverTable(region: Region) {

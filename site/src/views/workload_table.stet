@@ -37,8 +37,8 @@ fn rows_of(region: Region) -> List<WorkloadRow> {
 }
 
 const columns = [
-  column("engineer.name", "Engineer", width: 170),
-  column("training", "Trained on", width: 210),
+  column("engineer.name", "Engineer", width: 170, cell_class: "wrap"),
+  column("training", "Trained on", width: 210, cell_class: "wrap"),
   column("pull", "Pull", width: 75),
   column("work.site_count", "Sites", width: 85),
   column("work.visit_hours", "Visits", width: 90),
