@@ -96,3 +96,15 @@ test "a site that another tab removes in mid-drag doesn't stick to the pointer w
   tab.point_at(css("#map"), 20.0, 20.0)
   expect place_of(tab, "Border") == "translate(85 80)"
 }
+
+test "holding an arrow key doesn't put a removal beyond the reach of Undo" {
+  set_time_limit(240s)
+  tab = open_small()
+  for target in ["Loyal: Anna Adler", "Edit", "Remove"] { tab.click(target) }
+  tab.focus("Home of Anna Adler")
+  tab.key_down("right")
+  for _ in 0..200 { tab.key_repeat("right") }
+  tab.key_up("right")
+  while tab.is_enabled("Undo") { tab.press("ctrl+z") }
+  expect tab.is_visible("Loyal: Anna Adler")
+}
