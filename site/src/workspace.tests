@@ -36,3 +36,31 @@ test "a tab that once had no room doesn't erase what another has saved since" {
   expect stored_region(tab) == theirs
   expect tab.screen().contains("couldn't be saved")
 }
+
+test "whatever an arrow key moves, each time that it's held is one step to undo" {
+  set_time_limit(120s)
+  target = each(
+    "Pull of Bernd Busch",
+    "Weight of distance",
+    "Weight of familiarity",
+    "Near: Anna Adler",
+    "Home of Anna Adler",
+  )
+  tab = open_small()
+  var before = List<Region?>()
+  for _ in 0..2 {
+    before.push(stored_region(tab))
+    tab.focus(target)
+    tab.key_down("right")
+    for _ in 0..3 { tab.key_repeat("right") }
+    tab.key_up("right")
+    expect not before.has(stored_region(tab))
+  }
+
+  for earlier in reverse before {
+    tab.click("Undo")
+    expect stored_region(tab) == earlier
+  }
+
+  expect tab.is_disabled("Undo")
+}
