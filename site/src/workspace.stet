@@ -10,12 +10,12 @@ import ./rules/sample { sample_region }
 
 const glide_milliseconds = 900.0
 
-type Slider = pull(Id) | weights
+type Gesture = pull(Id) | weights | nudge
 
 var history = undo.History<Region>.new(max_steps: 200)
 
-// One drag of a slider makes many changes, and they're undone together.
-var held_slider: Slider? = none
+// One drag of a slider, or one held key, makes many changes, and they're undone together.
+var gesture: Gesture? = none
 
 var area = lasting.area_for("region")
 
@@ -42,7 +42,7 @@ fn forget_history() {
 // Ends whatever is in motion, so that the saved region is what's shown.
 pub fn settle() {
   glide.stop()
-  (@preview, @held_slider) = (none, none)
+  (@preview, @gesture) = (none, none)
 }
 
 pub fn show_preview(shown: Region) {
@@ -106,17 +106,19 @@ fn pulls_between(start: [Pull], end: [Pull], share: F64) -> List<Pull> {
   List.filled_by(start.size, i => nearest_pull(F64(start[i]) + share * F64(end[i] - start[i])))
 }
 
-pub fn set_pull(id: Id, pull: Pull) { slide(:pull(id), @saved.with_pull(id, pull)) }
+pub fn set_pull(id: Id, pull: Pull) { change_during(:pull(id), @saved.with_pull(id, pull)) }
 
-pub fn set_weights(weights: Weights) { slide(:weights, @saved.with_weights(weights)) }
+pub fn set_weights(weights: Weights) { change_during(:weights, @saved.with_weights(weights)) }
 
-fn slide(slider: Slider, next: Region) {
-  if @held_slider != slider { @history.record(@saved) }
+pub fn nudge_to(next: Region) { change_during(:nudge, next) }
+
+fn change_during(ongoing: Gesture, next: Region) {
+  if @gesture != ongoing { @history.record(@saved) }
   save(next)
-  @held_slider = slider
+  @gesture = ongoing
 }
 
-pub fn release_slider() { @held_slider = none }
+pub fn end_gesture() { @gesture = none }
 
 pub fn step_back() {
   var restored = copy @saved

@@ -55,10 +55,11 @@ pub fn nudge(subject: Subject, key: KeyEvent) {
 
   key.prevent_default()
   key.stop_propagation()
+  if not key.repeat { workspace.end_gesture() }
   spot = spot_of(subject) else return
   east = East.of(spot.east + across) else return
   north = North.of(spot.north + up) else return
-  workspace.change_to(moved(subject, Spot { east, north }))
+  workspace.nudge_to(moved(subject, Spot { east, north }))
 }
 
 fn spot_of(subject: Subject) -> Spot? {

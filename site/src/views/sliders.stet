@@ -91,11 +91,22 @@ pub view WeightSliders() {
 }
 
 // A slider that's let go where it began sends no change, so this listens for the pointer too.
+// A key that's held sends one at every repeat.
 view Slider(label: Str, reading: Str, children: view()) {
+  var is_key_down = false
+
+  fn let_go() {
+    @is_key_down = false
+    workspace.end_gesture()
+  }
+
   <div
     class="slider"
-    on.change={workspace.release_slider()}
-    on.pointerup={workspace.release_slider()}
+    on.keydown={@is_key_down = true}
+    on.change={if not @is_key_down { let_go() }}
+    on.keyup={let_go()}
+    on.pointerup={let_go()}
+    on.focusout={let_go()}
   >
     <span>{label}</span>
     children()
