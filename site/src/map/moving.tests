@@ -108,3 +108,9 @@ test "holding an arrow key doesn't put a removal beyond the reach of Undo" {
   while tab.is_enabled("Undo") { tab.press("ctrl+z") }
   expect tab.is_visible("Loyal: Anna Adler")
 }
+
+test "the browser's own arrow shortcuts, such as Alt+Right for Forward, move nothing" {
+  tab = open_small()
+  tab.press_in("Border: Anna Adler", "{each("alt", "meta", "ctrl")}+right")
+  expect place_of(tab, "Border") == "translate(85 80)"
+}
