@@ -45,6 +45,7 @@ pub fn cancel() {
 }
 
 pub fn nudge(subject: Subject, key: KeyEvent) {
+  if key.alt or key.ctrl or key.meta { return }
   (across, up) = match key.key {
     "ArrowLeft" => (-1, 0)
     "ArrowRight" => (1, 0)
