@@ -22,7 +22,10 @@ import ./workspace
 
 // A saved plan is deleted, or the customers' history rewritten by a plan, only after a yes.
 claim before shelf.remove(_) { dialog.confirm returned true }
-claim before carried_out(_) { dialog.confirm returned true }
+
+claim before carried_out(_) {
+  dialog.confirm returned true and workspace.confirm returned true
+}
 
 type Step = undo | redo | cancel
 

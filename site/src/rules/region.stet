@@ -83,6 +83,20 @@ pub fn Region.new(engineers: [Engineer] = [], sites: [Site] = []) -> Region {
 
 // Evens out the spelling of machine types, and fails if any Flaw is left.
 pub fn Region.from_draft(entered: Draft) -> Region {
+  // Nothing but the lists of machines is changed or left out.
+  claim if succeeds {
+    result.weights == entered.weights
+      and result.engineers.size == entered.engineers.size
+      and result.sites.size == entered.sites.size
+  }
+
+  claim fails or every i, it in result.engineers {
+    it == Engineer { ..entered.engineers[i], training: it.training }
+  }
+
+  claim fails
+    or every i, it in result.sites { it == Site { ..entered.sites[i], machines: it.machines } }
+
   Draft { engineers, sites, weights } = entered.tidied()
   inspect(engineers, sites)
   Region { engineers, sites, weights }
@@ -99,6 +113,7 @@ pub fn Region.put_engineer(edit self, entered: Engineer) {
   claim if fails { identical(self, old self) }
   claim @sites == old @sites and @weights == old @weights
   claim every i, other in old @engineers { other.id == entered.id or @engineers[i] == other }
+  claim fails or any it in @engineers { it == Engineer { ..entered, training: it.training } }
 
   engineer = Engineer { ..entered, training: tidy_machines(entered.training, machine_types(self)) }
   var engineers = @engineers
@@ -116,6 +131,7 @@ pub fn Region.put_site(edit self, entered: Site) {
   claim if fails { identical(self, old self) }
   claim @engineers == old @engineers and @weights == old @weights
   claim every i, other in old @sites { other.id == entered.id or @sites[i] == other }
+  claim fails or any it in @sites { it == Site { ..entered, machines: it.machines } }
 
   site = Site { ..entered, machines: tidy_machines(entered.machines, machine_types(self)) }
   var sites = @sites
