@@ -14,7 +14,7 @@ It's written in Stet, whose pages are experimental. It has only been tried in Ch
 ## Using it
 
 It opens on a made-up region. The Files menu starts an empty grid, imports and exports sites as CSV,
-and downloads a backup.
+and downloads or restores a backup. It asks before it replaces sites and engineers that you entered.
 
 - **Drag a pull,** or press **Balance** to have them all set. Two more sliders say how much distance and familiarity count.
 - **Click a site** to see why it goes where it does. **Click an engineer** to see which customers would join or leave next, and at what pull.
@@ -23,7 +23,13 @@ and downloads a backup.
 - **Save plan** keeps a snapshot. Under Plans, each one lists its driving hours, its workloads and every customer who would change hands, ready to print.
 - **Carry out this plan** makes it today's state, which later plans are compared with.
 
-Undo takes back changes to the region until the page is reloaded or another tab changes it.
+Undo takes back the last 200 changes to the region, until the page is reloaded or another tab changes it.
+A drag or a held key is one change. A form isn't saved if another tab has changed its site or engineer
+meanwhile, and a yes to a question about the region lapses in the same way.
+
+The browser has room for about 50 plans of 500 sites, and the page says when something couldn't be saved.
+Once there's room, the region is saved with its next change, unless another tab has changed it meanwhile.
+That tab's work then stands.
 
 ## Open questions
 
@@ -33,7 +39,15 @@ The brief is silent on these, so they're decided as follows.
 - *Is any drive too long, or any workload too high?* No. A site goes to a trained engineer however far away or busy they are, and an overload is shown in red.
 - *How is driving counted?* Each visit is a day trip from home, with up to 6 hours on site, in a straight line at 60 km/h. There are no tours of several sites. The grid is 240 by 160 km.
 - *What if a backup was edited by hand?* Its machine types are tidied as a form's are, so "lathe" becomes "Lathe" if that came first. If its region or any of its plans has a blank or repeated name, a repeated id, a site with no machines, or a site whose engineer doesn't exist, the whole file is refused with the reason.
-- *What if the browser already holds such a region?* The page's first version let them in, so they're mended as they're read, with no notice. A repeated name becomes "Name (2)" and a blank one "Unnamed (1)", a missing engineer becomes nobody, and a site with no machines gets the type "Unknown", which flags it as uncovered.
+- *What if the browser already holds such a region?* The page's first version let them in, so they're mended as they're read, with no notice. A repeated name becomes "Name (2)" and a blank one "Unnamed (1)", a missing engineer becomes nobody, and a site with no machines gets the type "Unknown", which flags it as uncovered while nobody is trained on that. The alternative is a notice that lists what was mended.
+- *What if saved data can't be read at all?* The page warns, and shows the sample or no plans. The next save ends the warning, and sets the text aside in the browser, where no backup includes it. The alternative is to offer it for download.
+- *What does a CSV file change?* Headings may be in any case, with spaces for underscores, and other columns are ignored. A blank engineer or blank years leave what the site has, but a new engineer starts with no pin, and no years unless the file gives some. Years for a site with no engineer refuse the file. Pins aren't exported.
+- *Should carrying a plan out erase an uncovered customer's history?* It does. If a customer of 25 years buys a machine that nobody knows yet, their engineer, years and pin go, and training someone later doesn't bring them back. The alternative is to keep the record until another engineer takes over.
+- *Should removing an engineer ask first?* It doesn't, though it erases all their customers' years and pins, and only Undo or a backup brings those back.
+- *May today's engineer be untrained for a site?* Yes, as a record of how things are. A plan moves the site even if it's pinned, and the form doesn't warn of that. The alternative is to refuse it.
+- *Do the years and the pin follow when a form changes today's engineer?* Yes, unless they're changed too, so that a slip can be corrected. An import or a plan starts them again, and the form could do the same.
+- *May Balance overload someone to relieve a worse overload?* Yes. In a team that's short of hands it spreads the overload, so more people may end over 100%. The alternative is never to push anyone past their capacity.
+- *How are engineers told apart on the map?* By initials, the first word of their name and one of ten colors. So two called Thomas, or two who are "Dr.", have the same label, and a larger team repeats the colors. The alternative is a short name for each.
 
 ## How it decides
 
@@ -67,11 +81,12 @@ that nothing panics. The claims are in site/src/rules/, and stop at the values t
 | A load is rounded up, so it's over 100% exactly when the hours exceed the capacity. The range of loads, the number overloaded and the total driving agree with the workloads. | workload.stet |
 | Balance changes nothing but pulls. Using a plan's sliders brings back its weights and its engineers' pulls, and changes nothing but sliders. | balancing.stet, plan.stet |
 | Every site and engineer has a name and an id that no other of their kind has. Every site has a machine, and its engineer exists. No machine type is spelled one way in someone's training and another at a site. | region.stet, draft.stet |
-| Adding or changing a site or an engineer in a form leaves the others alone, and a refused edit changes nothing. Removing one keeps the others, and ends only that engineer's relationships. | region.stet |
+| Checking a region, as it's loaded or imported, leaves out no site or engineer, and changes nothing but their lists of machines. | region.stet |
+| Adding or changing a site or an engineer stores it as it's given, apart from its list of machines. It leaves the others alone, and a refused edit changes nothing. Removing one keeps the others, and ends only that engineer's relationships. | region.stet |
 
 Two claims in app.stet cover every handler on the page: `shelf.remove`, which deletes a saved plan, and
-`carried_out` are only called after a yes in a dialog. They don't say what the dialog asked, and they rest
-on Stet's experimental model of pages.
+`carried_out` are only called after a yes in a dialog. They don't say what the dialog asked or which plan
+it was about, and they rest on Stet's experimental model of pages.
 
 ## What's checked as it runs
 
@@ -80,14 +95,16 @@ on Stet's experimental model of pages.
 
 ## What's only tested
 
-- That an accepted edit is stored as it was entered, that machine types are tidied to one spelling, and that flawed saved data is mended. Which names count as the same is left to Stet's `unicode.name_key`.
-- That Balance evens things out. It's a search, and may miss the best pulls. It's tried on 100 drawn regions of 2 to 20 engineers, where a highest load of 100% is possible. It has to average 105% or less at each size, and never exceed 115%. In a wider trial by hand, the worst was 122%.
+- That a form passes on what was typed, that tidying machine types to one spelling loses none of them, and that flawed saved data is mended. Which names count as the same is left to Stet's `unicode.name_key`.
+- That Balance evens things out. It's a search, and may miss the best pulls. It's tried on 100 drawn regions of 2 to 20 engineers, where a highest load of 100% is possible. It has to average 101% or less at each size, and never exceed 105%. On 200 such regions of up to six engineers, it has to overload nobody. In a trial by hand of 2,400, it left an overload in 21, all with 12 or more engineers, and the worst was 106%.
 - The pulls at which border customers tip, the colored ground, a site's ranking of bids, and a handover's extra driving, each against the proved rules on random regions of up to 20 engineers and 500 sites.
-- That a saved plan with 400 handovers gives every row when it's scrolled, printed or downloaded. The printing test uses the print styles at the width of an A4 sheet, and doesn't see the breaks between sheets. Stet prints at most 10,000 rows of a list.
+- That a saved plan with 400 handovers gives every row when it's scrolled, printed or downloaded. The printing test uses the print styles at the width of an A4 sheet, and doesn't see the breaks between sheets. By hand, a PDF of 13 sheets had all its 446 handovers. Stet prints at most 10,000 rows of a list.
+- That work outlasts a browser that's killed. The tests only see that it's in Stet's storage area for that, and the kill was tried by hand. Earlier versions saved in another area. Their data is moved as the page opens, if there's room to copy it, and they can't see it afterward. So download a backup before going back to one.
 - All else that the page shows and does: figures, lists, the map, forms, dragging, Undo, saving, two tabs at once, and files.
 
-Speed was only tried by hand. With 20 engineers and 500 sites, Balance took a third of a second, a slider redrew
-about 17 times a second, and the page loaded 20 such plans in 0.6 s. There are ten colors, so a larger team repeats them.
+Speed was only tried by hand. With 20 engineers and 500 sites, Balance took about half a second, a slider redrew
+about 15 times a second, and the page loaded 20 such plans in 0.6 s. Importing known sites again takes time
+that grows with the square of their number: under a second for 500, and 2 to 10 s for 2,000.
 
 ## The code
 
