@@ -2,6 +2,8 @@
 import json
 import test_tabs { BrowserTab, css, open_blank_tab }
 import ./rules/fixtures { small_region }
+import ./rules/handovers { current_engineer }
+import ./rules/names { site_named }
 import ./rules/region { Region }
 
 // A blank tab can't reach :unsent, so this leaves the region for the page to move there.
@@ -29,4 +31,34 @@ pub fn store_region(tab: BrowserTab, region: Region) {
 // The region that a reload would show.
 pub fn stored_region(tab: BrowserTab) -> Region? {
   json.try_decode<Region>(try tab.stored(:unsent, "region"))
+}
+
+// A site's engineer, years and pin, as they're stored.
+pub fn record_of(tab: BrowserTab, name: Str) -> (Text, Int, Bool)? {
+  region = stored_region(tab) else panic("nothing is stored")
+  site = site_named(region, name) else panic("there's no such site")
+  relationship = try site.relationship
+  (try current_engineer(region, site)?.name, relationship.years, relationship.is_pinned)
+}
+
+pub const pin_box = "Pin it to them, whatever the sliders say"
+
+pub fn pick_site(tab: BrowserTab, name: Str) {
+  tab.press_in(css("#map [aria-label^='{name}:']"), "enter")
+}
+
+pub fn edit_site(tab: BrowserTab, name: Str) {
+  pick_site(tab, name)
+  tab.click("Edit")
+}
+
+pub fn edit_engineer(tab: BrowserTab, name: Str) {
+  tab.click("About {name}")
+  tab.click("Edit")
+}
+
+pub fn train(tab: BrowserTab, name: Str, machine: Str) {
+  edit_engineer(tab, name)
+  tab.type("Trained on", "{machine},")
+  tab.press_in("Name", "enter")
 }

@@ -1,5 +1,5 @@
-import test_tabs { css, open_tab, wait }
-import ../pages { open_small, stored_region }
+import test_tabs { BrowserTab, css, open_tab, wait }
+import ../pages { edit_site, open_small, pin_box, record_of, rows, stored_region, train }
 import ../rules/fixtures { loyal }
 
 with test_tabs
@@ -129,4 +129,52 @@ test "a yes doesn't carry out a plan that another tab has made since the questio
   open_tab("/").type("Pull of Bernd Busch", "100")
   tab.click("Carry it out")
   expect stored_region(tab)?.site(loyal.id) == loyal
+}
+
+fn carry_out_plan(tab: BrowserTab) {
+  tab.click("Carry out this plan")
+  tab.click("Carry it out")
+}
+
+// In the sample, Beck & Söhne have had Miriam Vogt for 19 years, and nobody knows a Welder.
+fn carry_out_with_beck_uncovered() -> BrowserTab {
+  tab = open_tab("/")
+  edit_site(tab, "Beck & Söhne")
+  tab.click(pin_box)
+  tab.type("Machine types", "Welder,")
+  tab.press_in("Name", "enter")
+  tab.type("Pull of Anke Brandt", "5")
+  carry_out_plan(tab)
+  tab
+}
+
+test "a customer who's uncovered keeps their engineer, years and pin when a plan is carried out" {
+  set_time_limit(120s)
+  tab = carry_out_with_beck_uncovered()
+  expect record_of(tab, "Lang Fördertechnik") == ("Anke Brandt", 0, false)
+  expect record_of(tab, "Beck & Söhne") == ("Miriam Vogt", 19, true)
+  expect record_of(tab, "Zorn Leichtbau") is none
+  expect tab.texts(css(".uncovered strong")) == ["Beck & Söhne", "Zorn Leichtbau"]
+  expect rows(tab, ".handovers") == ["Beck & Söhne | Miriam Vogt | Uncovered | 19 | 120 h | −36 h"]
+  expect tab.is_disabled("Carry out this plan")
+}
+
+test "an uncovered customer stays with their engineer, once they and a nearer one are trained" {
+  set_time_limit(120s)
+  tab = carry_out_with_beck_uncovered()
+  tab.reload()
+  for name in ["Miriam Vogt", "Jonas Weber"] { train(tab, name, "Welder") }
+  expect tab.is_visible("Beck & Söhne: Miriam Vogt")
+  expect tab.is_visible("Every customer keeps the engineer they have today.")
+  expect tab.texts(css(".uncovered strong")) == ["Zorn Leichtbau"]
+}
+
+test "an uncovered customer's history ends when another engineer takes them over" {
+  set_time_limit(120s)
+  tab = carry_out_with_beck_uncovered()
+  train(tab, "Jonas Weber", "Welder")
+  expect rows(tab, ".handovers")
+    == ["Beck & Söhne | Miriam Vogt | Jonas Weber | 19 | 120 h | −18 h"]
+  carry_out_plan(tab)
+  expect record_of(tab, "Beck & Söhne") == ("Jonas Weber", 0, false)
 }
