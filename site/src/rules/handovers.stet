@@ -92,7 +92,7 @@ pub fn carried_out(region: Region) -> Region {
   }
 
   // A customer who stays keeps their years and their pin. One who changes hands starts again with
-  // neither, and one who's uncovered has nobody.
+  // neither, and the record of one who's uncovered is left as it is.
   claim every i, site in region.sites {
     every territory in planned(region).territories {
       if territory.sites.has(site) {
@@ -107,7 +107,7 @@ pub fn carried_out(region: Region) -> Region {
   }
 
   claim every i, site in region.sites {
-    if planned(region).uncovered.has(site) { result.sites[i].relationship is none }
+    if planned(region).uncovered.has(site) { result.sites[i].relationship == site.relationship }
   }
 
   region.with_relationships(region.sites.map(site => relationship_after(region, site)))
@@ -119,11 +119,25 @@ fn relationship_after(region: Region, site: Site) -> Relationship? {
   Relationship { engineer_id: engineer.id, years: 0 }
 }
 
-// Once a plan has been carried out, it's what later plans are compared with.
+// A customer's years and pin end only when the plan gives them to another engineer.
+pub proof fn only_a_new_engineer_ends_a_history(region: Region, i: Size, history: Relationship) {
+  require i < region.sites.size and region.sites[i].relationship == history
+  claim carried_out(region).sites[i].relationship == history
+    or any territory in planned(region).territories {
+      territory.engineer.id != history.engineer_id and territory.sites.has(region.sites[i])
+    }
+}
+
+// Once a plan has been carried out, it's what later plans are compared with. An uncovered site goes
+// on counting for the engineer on its record.
 pub proof fn the_plan_becomes_today(region: Region, position: Size, i: Size) {
   require position < region.engineers.size and i < region.sites.size
 
   spec after = carried_out(region)
   claim today(after).territories[position].sites.has(after.sites[i])
-    == planned(region).territories[position].sites.has(region.sites[i])
+    == if planned(region).uncovered.has(region.sites[i]) {
+      region.sites[i].is_customer_of(region.engineers[position].id)
+    } else {
+      planned(region).territories[position].sites.has(region.sites[i])
+    }
 }
