@@ -21,7 +21,7 @@ and downloads or restores a backup. It asks before it replaces sites and enginee
 - **Add** sites and engineers from the top bar, or by a right click on the map. Move them by dragging or with the arrow keys. On a touch screen, tap one before you drag it.
 - **Pin** a key customer to their engineer in the site's form.
 - **Save plan** keeps a snapshot. Under Plans, each one lists its driving hours, its workloads and every customer who would change hands, ready to print.
-- **Carry out this plan** makes it today's state, which later plans are compared with.
+- **Carry out this plan** makes it today's state, which later plans are compared with. An uncovered site keeps its engineer, years and pin on record until another engineer takes it over, and stays listed as going to "Uncovered". The button is disabled when it would change nothing.
 
 Undo takes back the last 200 changes to the region, until the page is reloaded or another tab changes it.
 A drag or a held key is one change. A form isn't saved if another tab has changed its site or engineer
@@ -42,7 +42,6 @@ The brief is silent on these, so they're decided as follows.
 - *What if the browser already holds such a region?* The page's first version let them in, so they're mended as they're read, with no notice. A repeated name becomes "Name (2)" and a blank one "Unnamed (1)", a missing engineer becomes nobody, and a site with no machines gets the type "Unknown", which flags it as uncovered while nobody is trained on that. The alternative is a notice that lists what was mended.
 - *What if saved data can't be read at all?* The page warns, and shows the sample or no plans. The next save ends the warning, and sets the text aside in the browser, where no backup includes it. The alternative is to offer it for download.
 - *What does a CSV file change?* Headings may be in any case, with spaces for underscores, and other columns are ignored. A blank engineer or blank years leave what the site has, but a new engineer starts with no pin, and no years unless the file gives some. Years for a site with no engineer refuse the file. Pins aren't exported.
-- *Should carrying a plan out erase an uncovered customer's history?* It does. If a customer of 25 years buys a machine that nobody knows yet, their engineer, years and pin go, and training someone later doesn't bring them back. The alternative is to keep the record until another engineer takes over.
 - *Should removing an engineer ask first?* It doesn't, though it erases all their customers' years and pins, and only Undo or a backup brings those back.
 - *May today's engineer be untrained for a site?* Yes, as a record of how things are. A plan moves the site even if it's pinned, and the form doesn't warn of that. The alternative is to refuse it.
 - *Do the years and the pin follow when a form changes today's engineer?* Yes, unless they're changed too, so that a slip can be corrected. An import or a plan starts them again, and the form could do the same.
@@ -75,7 +74,8 @@ that nothing panics. The claims are in site/src/rules/, and stop at the values t
 | "Today" has each site with the engineer on its record, and with nobody only if it has none. | division.stet |
 | A customer who has an engineer today is on the list of handovers exactly when the plan takes them from that engineer. No site comes into a territory without being on the list. | handovers.stet |
 | Each handover is listed once. "From" is today's engineer, "to" is the plan's, the two differ, and the years are those on the site's record. | handovers.stet |
-| Carrying a plan out leaves each site with its planned engineer, or with nobody if it's uncovered. A customer who stays keeps their years and pin, one who moves has neither, and nothing else changes. | handovers.stet |
+| Carrying a plan out leaves each covered site with its planned engineer. A customer who stays or is uncovered keeps their engineer, years and pin. One who goes to another engineer has no years and no pin, and nothing else changes. | handovers.stet |
+| A plan is found to have nothing to carry out exactly when carrying it out would leave the region the same. | handovers.stet |
 | The workloads count each covered site's visit hours exactly once, for its engineer, both today and in a plan. | workload.stet |
 | Driving is counted as above, to the nearest minute each way and the nearest hour for each site. | grid.stet, workload.stet |
 | A load is rounded up, so it's over 100% exactly when the hours exceed the capacity. The range of loads, the number overloaded and the total driving agree with the workloads. | workload.stet |

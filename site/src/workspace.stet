@@ -29,7 +29,6 @@ var preview: Region? = none
 pub live saved = @store.value
 pub live current = @preview else @saved
 pub live plan = division.planned(@current)
-pub live today = division.today(@current)
 pub live is_unreadable = @store.is_unreadable
 pub live can_undo = @history.can_undo()
 pub live can_redo = @history.can_redo()

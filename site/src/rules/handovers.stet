@@ -114,9 +114,18 @@ pub fn carried_out(region: Region) -> Region {
 }
 
 fn relationship_after(region: Region, site: Site) -> Relationship? {
-  engineer = try planned_engineer(region, site)
+  engineer = planned_engineer(region, site) else return site.relationship
   if site.is_customer_of(engineer.id) { return site.relationship }
   Relationship { engineer_id: engineer.id, years: 0 }
+}
+
+// A site that would go to nobody is a handover, but leaves nothing to carry out.
+pub fn has_changes_to_carry_out(region: Region) -> Bool {
+  region.sites.any(site => relationship_after(region, site) != site.relationship)
+}
+
+pub proof fn no_changes_means_the_same_region(region: Region) {
+  claim has_changes_to_carry_out(region) == (carried_out(region) != region)
 }
 
 // A customer's years and pin end only when the plan gives them to another engineer.

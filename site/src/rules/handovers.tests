@@ -33,22 +33,24 @@ test "carrying a plan out restarts only the relationships that changed" {
   expect after.site(loyal.id) == loyal
 }
 
-test "a pin outlasts carrying a plan out, unless its engineer lacks the training" {
+test "a pin outlasts carrying a plan out, unless another engineer takes the site over" {
   pin = Relationship { engineer_id: bernd.id, years: 9, is_pinned: true }
   sites = [near, optics, mixed].map(site => Site { ..site, relationship: pin })
   after = carried_out(Region([anna, bernd], sites))
   expect after.sites[0] == sites[0]
   expect after.sites[1].relationship == Relationship { engineer_id: anna.id, years: 0 }
-  expect after.sites[2] == mixed
+  expect after.sites[2] == sites[2]
 }
 
-test "a plan that's been carried out is today's division, and asks for no more changes" (
-  seed: u64,
-) {
+test "a plan that's been carried out is today's division, but for its uncovered sites" (seed: u64) {
   before = random_region(seed)
   after = carried_out(before)
-  expect handovers(after).is_empty()
-  expect division.today(after) == planned(after)
+  expect not has_changes_to_carry_out(after)
+  expect handovers(after) == handovers(before).filter(it => it.to is none)
+  uncovered = planned(before).uncovered
+  covered = Region(after.engineers, after.sites.filter(it => not uncovered.has(it)))
+  expect division.today(covered).territories == planned(after).territories
+  expect division.today(after).uncovered == uncovered.filter(it => it.relationship is none)
   expect after.sites.map(it => winner(after, it)) == before.sites.map(it => winner(before, it))
 }
 

@@ -6,7 +6,7 @@ import ../map/territory_map { TerritoryMap }
 import ../plans/save_button { SaveButton }
 import ../rules/balancing { balanced }
 import ../rules/division { planned }
-import ../rules/handovers { carried_out }
+import ../rules/handovers { carried_out, has_changes_to_carry_out }
 import ../rules/workload { Summary }
 import ../workspace
 import ./figures { Figures, load_range }
@@ -33,7 +33,11 @@ pub view Board() {
       <UncoveredList sites={workspace.plan.uncovered}/>
       <header class="row">
         <h2>"Customers who would change hands"</h2>
-        <button class="end" disabled={workspace.plan == workspace.today} on.click={carry_out()}>
+        <button
+          class="end"
+          disabled={not has_changes_to_carry_out(workspace.saved)}
+          on.click={carry_out()}
+        >
           "Carry out this plan"
         </button>
       </header>
@@ -75,7 +79,9 @@ fn reset_pulls() {
 action carry_out() {
   skip if running
 
-  detail = "It becomes how things are today. Customers who change hands start again from no years."
+  detail =
+    "It becomes how things are today. Customers who get a new engineer start again from no years. "
+      + "Uncovered ones keep their history."
   if await workspace.confirm("Carry out this plan?", detail, "Carry it out") {
     workspace.change_to(carried_out(workspace.saved))
   }

@@ -157,6 +157,10 @@ test "a customer who's uncovered keeps their engineer, years and pin when a plan
   expect tab.texts(css(".uncovered strong")) == ["Beck & Söhne", "Zorn Leichtbau"]
   expect rows(tab, ".handovers") == ["Beck & Söhne | Miriam Vogt | Uncovered | 19 | 120 h | −36 h"]
   expect tab.is_disabled("Carry out this plan")
+
+  // Her 120 h there and 36 h of driving count today, but not in the plan.
+  tab.click("Engineers")
+  expect rows(tab, ".workloads")[2].ends_with("| 63% | 53%")
 }
 
 test "an uncovered customer stays with their engineer, once they and a nearer one are trained" {
