@@ -1,5 +1,5 @@
-import test_tabs { css }
-import ../pages { open_small, rows }
+import test_tabs { css, open_tab }
+import ../pages { edit_engineer, edit_site, open_small, pin_box, record_of, rows, stored_region }
 
 with test_tabs
 
@@ -40,4 +40,49 @@ test "a removed engineer's sites go to whoever is trained, and the rest are flag
   expect rows(tab, ".handovers")[0] == "Near | Nobody | Bernd Busch | 0 | 600 h | +347 h"
   tab.click("Undo")
   expect tab.is_visible("Loyal: Anna Adler")
+}
+
+// The question opens over the form, which is a dialog too.
+const question = "dialog:not(.editor)"
+
+test "removing an engineer who has customers asks first, and says what would be lost" {
+  set_time_limit(120s)
+  tab = open_tab("/")
+  edit_site(tab, "Lang Fördertechnik")
+  tab.click(pin_box)
+  tab.click("Save")
+  before = stored_region(tab)
+  edit_engineer(tab, "Jonas Weber")
+  tab.click("Remove")
+  expect stored_region(tab)?.engineers.size == 6
+  expect tab.texts(css("{question} :is(h2, p)")) == [
+    "Remove Jonas Weber?",
+    "This erases the history of 15 customers: 75 years in all, and 1 pinned.",
+  ]
+
+  tab.click(css("{question} button", text: "Cancel"))
+  expect tab.value("Name") == "Jonas Weber" and stored_region(tab) == before
+  tab.click("Remove")
+  tab.click("Remove engineer")
+  expect tab.count(css("dialog")) == 0 and tab.count(css("#map .home")) == 5
+  expect stored_region(tab)?.sites.count(site => site.relationship is none) == 16
+  tab.click("Undo")
+  expect stored_region(tab) == before
+  expect record_of(tab, "Lang Fördertechnik") == ("Jonas Weber", 12, true)
+}
+
+test "an engineer who has sites only in the plan is removed without a question" {
+  set_time_limit(120s)
+  tab = open_tab("/")
+  tab.click("Add engineer")
+  tab.type("Name", "Nele Neu")
+  tab.type("Trained on", "Mill,")
+  tab.type("East, km", "116")
+  tab.type("North, km", "98")
+  tab.click("Save")
+  tab.type("Pull of Nele Neu", "100")
+  expect tab.is_visible("Sauer Zylinder: Nele Neu")
+  edit_engineer(tab, "Nele Neu")
+  tab.click("Remove")
+  expect tab.count(css("dialog")) == 0 and tab.count(css("#map .home")) == 6
 }
