@@ -11,6 +11,7 @@ import ./map/moving
 import ./plans/gallery { Gallery }
 import ./plans/shelf
 import ./rules/handovers { carried_out }
+import ./rules/region { Region }
 import ./screens { Screen }
 import ./selection
 import ./views/board { Board }
@@ -25,6 +26,12 @@ claim before shelf.remove(_) { dialog.confirm returned true }
 
 claim before carried_out(_) {
   dialog.confirm returned true and workspace.confirm returned true
+}
+
+// Nor is an engineer removed without a yes, if any site has them on record.
+claim before Region.remove_engineer(region, id) {
+  (dialog.confirm returned true and workspace.confirm returned true)
+    or every site in region.sites { site.relationship?.engineer_id != id }
 }
 
 type Step = undo | redo | cancel
