@@ -20,6 +20,7 @@ and downloads or restores a backup. It asks before it replaces sites and enginee
 - **Click a site** to see why it goes where it does. **Click an engineer** to see which customers would join or leave next, and at what pull.
 - **Add** sites and engineers from the top bar, or by a right click on the map. Move them by dragging or with the arrow keys. On a touch screen, tap one before you drag it.
 - **Pin** a key customer to their engineer in the site's form.
+- **Remove** an engineer in their form. If any site has them on record, it first asks, and says how many customers, years and pins would be lost.
 - **Save plan** keeps a snapshot. Under Plans, each one lists its driving hours, its workloads and every customer who would change hands, ready to print.
 - **Carry out this plan** makes it today's state, which later plans are compared with. An uncovered site keeps its engineer, years and pin on record until another engineer takes it over, and stays listed as going to "Uncovered". The button is disabled when it would change nothing.
 
@@ -42,7 +43,6 @@ The brief is silent on these, so they're decided as follows.
 - *What if the browser already holds such a region?* The page's first version let them in, so they're mended as they're read, with no notice. A repeated name becomes "Name (2)" and a blank one "Unnamed (1)", a missing engineer becomes nobody, and a site with no machines gets the type "Unknown", which flags it as uncovered while nobody is trained on that. The alternative is a notice that lists what was mended.
 - *What if saved data can't be read at all?* The page warns, and shows the sample or no plans. The next save ends the warning, and sets the text aside in the browser, where no backup includes it. The alternative is to offer it for download.
 - *What does a CSV file change?* Headings may be in any case, with spaces for underscores, and other columns are ignored. A blank engineer or blank years leave what the site has, but a new engineer starts with no pin, and no years unless the file gives some. Years for a site with no engineer refuse the file. Pins aren't exported.
-- *Should removing an engineer ask first?* It doesn't, though it erases all their customers' years and pins, and only Undo or a backup brings those back.
 - *May today's engineer be untrained for a site?* Yes, as a record of how things are. A plan moves the site even if it's pinned, and the form doesn't warn of that. The alternative is to refuse it.
 - *Do the years and the pin follow when a form changes today's engineer?* Yes, unless they're changed too, so that a slip can be corrected. An import or a plan starts them again, and the form could do the same.
 - *May Balance overload someone to relieve a worse overload?* Yes. In a team that's short of hands it spreads the overload, so more people may end over 100%. The alternative is never to push anyone past their capacity.
@@ -84,9 +84,9 @@ that nothing panics. The claims are in site/src/rules/, and stop at the values t
 | Checking a region, as it's loaded or imported, leaves out no site or engineer, and changes nothing but their lists of machines. | region.stet |
 | Adding or changing a site or an engineer stores it as it's given, apart from its list of machines. It leaves the others alone, and a refused edit changes nothing. Removing one keeps the others, and ends only that engineer's relationships. | region.stet |
 
-Two claims in app.stet cover every handler on the page: `shelf.remove`, which deletes a saved plan, and
-`carried_out` are only called after a yes in a dialog. They don't say what the dialog asked or which plan
-it was about, and they rest on Stet's experimental model of pages.
+Three claims in app.stet cover every handler on the page. A saved plan is only deleted, a plan only carried
+out, and an engineer who has customers on record only removed, after a yes in a dialog. They don't say what
+the dialog asked, or which plan or engineer it was about, and they rest on Stet's experimental model of pages.
 
 ## What's checked as it runs
 

@@ -76,7 +76,7 @@ test "whatever there's no room for, the page says that it wasn't saved" {
   clicks: List<Text> = each(
     ["Balance"],
     ["Carry out this plan", "Carry it out"],
-    ["About Anna Adler", "Edit", "Remove"],
+    ["About Anna Adler", "Edit", "Remove", "Remove engineer"],
     ["Save plan", "Save"],
   )
   tab = open_small()

@@ -10,6 +10,7 @@ test "whatever is asked about the region, a yes does nothing once another tab ha
     (["Carry out this plan"], "Carry it out"),
     (["Files", "Start with an empty grid"], "Replace"),
     (["Files", "Start with the sample"], "Replace"),
+    (["About Anna Adler", "Edit", "Remove"], "Remove engineer"),
   )
   asked_about = small_region().with_pull(bernd.id, 13)
   var with_new_site = asked_about
@@ -22,6 +23,7 @@ test "whatever is asked about the region, a yes does nothing once another tab ha
     tab.click(yes)
     expect stored_region(tab) == theirs
     expect tab.is_visible("Nothing was done, since another tab has made a change meanwhile.")
+    tab.press("escape")  // An engineer's form is still open.
   }
 }
 

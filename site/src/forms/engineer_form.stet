@@ -2,7 +2,7 @@ import unicode
 import widgets/toasts
 import ../rules/grid { East, North, Spot }
 import ../rules/names { engineer_named }
-import ../rules/region { Engineer, Id, Machine, YearlyHours }
+import ../rules/region { Engineer, Id, Machine, Site, YearlyHours }
 import ../selection
 import ../views/people { rarest_color }
 import ../workspace
@@ -13,6 +13,14 @@ const usual_capacity = 1500
 // The form doesn't show the pull, and saves whichever is the latest.
 fn without_pull(engineer: read Engineer?) -> Engineer? {
   engineer.map(it => Engineer { ..it, pull: 0 })
+}
+
+fn describe_loss(customers: [Site]) -> Text {
+  years = customers.sum(site => site.relationship?.years else 0)
+  pinned = customers.count(site => site.relationship?.is_pinned == true)
+  pins = if pinned > 0 { ", and {pinned} pinned" } else { "" }
+  "This erases the history of {customers.size.with_noun("customer")}: "
+    + "{years.with_noun("year")} in all{pins}."
 }
 
 // `engineer` is none while one is being added.
@@ -65,10 +73,26 @@ pub view EngineerForm(id: Id, engineer: read Engineer?, spot: Spot?, on.close) {
     on.close()
   }
 
-  fn remove() {
-    toasts.show("Removed {engineer?.name else return}. Undo brings them back.")
-    workspace.change(region => region.remove_engineer(id))
-    on.close()
+  action remove() {
+    skip if running
+
+    saved_name: Text = engineer?.name else return
+    var region = copy workspace.saved
+    customers = region.sites.filter(site => site.is_customer_of(id))
+    if not customers.is_empty()
+        and not await workspace.confirm(
+          "Remove {saved_name}?",
+          describe_loss(customers),
+          "Remove engineer",
+          is_destructive: true,
+        ) {
+      return
+    }
+
+    toasts.show("Removed {saved_name}. Undo brings them back.")
+    region.remove_engineer(id)
+    workspace.change_to(region)
+    await on.close()
   }
 
   <form on.submit={save()}>

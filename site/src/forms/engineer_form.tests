@@ -1,5 +1,9 @@
 import test_tabs { css, open_tab }
-import ../pages { edit_engineer, edit_site, open_small, pin_box, record_of, rows, stored_region }
+import ../pages {
+  edit_engineer, open_with, edit_site, open_small, pin_box, record_of, rows, stored_region,
+}
+import ../rules/fixtures { anna, border }
+import ../rules/region { Region, Relationship, Site }
 
 with test_tabs
 
@@ -36,6 +40,7 @@ test "a removed engineer's sites go to whoever is trained, and the rest are flag
   tab.click("Home of Anna Adler")
   tab.click("Edit")
   tab.click("Remove")
+  tab.click("Remove engineer")
   expect tab.is_visible("Near: Bernd Busch") and tab.is_visible("Optics: uncovered")
   expect rows(tab, ".handovers")[0] == "Near | Nobody | Bernd Busch | 0 | 600 h | +347 h"
   tab.click("Undo")
@@ -85,4 +90,30 @@ test "an engineer who has sites only in the plan is removed without a question" 
   edit_engineer(tab, "Nele Neu")
   tab.click("Remove")
   expect tab.count(css("dialog")) == 0 and tab.count(css("#map .home")) == 6
+}
+
+test "one customer on record is enough to ask, even with no years, or if nobody can serve them" {
+  (years, machine, loss) = each((0, "Lathe", "0 years"), (1, "Welder", "1 year"))
+  relationship = Relationship { engineer_id: anna.id, years }
+  tab = open_with(Region([anna], [Site { ..border, machines: [machine], relationship }]))
+  edit_engineer(tab, "Anna Adler")
+  tab.click("Remove")
+  expect tab.texts(css("{question} p")) == ["This erases the history of 1 customer: {loss} in all."]
+}
+
+test "the question has the saved name, and any kind of no leaves what was typed" {
+  tab = open_small()
+  edit_engineer(tab, "Anna Adler")
+  tab.type("Name", "Anna Amsel")
+  tab.click("Remove")
+  expect tab.is_visible("Remove Anna Adler?")
+  if each(true, false) {
+    tab.press("escape")
+  } else {
+    tab.click(css("{question} button", text: "Cancel"))
+  }
+
+  expect tab.count(css(question)) == 0 and tab.value("Name") == "Anna Amsel"
+  tab.click("Cancel")
+  expect tab.is_disabled("Undo") and tab.texts(css(".inspector h2")) == ["Anna Adler"]
 }
