@@ -1,5 +1,5 @@
 import test_tabs { BrowserTab, css, open_tab }
-import ../pages { open_small }
+import ../pages { edit_site, open_small, pin_box, record_of }
 
 with test_tabs
 
@@ -72,7 +72,7 @@ test "saving a site untouched changes nothing, and pinning it holds it against a
   tab.click("Save")
   expect tab.is_disabled("Undo")
   tab.click("Edit")
-  tab.click("Pin it to them, whatever the sliders say")
+  tab.click(pin_box)
   tab.click("Save")
   tab.type("Pull of Bernd Busch", "100")
   expect tab.is_visible("Border: Anna Adler") and tab.is_visible("Near: Bernd Busch")
@@ -110,4 +110,26 @@ test "a form that was left open doesn't take back a handover that another tab ca
   tab.type("Visit hours a year", "77")
   tab.click("Save")
   expect other.is_visible("Every customer keeps the engineer they have today.")
+}
+
+fn years_and_pin(tab: BrowserTab) -> (Text, Bool) {
+  (tab.value("Years with them"), tab.is_checked(pin_box))
+}
+
+test "a new engineer doesn't inherit the years and the pin, and the old one gets them back" {
+  set_time_limit(120s)
+  tab = open_tab("/")
+  edit_site(tab, "Beck & Söhne")
+  tab.click(pin_box)
+  tab.click("Save")
+  tab.click("Edit")
+  tab.type("Engineer today", "Jonas Weber")
+  expect years_and_pin(tab) == ("0", false)
+  tab.type("Engineer today", "Nobody yet")
+  tab.type("Engineer today", "Miriam Vogt")
+  expect years_and_pin(tab) == ("19", true)
+  tab.type("Engineer today", "Jonas Weber")
+  tab.type("Years with them", "2")
+  tab.click("Save")
+  expect record_of(tab, "Beck & Söhne") == ("Jonas Weber", 2, false)
 }
