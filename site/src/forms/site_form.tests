@@ -1,5 +1,7 @@
 import test_tabs { BrowserTab, css, open_tab }
-import ../pages { edit_site, open_small, pin_box, record_of }
+import ../pages { edit_site, open_small, open_with, pin_box, record_of }
+import ../rules/fixtures { anna, bernd, border }
+import ../rules/region { Engineer, Region, Relationship, Site }
 
 with test_tabs
 
@@ -132,4 +134,32 @@ test "a new engineer doesn't inherit the years and the pin, and the old one gets
   tab.type("Years with them", "2")
   tab.click("Save")
   expect record_of(tab, "Beck & Söhne") == ("Jonas Weber", 2, false)
+}
+
+test "whoever is chosen after whom, they get only the history that the form opened with for them" {
+  set_time_limit(120s)
+  opened: Relationship? = each(
+    some(Relationship { engineer_id: anna.id, years: 7, is_pinned: true }),
+    some(Relationship { engineer_id: bernd.id, years: 3 }),
+    none,
+  )
+  team = [anna, bernd, Engineer { ..bernd, id: 3, name: "Carla Claus" }]
+  tab = open_with(Region(team, [Site { ..border, relationship: opened }]))
+  edit_site(tab, "Border")
+
+  // Each choice follows each of the others once. No engineer has the id 0, which is "Nobody yet".
+  for step, id in [3, 0, 1, 0, 2, 0, 3, 1, 2, 1, 3, 2, 3] {
+    name = team.first_where(it => it.id == id)?.name
+    tab.type("Engineer today", name else "Nobody yet")
+    if name is none { continue }
+    expect years_and_pin(tab)
+      == if opened is some(it) and it.engineer_id == id {
+        ("{it.years}", it.is_pinned)
+      } else {
+        ("0", false)
+      }
+
+    tab.type("Years with them", ["41", "many", ""][step % 3])
+    tab.click(pin_box)
+  }
 }
