@@ -20,6 +20,7 @@ and downloads or restores a backup. It asks before it replaces sites and enginee
 - **Click a site** to see why it goes where it does. **Click an engineer** to see which customers would join or leave next, and at what pull.
 - **Add** sites and engineers from the top bar, or by a right click on the map. Move them by dragging or with the arrow keys. On a touch screen, tap one before you drag it.
 - **Pin** a key customer to their engineer in the site's form.
+- **Choose another "Engineer today"** in a site's form, and its years go to 0 and its pin is cleared, ready for others to be entered. Choosing the engineer that the form opened with brings back the years and pin that it opened with.
 - **Remove** an engineer in their form. If any site has them on record, it first asks, and says how many customers, years and pins would be lost.
 - **Save plan** keeps a snapshot. Under Plans, each one lists its driving hours, its workloads and every customer who would change hands, ready to print.
 - **Carry out this plan** makes it today's state, which later plans are compared with. An uncovered site keeps its engineer, years and pin on record until another engineer takes it over, and stays listed as going to "Uncovered". The button is disabled when it would change nothing.
@@ -44,7 +45,6 @@ The brief is silent on these, so they're decided as follows.
 - *What if saved data can't be read at all?* The page warns, and shows the sample or no plans. The next save ends the warning, and sets the text aside in the browser, where no backup includes it. The alternative is to offer it for download.
 - *What does a CSV file change?* Headings may be in any case, with spaces for underscores, and other columns are ignored. A blank engineer or blank years leave what the site has, but a new engineer starts with no pin, and no years unless the file gives some. Years for a site with no engineer refuse the file. Pins aren't exported.
 - *May today's engineer be untrained for a site?* Yes, as a record of how things are. A plan moves the site even if it's pinned, and the form doesn't warn of that. The alternative is to refuse it.
-- *Do the years and the pin follow when a form changes today's engineer?* Yes, unless they're changed too, so that a slip can be corrected. An import or a plan starts them again, and the form could do the same.
 - *May Balance overload someone to relieve a worse overload?* Yes. In a team that's short of hands it spreads the overload, so more people may end over 100%. The alternative is never to push anyone past their capacity.
 - *How are engineers told apart on the map?* By initials, the first word of their name and one of ten colors. So two called Thomas, or two who are "Dr.", have the same label, and a larger team repeats the colors. The alternative is a short name for each.
 

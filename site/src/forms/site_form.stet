@@ -20,6 +20,14 @@ pub view SiteForm(id: Id, site: read Site?, spot: Spot?, on.close) {
   var problem: Text? = none
   var as_opened: Site? = site
 
+  // The years and the pin belong to the engineer that the form opened with.
+  fn reset_history() {
+    (@years, @is_pinned) = match @as_opened?.relationship {
+      some(it) if it.engineer_id == @engineer_id => (it.years, it.is_pinned)
+      else => (0, false)
+    }
+  }
+
   fn find_problem() -> Text? {
     if site != @as_opened { return parts.changed_elsewhere }
     if unicode.trim(@name).is_empty() { return "Give the site a name." }
@@ -84,7 +92,7 @@ pub view SiteForm(id: Id, site: read Site?, spot: Spot?, on.close) {
     <div class="pair">
       <label>
         "Engineer today"
-        <select value={edit @engineer_id}>
+        <select value={edit @engineer_id} on.change={reset_history()}>
           <option value="">"Nobody yet"</option>
           for engineer in workspace.saved.engineers {
             <option value={engineer.id}>{engineer.name}</option>
