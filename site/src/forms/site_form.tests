@@ -1,5 +1,5 @@
-import test_tabs { BrowserTab, css, open_tab }
-import ../pages { edit_site, open_small, open_with, pin_box, record_of }
+import test_tabs { BrowserTab, css, open_tab, role }
+import ../pages { edit_site, open_small, open_with, pick_site, pin_box, record_of, rows, train }
 import ../rules/fixtures { anna, bernd, border }
 import ../rules/region { Engineer, Region, Relationship, Site }
 
@@ -162,4 +162,35 @@ test "whoever is chosen after whom, they get only the history that the form open
     tab.type("Years with them", ["41", "many", ""][step % 3])
     tab.click(pin_box)
   }
+}
+
+const form_warning = "dialog .warning"
+const card_warning = ".inspector .warning"
+
+fn listed_today(tab: BrowserTab) -> List<Text> {
+  tab.click(role(:tab, "Sites"))
+  cells = rows(tab, ".sites").map(row => "{row.split_text(" | ").list()[2]}")
+  tab.click(role(:tab, "Map"))
+  cells
+}
+
+test "a pin to an untrained engineer is warned of in three places, until they're trained" {
+  set_time_limit(120s)
+  tab = open_tab("/")
+  edit_site(tab, "Beck & Söhne")
+  tab.click(pin_box)
+  tab.type("Machine types", "Press,")
+  expect tab.texts(css(form_warning))
+    == ["Miriam Vogt isn't trained on Press, so no plan can leave the site with them."]
+  tab.press_in("Name", "enter")
+  expect tab.is_visible("Beck & Söhne: Jonas Weber")
+  expect tab.texts(css(card_warning))
+    == ["The pin has no effect, since Miriam Vogt isn't trained on Press."]
+  expect listed_today(tab)[5] == "Miriam Vogt pin has no effect"
+
+  train(tab, "Miriam Vogt", "Press")
+  expect tab.is_visible("Beck & Söhne: Miriam Vogt")
+  expect listed_today(tab)[5] == "Miriam Vogt pinned"
+  edit_site(tab, "Beck & Söhne")
+  expect tab.count(css("{form_warning}, {card_warning}")) == 0
 }
