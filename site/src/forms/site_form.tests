@@ -194,3 +194,58 @@ test "a pin to an untrained engineer is warned of in three places, until they're
   edit_site(tab, "Beck & Söhne")
   expect tab.count(css("{form_warning}, {card_warning}")) == 0
 }
+
+test "whatever the machines, the page warns just where the plan can't keep to today's engineer" {
+  set_time_limit(120s)
+  is_pinned = each(true, false)
+
+  // Anna knows Lathe and Laser. Bernd can take over the third site, and nobody the last two.
+  cases: List<(List<Text>, Text?)> = [
+    (["Laser"], none),
+    (["Laser", "Lathe"], none),
+    (["Lathe", "Press"], "Press"),
+    (["Press", "Laser"], "Press"),
+    (["Press", "Lathe", "Welder"], "Press, Welder"),
+  ]
+  relationship = Relationship { engineer_id: anna.id, years: 4, is_pinned }
+  sites = List.filled_by(cases.size, i => {
+    Site { ..border, id: i, name: "Site {i}", machines: cases[i].0, relationship }
+  })
+
+  tab = open_with(Region([anna, bernd], sites))
+  listed = listed_today(tab)
+  for i, (_, missing) in cases {
+    expect tab.is_visible("Site {i}: Anna Adler") == (missing is none)
+    badge = if not is_pinned {
+      ""
+    } else if missing is none {
+      " pinned"
+    } else {
+      " pin has no effect"
+    }
+
+    expect listed[i] == "Anna Adler{badge}"
+    pick_site(tab, "Site {i}")
+    expect tab.count(css(card_warning)) == if is_pinned and missing is not none { 1 } else { 0 }
+    tab.click("Edit")
+    expect tab.texts(css(form_warning)).first() == missing.map(
+      it => "Anna Adler isn't trained on {it}, so no plan can leave the site with them."
+    )
+    tab.click("Cancel")
+  }
+}
+
+test "the form's warning follows the engineer who's chosen, and a type's spelling doesn't raise it" {
+  tab = fill_in_new_site()
+  expect tab.count(css(form_warning)) == 0
+  tab.type("Engineer today", "Anna Adler")
+  expect tab.has_text(css(form_warning), "Anna Adler isn't trained on Press,")
+  tab.type("Engineer today", "Bernd Busch")
+  expect tab.count(css(form_warning)) == 0
+
+  // Saving would spell the new type as another tab has since done.
+  tab.type("Machine types", "robot,")
+  expect tab.has_text(css(form_warning), "Bernd Busch isn't trained on robot,")
+  train(open_tab("/"), "Bernd Busch", "Robot")
+  expect tab.count(css(form_warning)) == 0
+}
