@@ -19,7 +19,7 @@ and downloads or restores a backup. It asks before it replaces sites and enginee
 - **Drag a pull,** or press **Balance** to have them all set. Two more sliders say how much distance and familiarity count.
 - **Click a site** to see why it goes where it does. **Click an engineer** to see which customers would join or leave next, and at what pull.
 - **Add** sites and engineers from the top bar, or by a right click on the map. Move them by dragging or with the arrow keys. On a touch screen, tap one before you drag it.
-- **Pin** a key customer to their engineer in the site's form.
+- **Pin** a key customer to their engineer in the site's form. Pinned or not, the form warns while today's engineer lacks training for its machines, since no plan can leave the site with them. It can still be saved, and the site's card and the list of sites then say that such a pin has no effect.
 - **Choose another "Engineer today"** in a site's form, and its years go to 0 and its pin is cleared, ready for others to be entered. Choosing the engineer that the form opened with brings back the years and pin that it opened with.
 - **Remove** an engineer in their form. If any site has them on record, it first asks, and says how many customers, years and pins would be lost.
 - **Save plan** keeps a snapshot. Under Plans, each one lists its driving hours, its workloads and every customer who would change hands, ready to print.
@@ -44,7 +44,6 @@ The brief is silent on these, so they're decided as follows.
 - *What if the browser already holds such a region?* The page's first version let them in, so they're mended as they're read, with no notice. A repeated name becomes "Name (2)" and a blank one "Unnamed (1)", a missing engineer becomes nobody, and a site with no machines gets the type "Unknown", which flags it as uncovered while nobody is trained on that. The alternative is a notice that lists what was mended.
 - *What if saved data can't be read at all?* The page warns, and shows the sample or no plans. The next save ends the warning, and sets the text aside in the browser, where no backup includes it. The alternative is to offer it for download.
 - *What does a CSV file change?* Headings may be in any case, with spaces for underscores, and other columns are ignored. A blank engineer or blank years leave what the site has, but a new engineer starts with no pin, and no years unless the file gives some. Years for a site with no engineer refuse the file. Pins aren't exported.
-- *May today's engineer be untrained for a site?* Yes, as a record of how things are. A plan moves the site even if it's pinned, and the form doesn't warn of that. The alternative is to refuse it.
 - *May Balance overload someone to relieve a worse overload?* Yes. In a team that's short of hands it spreads the overload, so more people may end over 100%. The alternative is never to push anyone past their capacity.
 - *How are engineers told apart on the map?* By initials, the first word of their name and one of ten colors. So two called Thomas, or two who are "Dr.", have the same label, and a larger team repeats the colors. The alternative is a short name for each.
 
@@ -71,6 +70,7 @@ that nothing panics. The claims are in site/src/rules/, and stop at the values t
 | Raising only one engineer's pull never takes a site away from that engineer, and gives nobody else a site. | division.stet |
 | A pinned site stays with its engineer, if they're trained for it. | division.stet |
 | Any other site goes to the trained engineer with the best score, with ties broken as above. | bidding.stet |
+| A pin is found to have no effect exactly when the plan doesn't leave the site with its engineer. | handovers.stet |
 | "Today" has each site with the engineer on its record, and with nobody only if it has none. | division.stet |
 | A customer who has an engineer today is on the list of handovers exactly when the plan takes them from that engineer. No site comes into a territory without being on the list. | handovers.stet |
 | Each handover is listed once. "From" is today's engineer, "to" is the plan's, the two differ, and the years are those on the site's record. | handovers.stet |

@@ -1,7 +1,8 @@
 import unicode
 import widgets/toasts
+import ../rules/bidding { missing_training }
 import ../rules/grid { East, North, Spot }
-import ../rules/names { site_named }
+import ../rules/names { machine_types, site_named, tidy_machines }
 import ../rules/region { Id, Machine, Relationship, Site, YearlyHours, Years }
 import ../selection
 import ../workspace
@@ -108,6 +109,9 @@ pub view SiteForm(id: Id, site: read Site?, spot: Spot?, on.close) {
         <input type="checkbox" checked={edit @is_pinned}/>"Pin it to them, whatever the sliders say"
       </label>
     }
+    if @engineer_id is some(chosen) {
+      <TrainingWarning engineer_id={chosen} machines={@machines}/>
+    }
     <Buttons
       problem={@problem}
       can_remove={site is not none}
@@ -115,4 +119,15 @@ pub view SiteForm(id: Id, site: read Site?, spot: Spot?, on.close) {
       on.cancel={on.close()}
     />
   </form>
+}
+
+view TrainingWarning(engineer_id: Id, machines: [Machine]) {
+  engineer = workspace.saved.engineer(engineer_id) else return
+  as_saved = tidy_machines(machines, machine_types(workspace.saved))
+  missing = missing_training(engineer, as_saved)
+
+  if missing.is_empty() { return }
+  <p class="alert warning" role="status">
+    "{engineer.name} isn't trained on {missing.join(", ")}, so no plan can leave the site with them."
+  </p>
 }

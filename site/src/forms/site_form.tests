@@ -1,4 +1,4 @@
-import test_tabs { BrowserTab, css, open_tab, role }
+import test_tabs { BrowserTab, css, open_tab, role, wait }
 import ../pages { edit_site, open_small, open_with, pick_site, pin_box, record_of, rows, train }
 import ../rules/fixtures { anna, bernd, border }
 import ../rules/region { Engineer, Region, Relationship, Site }
@@ -248,4 +248,16 @@ test "the form's warning follows the engineer who's chosen, and a type's spellin
   expect tab.has_text(css(form_warning), "Bernd Busch isn't trained on robot,")
   train(open_tab("/"), "Bernd Busch", "Robot")
   expect tab.count(css(form_warning)) == 0
+}
+
+test "a warning that appears as Save is pressed doesn't make the press miss" {
+  tab = open_small()
+  edit_site(tab, "Border")
+  tab.type("Machine types", "Robot")
+  button = tab.bounding_box("Save")
+  tab.point_at("Save", button.width / 2.0, each(0.15, 0.85) * button.height)
+  tab.pointer_down()
+  wait(100ms)
+  tab.pointer_up()
+  expect tab.is_visible("Border: uncovered")
 }

@@ -1,10 +1,14 @@
 // Who gets a site. Each engineer who's trained on all its machines bids for it, and the best bid
 // wins.
 import ./grid { minutes_between }
-import ./region { Engineer, Points, Pull, Region, Site, Weights }
+import ./region { Engineer, Machine, Points, Pull, Region, Site, Weights }
 
 pub fn is_trained(engineer: Engineer, site: Site) -> Bool {
   site.machines.all(machine => engineer.training.has(machine))
+}
+
+pub fn missing_training(engineer: Engineer, machines: [Machine]) -> List<Machine> {
+  machines.filter(machine => not engineer.training.has(machine))
 }
 
 // `pull` and `familiarity` count for the engineer, and `distance` counts against them.

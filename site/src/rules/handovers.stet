@@ -1,5 +1,5 @@
 // The customers who would change hands if a plan were carried out.
-import ./bidding { winner }
+import ./bidding { is_trained, winner }
 import ./division { Division, planned, today }
 import ./region { Engineer, Region, Relationship, Site, Years }
 import ./workload { driving_hours }
@@ -21,6 +21,20 @@ pub fn planned_engineer(region: Region, site: Site) -> read Engineer? {
 
 pub fn current_engineer(region: Region, site: Site) -> read Engineer? {
   region.engineer(try site.relationship?.engineer_id)
+}
+
+pub fn is_pin_ignored(region: Region, site: Site) -> Bool {
+  engineer = current_engineer(region, site) else return false
+  site.relationship?.is_pinned == true and not is_trained(engineer, site)
+}
+
+// A pin is said to have no effect exactly when the plan takes the site from its engineer anyway.
+pub proof fn every_pin_holds_or_is_flagged(region: Region, position: Size, site: Site) {
+  require position < region.engineers.size and region.sites.has(site)
+  require site.is_customer_of(region.engineers[position].id)
+
+  spec stays = planned(region).territories[position].sites.has(site)
+  claim is_pin_ignored(region, site) == (site.relationship?.is_pinned == true and not stays)
 }
 
 pub fn handover(region: Region, site: Site) -> Handover? {

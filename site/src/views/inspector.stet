@@ -1,9 +1,9 @@
 // A card over the map, which explains the site or the engineer that's been picked.
 import icons { Icon }
 import ../forms/editor
-import ../rules/bidding { bid, is_trained }
+import ../rules/bidding { bid, is_trained, missing_training }
 import ../rules/grid { Spot }
-import ../rules/handovers { planned_engineer }
+import ../rules/handovers { current_engineer, is_pin_ignored, planned_engineer }
 import ../rules/region { Engineer, Site }
 import ../rules/tipping { TippingPoint }
 import ../rules/workload { driving_hours }
@@ -45,6 +45,13 @@ view SiteCard(site: Site) {
     spot={site.spot}
   >
     <p class="verdict">"{history_of(site)} {outcome_for(site)}"</p>
+    if is_pin_ignored(workspace.current, site)
+        and current_engineer(workspace.current, site) is some(engineer) {
+      missing = missing_training(engineer, site.machines).join(", ")
+      <p class="alert warning">
+        "The pin has no effect, since {engineer.name} isn't trained on {missing}."
+      </p>
+    }
     <ol class="bids">
       for engineer in bidding.ranking(workspace.current, site) {
         <BidRow engineer={engineer} site={site}/>
@@ -76,7 +83,7 @@ fn outcome_for(site: Site) -> Text {
 }
 
 fn lack_of(engineer: Engineer, site: Site) -> Text {
-  missing = site.machines.filter(machine => not engineer.training.has(machine))
+  missing = missing_training(engineer, site.machines)
   "{people.first_name(engineer)} ({missing.join(", ")})"
 }
 

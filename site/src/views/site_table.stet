@@ -2,7 +2,7 @@
 import fields
 import extra/data_table { DataTable, column }
 import ../forms/editor
-import ../rules/handovers { current_engineer, planned_engineer }
+import ../rules/handovers { current_engineer, is_pin_ignored, planned_engineer }
 import ../rules/region { Id, Region, Site }
 import ../rules/workload { driving_hours }
 import ./numbers { hours }
@@ -15,6 +15,7 @@ data SiteRow {
   today: Label?,
   years: Int?,
   is_pinned: Bool,
+  is_pin_ignored: Bool,
   planned: Label?,
   visit_hours: Int,
   driving_hours: Int?,
@@ -31,6 +32,7 @@ fn SiteRow.of(region: Region, site: Site) -> SiteRow {
     today: current_engineer(region, site).map(it => Label.of(it)),
     years: site.relationship?.years,
     is_pinned: site.relationship?.is_pinned else false,
+    is_pin_ignored: is_pin_ignored(region, site),
     planned: engineer.map(it => Label.of(it)),
     visit_hours: site.visit_hours,
     driving_hours: engineer.map(it => driving_hours(it, site)),
@@ -68,7 +70,11 @@ pub view SiteTable(region: Region) {
         </button>
         "today.name" => if row.today is some(label) {
           <Person label={label}/>
-          if row.is_pinned { " " <span class="badge">"pinned"</span> }
+          if row.is_pin_ignored {
+            " " <span class="badge warning">"pin has no effect"</span>
+          } else if row.is_pinned {
+            " " <span class="badge">"pinned"</span>
+          }
         }
         "planned.name" => <Assignee label={row.planned}/>
         "visit_hours" => "{hours(row.visit_hours)}"
