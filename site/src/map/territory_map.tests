@@ -1,5 +1,5 @@
-import test_tabs { css }
-import ../pages { open_small, open_with }
+import test_tabs { css, open_tab }
+import ../pages { edit_engineer, open_small, open_with, pick_site }
 import ../rules/fixtures { anna, bernd, small_region }
 import ../rules/grid { Spot }
 import ../rules/region { Engineer, Region }
@@ -53,4 +53,34 @@ test "a site with twice the hours has a dot with twice the area" {
     name => tab.attribute(css("[aria-label^={name}] .dot"), "r")?.to_float()
   )
   expect (radii[0] * radii[0] / (radii[1] * radii[1])).to_fixed(3) == "2.000"
+}
+
+test "the map and a site's card skip titles, and give namesakes their whole names" {
+  set_time_limit(120s)
+  tab = open_tab("/")
+  for (name, new_name) in [
+    ("Anke Brandt", "Dr. Anke Brandt"),
+    ("Miriam Vogt", "Dipl.-Ing. M. Vogt"),
+    ("Katrin Seidel", "JONAS Winter"),
+  ] {
+    edit_engineer(tab, name)
+    tab.type("Name", new_name)
+    tab.click("Save")
+  }
+
+  labels: List<Text> = [
+    "Anke 76%", "Jonas Weber 126%", "Vogt 63%", "Emre 111%", "JONAS Winter 77%", "Dieter 72%",
+  ]
+  expect tab.texts(css("#map .home .label")) == labels
+  expect tab.texts(css("#map .initials")) == ["DB", "JW", "DV", "EY", "JW", "DH"]
+  pick_site(tab, "Zorn Leichtbau")
+  expect tab.texts(css(".untrained")) == [
+    "Not trained for it: Anke (Press), Jonas Weber (Grinder), Vogt (Press), Emre (Laser), "
+      + "JONAS Winter (Grinder), Dieter (Laser, Press)",
+  ]
+
+  tab.click("Save plan")
+  tab.click("Save")
+  tab.click("Plans")
+  expect tab.texts(css(".report .home .label")) == labels
 }
