@@ -5,6 +5,7 @@ import widgets/dialog
 import widgets/toasts
 import ./lasting
 import ./rules/division
+import ./rules/names
 import ./rules/region { Id, Pull, Region, Weights, nearest_pull }
 import ./rules/sample { sample_region }
 
@@ -29,6 +30,7 @@ var preview: Region? = none
 pub live saved = @store.value
 pub live current = @preview else @saved
 pub live plan = division.planned(@current)
+pub live short_names = names.short_names(@current)
 pub live is_unreadable = @store.is_unreadable
 pub live can_undo = @history.can_undo()
 pub live can_redo = @history.can_redo()

@@ -4,7 +4,7 @@ import ../rules/division { Division, Territory }
 import ../rules/grid { Spot }
 import ../rules/region { Engineer, Site, Weights }
 import ../rules/workload { Workload }
-import ../views/people { first_name, initials, tint }
+import ../views/people { initials, tint }
 import ./borders
 
 // The margin leaves room for the scale, and for marks on the edge of the grid.
@@ -101,7 +101,7 @@ pub view NameTag(site: Site) {
   </text>
 }
 
-pub view HomeMark(territory: Territory) {
+pub view HomeMark(territory: Territory, name: Str) {
   engineer = territory.engineer
   work = Workload.of(territory)
 
@@ -117,7 +117,7 @@ pub view HomeMark(territory: Territory) {
       text-anchor={anchor(engineer.home)}
       y={if engineer.home.north < 10 { -8.5 } else { 7.6 }}
     >
-      "{first_name(engineer)} "
+      "{name} "
       <tspan class.overloaded={work.is_overloaded()}>"{work.load()}%"</tspan>
     </text>
   </g>

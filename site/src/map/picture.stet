@@ -1,11 +1,13 @@
 import ../rules/division
 import ../rules/handovers { handover, planned_engineer }
+import ../rules/names { short_names }
 import ../rules/region { Region }
 import ./drawing { GridLines, Ground, HomeMark, Routes, Sheet, SiteMark }
 
 // A map that's only to be looked at.
 pub view Picture(region: Region, label: Str) {
   live territories = division.planned(region).territories
+  live labels = short_names(region)
 
   <Sheet role="img" aria-label={label}>
     <Ground engineers={region.engineers} weights={region.weights}/>
@@ -18,6 +20,8 @@ pub view Picture(region: Region, label: Str) {
         leaves={handover(region, site)?.from}
       />
     }
-    for territory in @territories key territory.engineer.id { <HomeMark territory={territory}/> }
+    for position, territory in @territories key territory.engineer.id {
+      <HomeMark territory={territory} name={@labels[position]}/>
+    }
   </Sheet>
 }

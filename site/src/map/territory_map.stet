@@ -58,8 +58,8 @@ view Territories(...Sheet) {
       />
     }
     for site in workspace.current.sites { <Customer site={site}/> }
-    for territory in workspace.plan.territories key territory.engineer.id {
-      <Home territory={territory}/>
+    for position, territory in workspace.plan.territories key territory.engineer.id {
+      <Home territory={territory} name={workspace.short_names[position]}/>
     }
     for tip in selection.border.joining + selection.border.leaving key tip.site.id {
       <NameTag site={tip.site}/>
@@ -79,13 +79,13 @@ view Customer(site: Site) {
   </Piece>
 }
 
-view Home(territory: Territory) {
+view Home(territory: Territory, name: Str) {
   <Piece
     subject={:engineer(territory.engineer.id)}
     machines={territory.engineer.training}
     label="Home of {territory.engineer.name}"
   >
-    <HomeMark territory={territory}/>
+    <HomeMark territory={territory} name={name}/>
   </Piece>
 }
 

@@ -13,6 +13,14 @@ pub fn site_named(region: Region, name: Str) -> Site? {
   region.sites.first_where(site => are_same(site.name, name))
 }
 
+// What the map calls each engineer, in order.
+pub fn short_names(region: Region) -> List<Text> {
+  claim result.size == region.engineers.size
+  claim result.all_distinct(name => unicode.name_key(name))
+
+  region.engineers.map(it => "{it.name.cut(' ').0}")
+}
+
 // Every type that someone is trained on or that stands at a site.
 pub fn machine_types(region: Region) -> List<Machine> {
   machine_types_of(region.engineers, region.sites).sorted()

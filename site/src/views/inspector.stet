@@ -1,7 +1,7 @@
 // A card over the map, which explains the site or the engineer that's been picked.
 import icons { Icon }
 import ../forms/editor
-import ../rules/bidding { bid, is_trained, missing_training }
+import ../rules/bidding { bid, missing_training }
 import ../rules/grid { Spot }
 import ../rules/handovers { current_engineer, is_pin_ignored, planned_engineer }
 import ../rules/region { Engineer, Site }
@@ -57,11 +57,9 @@ view SiteCard(site: Site) {
         <BidRow engineer={engineer} site={site}/>
       }
     </ol>
-    untrained = workspace.current.engineers.filter(it => not is_trained(it, site))
+    untrained = untrained_for(site)
     if not untrained.is_empty() {
-      <small class="untrained">
-        "Not trained for it: {untrained.map(it => lack_of(it, site)).join(", ")}"
-      </small>
+      <small class="untrained">"Not trained for it: {untrained.join(", ")}"</small>
     }
   </Card>
 }
@@ -82,9 +80,16 @@ fn outcome_for(site: Site) -> Text {
   "{verb}, at {hours(driving_hours(engineer, site))} of driving a year."
 }
 
-fn lack_of(engineer: Engineer, site: Site) -> Text {
-  missing = missing_training(engineer, site.machines)
-  "{people.first_name(engineer)} ({missing.join(", ")})"
+// Each is named as on the map, with the types that they lack.
+fn untrained_for(site: Site) -> List<Text> {
+  var untrained = List<Text>()
+  for position, engineer in workspace.current.engineers {
+    missing = missing_training(engineer, site.machines)
+    if missing.is_empty() { continue }
+    untrained.push("{workspace.short_names[position]} ({missing.join(", ")})")
+  }
+
+  untrained
 }
 
 view BidRow(engineer: Engineer, site: Site) {

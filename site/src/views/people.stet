@@ -12,8 +12,6 @@ pub fn rarest_color(engineers: [Engineer]) -> u8 {
   colors.min_by(color => engineers.count(it => tint(it) == color)) else panic("there are colors")
 }
 
-pub fn first_name(engineer: Engineer) -> Str { engineer.name.cut(' ').0 }
-
 pub fn initials(engineer: Engineer) -> Text {
   letters = engineer.name.words().list().filter_map(word => word.chars.first())
   match letters {
