@@ -45,7 +45,6 @@ The brief is silent on these, so they're decided as follows.
 - *What if saved data can't be read at all?* The page warns, and shows the sample or no plans. The next save ends the warning, and sets the text aside in the browser, where no backup includes it. The alternative is to offer it for download.
 - *What does a CSV file change?* Headings may be in any case, with spaces for underscores, and other columns are ignored. A blank engineer or blank years leave what the site has, but a new engineer starts with no pin, and no years unless the file gives some. Years for a site with no engineer refuse the file. Pins aren't exported.
 - *May Balance overload someone to relieve a worse overload?* Yes. In a team that's short of hands it spreads the overload, so more people may end over 100%. The alternative is never to push anyone past their capacity.
-- *How are engineers told apart on the map?* By initials, the first word of their name and one of ten colors. So two called Thomas, or two who are "Dr.", have the same label, and a larger team repeats the colors. The alternative is a short name for each.
 
 ## How it decides
 
@@ -55,6 +54,7 @@ one, and then to the one who's listed first.
 
 - A workload is visits plus driving, as a percentage of the engineer's own yearly hours, rounded up.
 - "Today" counts each site for the engineer on its record, trained or not. A site that has none, as when its engineer was removed, counts for nobody today, and is listed as coming from "Nobody" once a plan gives it to someone.
+- The map, and "Not trained for it" on a site's card, call an engineer by the first word of their name that doesn't end in a full stop, or by the whole name if there's none. Engineers for whom that would be the same get their whole names. Initials may repeat, and so do the ten colors.
 - Names of sites, engineers and machine types are compared without regard to case.
 
 ## What's proved
@@ -81,6 +81,7 @@ that nothing panics. The claims are in site/src/rules/, and stop at the values t
 | A load is rounded up, so it's over 100% exactly when the hours exceed the capacity. The range of loads, the number overloaded and the total driving agree with the workloads. | workload.stet |
 | Balance changes nothing but pulls. Using a plan's sliders brings back its weights and its engineers' pulls, and changes nothing but sliders. | balancing.stet, plan.stet |
 | Every site and engineer has a name and an id that no other of their kind has. Every site has a machine, and its engineer exists. No machine type is spelled one way in someone's training and another at a site. | region.stet, draft.stet |
+| No two engineers have the same name on the map, even ignoring case. | names.stet |
 | Checking a region, as it's loaded or imported, leaves out no site or engineer, and changes nothing but their lists of machines. | region.stet |
 | Adding or changing a site or an engineer stores it as it's given, apart from its list of machines. It leaves the others alone, and a refused edit changes nothing. Removing one keeps the others, and ends only that engineer's relationships. | region.stet |
 
@@ -96,6 +97,7 @@ the dialog asked, or which plan or engineer it was about, and they rest on Stet'
 ## What's only tested
 
 - That a form passes on what was typed, that tidying machine types to one spelling loses none of them, and that flawed saved data is mended. Which names count as the same is left to Stet's `unicode.name_key`.
+- Which word of a name the map shows, and that only namesakes get their whole names, on drawn teams.
 - That Balance evens things out. It's a search, and may miss the best pulls. It's tried on 100 drawn regions of 2 to 20 engineers, where a highest load of 100% is possible. It has to average 101% or less at each size, and never exceed 105%. On 200 such regions of up to six engineers, it has to overload nobody. In a trial by hand of 2,400, it left an overload in 21, all with 12 or more engineers, and the worst was 106%.
 - The pulls at which border customers tip, the colored ground, a site's ranking of bids, and a handover's extra driving, each against the proved rules on random regions of up to 20 engineers and 500 sites.
 - That a saved plan with 400 handovers gives every row when it's scrolled, printed or downloaded. The printing test uses the print styles at the width of an A4 sheet, and doesn't see the breaks between sheets. By hand, a PDF of 13 sheets had all its 446 handovers. Stet prints at most 10,000 rows of a list.

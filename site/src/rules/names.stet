@@ -13,12 +13,40 @@ pub fn site_named(region: Region, name: Str) -> Site? {
   region.sites.first_where(site => are_same(site.name, name))
 }
 
-// What the map calls each engineer, in order.
+// What the map calls each engineer, in order. One whose short name could be taken for someone else
+// gets their whole name.
 pub fn short_names(region: Region) -> List<Text> {
   claim result.size == region.engineers.size
   claim result.all_distinct(name => unicode.name_key(name))
 
-  region.engineers.map(it => "{it.name.cut(' ').0}")
+  shortened = region.engineers.map(it => shorten(it.name))
+  short_keys = shortened.map(name => unicode.name_key(name))
+  whole_keys = region.engineers.map(it => unicode.name_key(it.name))
+  names = List.filled_by(shortened.size, i => {
+    if is_taken(short_keys, whole_keys, i) { region.engineers[i].name } else { shortened[i] }
+  })
+
+  prove every i, name in names {
+    unicode.name_key(name)
+      == if is_taken(short_keys, whole_keys, i) { whole_keys[i] } else { short_keys[i] }
+  }
+
+  prove every i in 0..names.size {
+    every j in 0..i { unicode.name_key(names[i]) != unicode.name_key(names[j]) }
+  }
+
+  names
+}
+
+fn is_taken(short_keys: [Text], whole_keys: [Text], i: Size) -> Bool {
+  any other in 0..short_keys.size {
+    other != i and (short_keys[other] == short_keys[i] or whole_keys[other] == short_keys[i])
+  }
+}
+
+// A word that ends in a full stop is a title or an initial.
+fn shorten(name: Str) -> Text {
+  unicode.words(name).first_where(word => not word.ends_with(".")) else name
 }
 
 // Every type that someone is trained on or that stands at a site.
