@@ -84,3 +84,27 @@ test "the map and a site's card skip titles, and give namesakes their whole name
   tab.click("Plans")
   expect tab.texts(css(".report .home .label")) == labels
 }
+
+test "whole names aren't cut off at the map's edges, where their ends may be all that differs" {
+  set_time_limit(120s)
+  team = List.filled_by(12, id => Engineer {
+    ..anna,
+    id,
+    name: "Dr. Jonas Müller-Lüdenscheidt {id}",
+    home: Spot { east: 10 + 20 * id, north: 10 + 12 * id },
+  })
+
+  tab = open_with(Region(team))
+  tab.resize(each(1280, 390), 800)
+  map = tab.bounding_box(css("#map"))
+  for engineer in team {
+    label = tab.bounding_box(css("[aria-label='Home of {engineer.name}'] .label"))
+    expect map.x <= label.x and label.x + label.width <= map.x + map.width
+  }
+}
+
+test "whole names that differ only in a doubled space aren't drawn the same" {
+  tab = open_with(Region([anna, Engineer { ..bernd, name: "Anna  Adler" }]))
+  widths = [0, 1].map(tint => tab.bounding_box(css("#map .home.tint-{tint} .label")).width)
+  expect widths[1] > widths[0] + 1.0
+}
