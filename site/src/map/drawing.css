@@ -48,6 +48,7 @@ text { dominant-baseline: central; }
   paint-order: stroke;
 }
 
+.home .label { white-space: pre; }
 .label.tag { font-size: 3.1px; font-weight: 400; stroke-width: 0.8; }
 .label .overloaded { fill: var(--alarm); }
 .crosshair { fill: none; stroke: var(--foreground); stroke-width: 1.2; }

@@ -11,6 +11,10 @@ import ./borders
 const margin = 7
 const cell = 20
 
+// What a centered label needs on each side. A long name needs more, most of all on a phone.
+const least_room = 15
+const room_per_letter = 2
+
 pub view Sheet(children: view(), ...svg) {
   <svg
     class="sheet"
@@ -91,8 +95,8 @@ pub view SiteMark(site: Site, engineer: read Engineer?, leaves: read Engineer?) 
 }
 
 // Near the left or right edge, a label runs inward so that it isn't cut off.
-fn anchor(spot: Spot) -> Literal {
-  if spot.east < 15 { "start" } else if spot.east > grid.width - 15 { "end" } else { "middle" }
+fn anchor(spot: Spot, room: Int = least_room) -> Literal {
+  if spot.east < room { "start" } else if spot.east > grid.width - room { "end" } else { "middle" }
 }
 
 pub view NameTag(site: Site) {
@@ -114,7 +118,7 @@ pub view HomeMark(territory: Territory, name: Str) {
     <text class="initials" y="0.6">{initials(engineer)}</text>
     <text
       class="label"
-      text-anchor={anchor(engineer.home)}
+      text-anchor={anchor(engineer.home, room: max(least_room, room_per_letter * name.char_count()))}
       y={if engineer.home.north < 10 { -8.5 } else { 7.6 }}
     >
       "{name} "
