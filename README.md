@@ -19,7 +19,7 @@ and downloads or restores a backup. It asks before it replaces sites and enginee
 - **Drag a pull,** or press **Balance** to have them all set. Two more sliders say how much distance and familiarity count.
 - **Click a site** to see why it goes where it does. **Click an engineer** to see which customers would join or leave next, and at what pull.
 - **Add** sites and engineers from the top bar, or by a right click on the map. Move them by dragging or with the arrow keys. On a touch screen, tap one before you drag it.
-- **Pin** a key customer to their engineer in the site's form. Pinned or not, the form warns while today's engineer lacks training for its machines, since no plan can leave the site with them. It can still be saved, and the site's card and the list of sites then say that such a pin has no effect.
+- **Pin** a key customer to their engineer in the site's form. Pinned or not, the form warns while today's engineer lacks training for its machines, since no plan can leave the site with them. It can still be saved. If it's pinned, the site's card and the list of sites then say that the pin has no effect.
 - **Choose another "Engineer today"** in a site's form, and its years go to 0 and its pin is cleared, ready for others to be entered. Choosing the engineer that the form opened with brings back the years and pin that it opened with.
 - **Remove** an engineer in their form. If any site has them on record, it first asks, and says how many customers, years and pins would be lost.
 - **Save plan** keeps a snapshot. Under Plans, each one lists its driving hours, its workloads and every customer who would change hands, ready to print.
@@ -33,18 +33,18 @@ The browser has room for about 50 plans of 500 sites, and the page says when som
 Once there's room, the region is saved with its next change, unless another tab has changed it meanwhile.
 That tab's work then stands.
 
-## Open questions
+## Decided questions
 
-The brief is silent on these, so they're decided as follows.
+The brief is silent on these, and the owner has decided them as follows. None is open.
 
 - *Can a site be split between engineers?* No. One engineer has to be trained on all its machines, or it's uncovered.
 - *Is any drive too long, or any workload too high?* No. A site goes to a trained engineer however far away or busy they are, and an overload is shown in red.
 - *How is driving counted?* Each visit is a day trip from home, with up to 6 hours on site, in a straight line at 60 km/h. There are no tours of several sites. The grid is 240 by 160 km.
 - *What if a backup was edited by hand?* Its machine types are tidied as a form's are, so "lathe" becomes "Lathe" if that came first. If its region or any of its plans has a blank or repeated name, a repeated id, a site with no machines, or a site whose engineer doesn't exist, the whole file is refused with the reason.
-- *What if the browser already holds such a region?* The page's first version let them in, so they're mended as they're read, with no notice. A repeated name becomes "Name (2)" and a blank one "Unnamed (1)", a missing engineer becomes nobody, and a site with no machines gets the type "Unknown", which flags it as uncovered while nobody is trained on that. The alternative is a notice that lists what was mended.
-- *What if saved data can't be read at all?* The page warns, and shows the sample or no plans. The next save ends the warning, and sets the text aside in the browser, where no backup includes it. The alternative is to offer it for download.
+- *What if the browser already holds such a region?* The page's first version let them in, so they're mended as they're read, with no notice. A repeated name becomes "Name (2)" and a blank one "Unnamed (1)", a missing engineer becomes nobody, and a site with no machines gets the type "Unknown", which flags it as uncovered while nobody is trained on that.
+- *What if saved data can't be read at all?* The page warns, and shows the sample or no plans. The next save ends the warning, and sets the text aside in the browser, where no backup includes it.
 - *What does a CSV file change?* Headings may be in any case, with spaces for underscores, and other columns are ignored. A blank engineer or blank years leave what the site has, but a new engineer starts with no pin, and no years unless the file gives some. Years for a site with no engineer refuse the file. Pins aren't exported.
-- *May Balance overload someone to relieve a worse overload?* Yes. In a team that's short of hands it spreads the overload, so more people may end over 100%. The alternative is never to push anyone past their capacity.
+- *May Balance overload someone to relieve a worse overload?* Yes. In a team that's short of hands it spreads the overload, so more people may end over 100%.
 
 ## How it decides
 
@@ -85,9 +85,10 @@ that nothing panics. The claims are in site/src/rules/, and stop at the values t
 | Checking a region, as it's loaded or imported, leaves out no site or engineer, and changes nothing but their lists of machines. | region.stet |
 | Adding or changing a site or an engineer stores it as it's given, apart from its list of machines. It leaves the others alone, and a refused edit changes nothing. Removing one keeps the others, and ends only that engineer's relationships. | region.stet |
 
-Three claims in app.stet cover every handler on the page. A saved plan is only deleted, a plan only carried
-out, and an engineer who has customers on record only removed, after a yes in a dialog. They don't say what
-the dialog asked, or which plan or engineer it was about, and they rest on Stet's experimental model of pages.
+Three claims in app.stet cover every handler on the page. It takes a yes in a dialog to delete a saved plan,
+to carry a plan out, or to remove an engineer who has customers on record. They don't cover Undo, Redo or
+replacing the whole region, and don't say what the dialog asked, or which plan or engineer it was about.
+They rest on Stet's experimental model of pages.
 
 ## What's checked as it runs
 
@@ -97,6 +98,7 @@ the dialog asked, or which plan or engineer it was about, and they rest on Stet'
 ## What's only tested
 
 - That a form passes on what was typed, that tidying machine types to one spelling loses none of them, and that flawed saved data is mended. Which names count as the same is left to Stet's `unicode.name_key`.
+- That a form resets the years and the pin for a new engineer, the types that its warning names, and the figures in the question before a removal.
 - Which word of a name the map shows, and that only namesakes get their whole names, on drawn teams.
 - That Balance evens things out. It's a search, and may miss the best pulls. It's tried on 100 drawn regions of 2 to 20 engineers, where a highest load of 100% is possible. It has to average 101% or less at each size, and never exceed 105%. On 200 such regions of up to six engineers, it has to overload nobody. In a trial by hand of 2,400, it left an overload in 21, all with 12 or more engineers, and the worst was 106%.
 - The pulls at which border customers tip, the colored ground, a site's ranking of bids, and a handover's extra driving, each against the proved rules on random regions of up to 20 engineers and 500 sites.
