@@ -118,7 +118,10 @@ pub view HomeMark(territory: Territory, name: Str) {
     <text class="initials" y="0.6">{initials(engineer)}</text>
     <text
       class="label"
-      text-anchor={anchor(engineer.home, room: max(least_room, room_per_letter * name.char_count()))}
+      text-anchor={anchor(
+        engineer.home,
+        room: max(least_room, room_per_letter * name.char_count()),
+      )}
       y={if engineer.home.north < 10 { -8.5 } else { 7.6 }}
     >
       "{name} "

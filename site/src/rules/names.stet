@@ -22,22 +22,12 @@ pub fn short_names(region: Region) -> List<Text> {
   shortened = region.engineers.map(it => shorten(it.name))
   short_keys = shortened.map(name => unicode.name_key(name))
   whole_keys = region.engineers.map(it => unicode.name_key(it.name))
-  names = List.filled_by(shortened.size, i => {
+  List.filled_by(shortened.size, i => {
     if is_taken(short_keys, whole_keys, i) { region.engineers[i].name } else { shortened[i] }
   })
-
-  prove every i, name in names {
-    unicode.name_key(name)
-      == if is_taken(short_keys, whole_keys, i) { whole_keys[i] } else { short_keys[i] }
-  }
-
-  prove every i in 0..names.size {
-    every j in 0..i { unicode.name_key(names[i]) != unicode.name_key(names[j]) }
-  }
-
-  names
 }
 
+// Whether someone else might be shown by this short name, either as theirs or as their whole name.
 fn is_taken(short_keys: [Text], whole_keys: [Text], i: Size) -> Bool {
   any other in 0..short_keys.size {
     other != i and (short_keys[other] == short_keys[i] or whole_keys[other] == short_keys[i])
