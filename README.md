@@ -17,16 +17,18 @@ It opens on a made-up region. The Files menu starts an empty grid, imports and e
 and downloads or restores a backup. It asks before it replaces sites and engineers that you entered.
 
 - **Drag a pull,** or press **Balance** to have them all set. Two more sliders say how much distance and familiarity count.
+- **Press Relieve** to end overloads by placing a few sites, with the sliders left as they are.
+- **Place** a site with any trained engineer from its card, which shows the load that each would have with it. **Release** gives it back to the sliders, and **Release all** does so for every site.
 - **Click a site** to see why it goes where it does. **Click an engineer** to see which customers would join or leave next, and at what pull.
 - **Add** sites and engineers from the top bar, or by a right click on the map. Move them by dragging or with the arrow keys. On a touch screen, tap one before you drag it.
 - **Pin** a key customer to their engineer in the site's form. Pinned or not, the form warns while today's engineer lacks training for its machines, since no plan can leave the site with them. It can still be saved. If it's pinned, the site's card and the list of sites then say that the pin has no effect.
 - **Choose another "Engineer today"** in a site's form, and its years go to 0 and its pin is cleared, ready for others to be entered. Choosing the engineer that the form opened with brings back the years and pin that it opened with.
 - **Remove** an engineer in their form. If any site has them on record, it first asks, and says how many customers, years and pins would be lost.
-- **Save plan** keeps a snapshot. Under Plans, each one lists its driving hours, its workloads and every customer who would change hands, ready to print.
+- **Save plan** keeps a snapshot. Under Plans, each one lists its driving hours, its workloads and every customer who would change hands, ready to print. **Use this plan** brings back its sliders, and replaces the placements with those of its own that can still be made.
 - **Carry out this plan** makes it today's state, which later plans are compared with. An uncovered site keeps its engineer, years and pin on record until another engineer takes it over, and stays listed as going to "Uncovered". The button is disabled when it would change nothing.
 
 Undo takes back the last 200 changes to the region, until the page is reloaded or another tab changes it.
-A drag or a held key is one change. A form isn't saved if another tab has changed its site or engineer
+A drag or a held key is one change, and so is a placing, a release or Relieve. A form isn't saved if another tab has changed its site or engineer
 meanwhile, and a yes to a question about the region lapses in the same way.
 
 The browser has room for about 50 plans of 500 sites, and the page says when something couldn't be saved.
@@ -49,13 +51,34 @@ The brief is silent on these, and the owner has decided them as follows. None is
 ## How it decides
 
 Each trained engineer scores `pull + familiarity × years − distance × minutes`, where only today's
-engineer has any years. A pin outranks any score. A tie goes to today's engineer, then to the nearer
+engineer has any years. A pin or a placement outranks any score. A tie goes to today's engineer, then to the nearer
 one, and then to the one who's listed first.
 
 - A workload is visits plus driving, as a percentage of the engineer's own yearly hours, rounded up.
 - "Today" counts each site for the engineer on its record, trained or not. A site that has none, as when its engineer was removed, counts for nobody today, and is listed as coming from "Nobody" once a plan gives it to someone.
 - The map, and "Not trained for it" on a site's card, call an engineer by the first word of their name that doesn't end in a full stop, or by the whole name if there's none. Engineers for whom that would be the same get their whole names. Initials may repeat, and so do the ten colors.
 - Names of sites, engineers and machine types are compared without regard to case.
+
+### Placements
+
+A placed site goes to its chosen engineer whatever the sliders say, and that may be today's. It counts in all the
+plan's figures and handovers, and Balance works round it. Placing, releasing and Relieve never change a
+customer's engineer today, years or pin.
+
+- The engineer has to be trained for the site, and a site whose pin has effect can't be placed.
+- A change that removes the engineer, leaves them untrained for the site or gives it a pin that has effect ends the placement, and the page says so. That includes a CSV import, and training the engineer that a site is pinned to. The placement doesn't return by itself. A backup that holds such a placement is refused with the reason.
+- Otherwise placements last, even when a plan is carried out. Saved plans and backups keep them, and they never make a plan out of date. Older data opens with none.
+- The map, a site's card, the list of sites and the handovers mark placed sites, and the CSV files don't. An engineer's card never lists one as joining or leaving.
+
+### Relieve
+
+1. It starts with each placed site where it's placed, and each other site with today's engineer, if they're trained for it, or else where the sliders send it.
+2. A move takes one site from an overloaded engineer to a trained one who is then at 100% or less. Sites that are placed, or whose pin has effect, don't move.
+3. A move costs `20 + familiarity × years + distance × extra minutes`. The years count only if the giver is today's engineer. The extra minutes are one way, and 0 if the taker is nearer. Its relief is the site's visits and driving for the giver, but at most the giver's hours over capacity.
+4. It makes the move with the lowest cost per hour of relief, until there's none. Ties go to the earlier site and then the earlier engineer, in a backup's order.
+5. It places each site that it moved, and holds by a placement any other that the sliders would send away from where it started.
+
+So it never overloads someone who wasn't overloaded in step 1, and takes no site from them.
 
 ## What's proved
 
