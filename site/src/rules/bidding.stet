@@ -19,6 +19,7 @@ pub data Bid {
   minutes: Int,
   is_current: Bool,
   is_pinned: Bool,
+  is_placed: Bool,
 }
 
 pub fn Bid.total(self) -> Points { @pull + @familiarity - @distance }
@@ -34,13 +35,15 @@ pub fn bid(engineer: Engineer, site: Site, weights: Weights) -> Bid {
     minutes,
     is_current,
     is_pinned: is_current and site.relationship?.is_pinned == true,
+    is_placed: site.placed_with == engineer.id,
   }
 }
 
-// A pin outranks any total. Between equal totals, the site stays where it is, or else goes to the
-// nearer engineer.
+// A pin or a placement outranks any total. Between equal totals, the site stays where it is, or
+// else goes to the nearer engineer.
 pub fn Bid.beats(self, other: Bid) -> Bool {
   if @is_pinned != other.is_pinned { return @is_pinned }
+  if @is_placed != other.is_placed { return @is_placed }
   if @total() != other.total() { return @total() > other.total() }
   if @is_current != other.is_current { return @is_current }
   @minutes < other.minutes
@@ -109,8 +112,9 @@ spec fn score(engineer: Engineer, site: Site, weights: Weights) -> Int {
     - weights.distance.units * minutes_between(engineer.home, site.spot)
 }
 
-// Unless a site is pinned to its winner, no trained engineer has a higher score. One with the same
-// score isn't today's engineer, and unless the winner is, lives farther off or is listed later.
+// Unless a site is pinned to its winner or placed with them, no trained engineer has a higher
+// score. One with the same score isn't today's engineer, and unless the winner is, lives farther
+// off or is listed later.
 pub proof fn the_best_score_wins(region: Region, site: Site, best: Size, other: Size) {
   require winner(region, site) == best
   require other < region.engineers.size
@@ -122,7 +126,7 @@ pub proof fn the_best_score_wins(region: Region, site: Site, best: Size, other: 
   spec lead = score(leader, site, region.weights) - score(rival, site, region.weights)
   spec minutes_saved =
     minutes_between(rival.home, site.spot) - minutes_between(leader.home, site.spot)
-  claim match site.relationship {
+  claim site.placed_with == leader.id or match site.relationship {
     some(it) if it.engineer_id == leader.id => it.is_pinned or lead >= 0
     some(it) if it.engineer_id == rival.id => lead > 0
     else => lead > 0 or (lead == 0 and (minutes_saved > 0 or (minutes_saved == 0 and best < other)))

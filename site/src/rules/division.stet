@@ -140,3 +140,14 @@ pub proof fn pinned_sites_stay(region: Region, position: Size, site: Site) {
   require every machine in site.machines { region.engineers[position].training.has(machine) }
   claim planned(region).territories[position].sites.has(site)
 }
+
+// A placed site is with its chosen engineer, who is trained for it. The region is any at all, so
+// that's at every setting of the sliders.
+pub proof fn placed_sites_stay(region: Region, site: Site) {
+  require region.sites.has(site) and site.placed_with is not none
+  claim any territory in planned(region).territories {
+    territory.engineer.id == site.placed_with
+      and territory.sites.has(site)
+      and every machine in site.machines { territory.engineer.training.has(machine) }
+  }
+}

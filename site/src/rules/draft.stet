@@ -2,6 +2,7 @@
 import json { Json }
 import unicode
 import ./names { are_same, machine_types_of, tidy_machines }
+import ./placement { may_place, obstacle }
 import ./region { Engineer, Machine, Site, Weights }
 
 // What a region is made of, before it's been checked.
@@ -21,6 +22,7 @@ pub spec fn is_sound(engineers: [Engineer], sites: [Site]) -> Bool {
     and are_sound_sites(sites)
     and are_all_engineers_known(engineers, sites)
     and has_one_spelling(engineers, sites)
+    and are_sound_placements(engineers, sites)
 }
 
 pub spec fn is_sound_team(engineers: [Engineer]) -> Bool {
@@ -58,6 +60,12 @@ spec fn are_spelled_alike(training: [Machine], machines: [Machine]) -> Bool {
   }
 }
 
+pub spec fn are_sound_placements(engineers: [Engineer], sites: [Site]) -> Bool {
+  every site in sites {
+    if site.placed_with is some(id) { may_place(engineers, site, id) }
+  }
+}
+
 // Fails with the first flaw that it finds.
 pub fn inspect(engineers: [Engineer], sites: [Site]) {
   claim succeeds == is_sound(engineers, sites)
@@ -66,6 +74,7 @@ pub fn inspect(engineers: [Engineer], sites: [Site]) {
   inspect_sites(sites)
   inspect_relationships(engineers, sites)
   inspect_spelling(engineers, sites)
+  inspect_placements(engineers, sites)
 }
 
 fn inspect_team(engineers: [Engineer]) {
@@ -118,6 +127,16 @@ fn inspect_spelling(engineers: [Engineer], sites: [Site]) {
   for machine in machine_types_of([], sites) {
     if taught.any(known => known != machine and are_same(known, machine)) {
       fail Flaw { reason: "{machine} is spelled in two ways." }
+    }
+  }
+}
+
+fn inspect_placements(engineers: [Engineer], sites: [Site]) {
+  claim succeeds == are_sound_placements(engineers, sites)
+
+  for site in sites {
+    if site.placed_with is some(id) and obstacle(engineers, site, id) is some(it) {
+      fail Flaw { reason: "{site.name} can't be placed, since {it.reason}." }
     }
   }
 }

@@ -99,12 +99,21 @@ fn random_machines(edit rng: random.Rng) -> List<Machine> {
 }
 
 // In a generated Region, the ids and the machines would seldom match each other, so this builds one
-// where they do. One in four is of a size that a real team might have.
+// where they do. One in four is of a size that a real team might have, and half have placements.
 pub fn random_region(seed: u64) -> Region {
   var rng = random.new(seed)
   (most_engineers, most_sites) = if rng.below(4) == 0 { (20, 500) } else { (5, 15) }
   (engineer_count, site_count) = (1 + rng.below(most_engineers), rng.below(most_sites + 1))
-  draw_region(edit rng, engineer_count, site_count)
+  drawn = draw_region(edit rng, engineer_count, site_count)
+  if rng.below(2) == 0 { drawn } else { with_random_placements(edit rng, drawn) }
+}
+
+pub fn with_random_placements(edit rng: random.Rng, drawn: Region) -> Region {
+  drawn.with_placements(drawn.sites.map(_ => if rng.below(4) == 0 {
+    some(drawn.engineers[rng.below(drawn.engineers.size)].id)
+  } else {
+    none
+  }))
 }
 
 pub fn draw_region(edit rng: random.Rng, engineer_count: Size, site_count: Size) -> Region {

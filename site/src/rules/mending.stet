@@ -2,6 +2,7 @@
 // That's mended as it's read, since one flaw would otherwise cost the manager every saved plan.
 import unicode
 import ./draft { Draft }
+import ./placement { rechecked }
 
 // It leaves a repeated id, which no version has ever saved.
 pub fn mended(saved: Draft) -> Draft {
@@ -16,6 +17,7 @@ pub fn mended(saved: Draft) -> Draft {
     // This flags the site as uncovered, until the manager says what stands there.
     if site.machines.is_empty() { site.machines = ["Unknown"] }
     if not saved.engineers.any(it => site.is_customer_of(it.id)) { site.relationship = none }
+    site = rechecked(entered.engineers, site)
   }
 
   entered

@@ -1,6 +1,6 @@
 import json
 import ./division { planned }
-import ./fixtures { anna, bernd, near }
+import ./fixtures { anna, bernd, border, near, optics }
 import ./region { Engineer, Region, Relationship, Site }
 
 fn read_back(saved: Draft) -> Region { json.decode<Region>(json.encode(saved)) }
@@ -20,6 +20,12 @@ test "a site with no machines is given to nobody" {
   expect planned(area).uncovered == [Site { ..near, machines: ["Unknown"] }]
 }
 
+test "a placement that can't be made is ended, and the others are kept" {
+  sites = [near, optics, border].map(site => Site { ..site, placed_with: bernd.id })
+  area = read_back(Draft { engineers: [anna, bernd], sites })
+  expect area.sites == [sites[0], optics, sites[2]]
+}
+
 test "whatever the first version saved is read, and loses no site, hours or history" (
   team: List<Engineer>,
   customers: List<Site>,
@@ -35,7 +41,8 @@ test "whatever the first version saved is read, and loses no site, hours or hist
   for i, site in area.sites {
     is_engineer_known = 0 <= (sites[i].relationship?.engineer_id else -1) < team.size
     relationship: Relationship? = if is_engineer_known { sites[i].relationship } else { none }
-    expect site == Site { ..sites[i], name: site.name, machines: site.machines, relationship }
+    as_mended = Site { ..sites[i], name: site.name, machines: site.machines, relationship }
+    expect site == rechecked(area.engineers, as_mended)
   }
 
   expect json.decode<Region>(json.encode(area)) == area

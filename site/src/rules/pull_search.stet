@@ -62,7 +62,7 @@ fn offers_for(region: Region, site: Site) -> List<Offer> {
       hours: site.visit_hours + driving_hours(engineer, site),
     }
 
-    if parts.is_pinned { return [offer] }
+    if parts.is_pinned or parts.is_placed { return [offer] }
     ranked.push((not parts.is_current, parts.minutes, offer))
   }
 

@@ -1,11 +1,13 @@
-// All that the manager enters: the engineers, the sites and the sliders. Who gets which site is
-// never stored, and is always worked out from this.
+// All that the manager enters: the engineers, the sites, the placements and the sliders. Who gets
+// which site is always worked out from this.
 import ./draft {
-  Draft, Flaw, are_all_engineers_known, are_sound_sites, has_one_spelling, inspect, is_sound_team,
+  Draft, Flaw, are_all_engineers_known, are_sound_placements, are_sound_sites, has_one_spelling,
+  inspect, is_sound_team,
 }
 import ./grid { Spot }
 import ./mending { mended }
 import ./names { machine_types, tidy_machines }
+import ./placement { placed, rechecked }
 
 pub const max_pull = 100
 
@@ -40,6 +42,8 @@ pub data Engineer {
 // it.
 pub data Relationship { engineer_id: Id, years: Years, is_pinned: Bool = false }
 
+// `placed_with` is the engineer who's been chosen for it by hand. Like a pull, that's part of the
+// plan, and not of the customer's record.
 pub data Site {
   key id: Id,
   name: Text,
@@ -47,6 +51,7 @@ pub data Site {
   machines: List<Machine>,
   visit_hours: YearlyHours,
   relationship: Relationship? = none,
+  placed_with: Id? = none,
 }
 
 pub fn Site.is_customer_of(self, engineer_id: Id) -> Bool {
@@ -62,6 +67,7 @@ pub type Region {
   claim are_sound_sites(@sites)
   claim are_all_engineers_known(@engineers, @sites)
   claim has_one_spelling(@engineers, @sites)
+  claim are_sound_placements(@engineers, @sites)
 
 pub Region is StandIn {
   fn stand_in(self) -> Draft {
@@ -108,10 +114,12 @@ pub fn Region.engineer(self, id: Id) -> read Engineer? {
 
 pub fn Region.site(self, id: Id) -> read Site? { @sites.first_where(site => site.id == id) }
 
-// Adds the engineer, or replaces the one who has the same id. It fails if that would leave a Flaw.
+// Adds the engineer, or replaces the one who has the same id. It ends the placements that could no
+// longer be made, and fails if it would leave any other Flaw.
 pub fn Region.put_engineer(edit self, entered: Engineer) {
   claim if fails { identical(self, old self) }
-  claim @sites == old @sites and @weights == old @weights
+  claim @sites.size == (old @sites).size and @weights == old @weights
+  claim fails or every i, site in old @sites { @sites[i] == rechecked(@engineers, site) }
   claim every i, other in old @engineers { other.id == entered.id or @engineers[i] == other }
   claim fails or any it in @engineers { it == Engineer { ..entered, training: it.training } }
 
@@ -122,8 +130,10 @@ pub fn Region.put_engineer(edit self, entered: Engineer) {
     none => engineers.push(engineer)
   }
 
-  inspect(engineers, @sites)
+  sites = @sites.map(site => rechecked(engineers, site))
+  inspect(engineers, sites)
   @engineers = engineers
+  @sites = sites
 }
 
 // The same for a site.
@@ -131,11 +141,13 @@ pub fn Region.put_site(edit self, entered: Site) {
   claim if fails { identical(self, old self) }
   claim @engineers == old @engineers and @weights == old @weights
   claim every i, other in old @sites { other.id == entered.id or @sites[i] == other }
-  claim fails or any it in @sites { it == Site { ..entered, machines: it.machines } }
+  claim fails or any it in @sites {
+    it == rechecked(@engineers, Site { ..entered, machines: it.machines })
+  }
 
   site = Site { ..entered, machines: tidy_machines(entered.machines, machine_types(self)) }
   var sites = @sites
-  put_among(edit sites, site)
+  put_among(edit sites, rechecked(@engineers, site))
   inspect(@engineers, sites)
   @sites = sites
 }
@@ -147,25 +159,24 @@ pub fn put_among(edit sites: List<Site>, site: Site) {
   }
 }
 
-// Their customers stay, with nobody as their engineer today.
+// Their customers stay, with nobody as their engineer today, and their placements end.
 pub fn Region.remove_engineer(edit self, id: Id) {
   claim every engineer in old @engineers { @engineers.has(engineer) == (engineer.id != id) }
   claim @sites.size == (old @sites).size and @weights == old @weights
   claim every i, site in old @sites {
-    @sites[i]
-      == if site.relationship?.engineer_id == id {
-        Site { ..site, relationship: none }
-      } else {
-        site
-      }
+    @sites[i] == Site {
+      ..site,
+      relationship: if site.relationship?.engineer_id == id { none } else { site.relationship },
+      placed_with: if site.placed_with == id { none } else { site.placed_with },
+    }
   }
 
   position = @engineers.find_where(engineer => engineer.id == id) else return
   _ = @engineers.remove(position)
-  @sites = @sites.map(site => if site.is_customer_of(id) {
-    Site { ..site, relationship: none }
-  } else {
-    site
+  @sites = @sites.map(site => Site {
+    ..site,
+    relationship: if site.is_customer_of(id) { none } else { site.relationship },
+    placed_with: if site.placed_with == id { none } else { site.placed_with },
   })
 }
 
@@ -197,8 +208,44 @@ pub fn Region.with_relationships(self, relationships: [Relationship?]) -> Region
     }
   }
 
+  proved require every i, site in @sites {
+    relationships[i] == site.relationship or relationships[i]?.is_pinned != true
+  }
+
   sites = List.filled_by(@sites.size, i => Site { ..@sites[i], relationship: relationships[i] })
   Region { ..self, sites }
+}
+
+pub fn Region.placements(self) -> List<Id?> { @sites.map(site => site.placed_with) }
+
+// `wanted` has one for each site, in order. A site is released if its placement can't be made.
+pub fn Region.with_placements(self, wanted: [Id?]) -> Region {
+  require wanted.size == @sites.size
+  claim result.engineers == @engineers and result.weights == @weights
+  claim result.sites.size == @sites.size
+  claim every i, site in @sites { result.sites[i] == placed(@engineers, site, wanted[i]) }
+
+  sites = List.filled_by(@sites.size, i => placed(@engineers, @sites[i], wanted[i]))
+  Region { ..self, sites }
+}
+
+// Places one site, or releases it if `engineer_id` is none.
+pub fn Region.with_placement(self, id: Id, engineer_id: Id?) -> Region {
+  claim result.engineers == @engineers and result.weights == @weights
+  claim result.sites.size == @sites.size
+  claim every i, site in @sites {
+    result.sites[i] == if site.id == id { placed(@engineers, site, engineer_id) } else { site }
+  }
+
+  @with_placements(@sites.map(site => if site.id == id { engineer_id } else { site.placed_with }))
+}
+
+pub fn Region.without_placements(self) -> Region {
+  claim result.engineers == @engineers and result.weights == @weights
+  claim result.sites.size == @sites.size
+  claim every i, site in @sites { result.sites[i] == Site { ..site, placed_with: none } }
+
+  @with_placements(List.filled(@sites.size, none))
 }
 
 pub fn Region.with_weights(self, weights: Weights) -> Region { Region { ..self, weights } }
