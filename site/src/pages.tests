@@ -62,3 +62,17 @@ pub fn train(tab: BrowserTab, name: Str, machine: Str) {
   tab.type("Trained on", "{machine},")
   tab.press_in("Name", "enter")
 }
+
+pub fn place(tab: BrowserTab, name: Str, engineer: Str) {
+  pick_site(tab, name)
+  tab.click("Place with {engineer}")
+}
+
+// Each placed site and its chosen engineer, as they're stored.
+pub fn placements(tab: BrowserTab) -> List<Text> {
+  region = stored_region(tab) else panic("nothing is stored")
+  region.sites.filter_map(it => "{it.name}: {try region.engineer(try it.placed_with)?.name}")
+}
+
+// The workloads beside the map, in the engineers' order.
+pub fn loads(tab: BrowserTab) -> Text { tab.texts(css(".pull-row .load")).join(" ") }

@@ -8,6 +8,9 @@ import ../selection
 import ../workspace
 import ./parts { Buttons, MachinesField, SpotField }
 
+// The form doesn't show the placement, and saves whichever is the latest.
+fn without_placement(site: read Site?) -> Site? { site.map(it => Site { ..it, placed_with: none }) }
+
 // `site` is none while one is being added.
 pub view SiteForm(id: Id, site: read Site?, spot: Spot?, on.close) {
   var name: Text = site?.name else ""
@@ -19,7 +22,7 @@ pub view SiteForm(id: Id, site: read Site?, spot: Spot?, on.close) {
   var years: Years? = site?.relationship?.years else 0
   var is_pinned = site?.relationship?.is_pinned else false
   var problem: Text? = none
-  var as_opened: Site? = site
+  var as_opened = without_placement(site)
 
   // The years and the pin belong to the engineer that the form opened with.
   fn reset_history() {
@@ -30,7 +33,7 @@ pub view SiteForm(id: Id, site: read Site?, spot: Spot?, on.close) {
   }
 
   fn find_problem() -> Text? {
-    if site != @as_opened { return parts.changed_elsewhere }
+    if without_placement(site) != @as_opened { return parts.changed_elsewhere }
     if unicode.trim(@name).is_empty() { return "Give the site a name." }
     if site_named(workspace.saved, @name) is some(other) and other.id != id {
       return "There's already a site called {other.name}."
@@ -54,6 +57,7 @@ pub view SiteForm(id: Id, site: read Site?, spot: Spot?, on.close) {
       machines: @machines,
       visit_hours: try @hours,
       relationship,
+      placed_with: site?.placed_with,
     }
   }
 

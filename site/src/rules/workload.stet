@@ -30,6 +30,18 @@ pub fn Workload.of(territory: Territory) -> Workload {
   }
 }
 
+// What the territory would cost if this site were in it, as it may be already.
+pub fn Workload.with_site(territory: Territory, site: Site) -> Workload {
+  work = Workload.of(territory)
+  if territory.sites.any(it => it.id == site.id) { return work }
+  Workload {
+    ..work,
+    site_count: work.site_count + 1,
+    visit_hours: work.visit_hours + site.visit_hours,
+    driving_hours: work.driving_hours + driving_hours(territory.engineer, site),
+  }
+}
+
 pub fn Workload.hours(self) -> Int { @visit_hours + @driving_hours }
 
 // The hours as a percentage of the capacity. It's rounded up, so that an overload never shows as

@@ -1,5 +1,6 @@
 import ./division { planned }
-import ./fixtures { anna, bernd, near, optics, small_region }
+import ./fixtures { anna, bernd, near, optics, random_region, small_region }
+import ./placement { obstacle }
 import ./region { Region }
 
 test "a part of a day still takes a whole trip" {
@@ -35,3 +36,13 @@ test "a workload is visits and driving, against the engineer's own capacity" {
 }
 
 test "an empty region has no load" { expect Summary.of(planned(Region())).highest_load == 0 }
+
+test "the load that's foretold with a site is the one that placing it gives" (seed: u64) {
+  area = random_region(seed)
+  site = area.sites.first() else return
+  for i, territory in planned(area).territories {
+    if obstacle(area.engineers, site, territory.engineer.id) is not none { continue }
+    after = area.with_placement(site.id, territory.engineer.id)
+    expect Workload.with_site(territory, site) == workloads(planned(after))[i]
+  }
+}

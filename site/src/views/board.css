@@ -22,6 +22,7 @@ aside {
 
 .actions { display: flex; flex-wrap: wrap; gap: 0.4rem; }
 .actions .primary { flex: 1; }
+.placements { display: flex; justify-content: space-between; align-items: center; }
 
 @media screen and (min-width: 60rem) {
   /* The map is as wide as the window's height allows. */

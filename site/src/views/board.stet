@@ -18,6 +18,7 @@ pub view Board() {
   <div class="board">
     <aside aria-label="Sliders">
       <Actions/>
+      <Placements/>
       <Pulls/>
       <WeightSliders/>
     </aside>
@@ -58,6 +59,21 @@ view Actions() {
       on.click={reset_pulls()}
     >
       "Reset pulls"
+    </button>
+  </div>
+}
+
+view Placements() {
+  count = workspace.saved.sites.count(site => site.placed_with is not none)
+
+  <div class="placements">
+    <span>"{count.with_noun("site")} placed"</span>
+    <button
+      class="ghost small"
+      disabled={count == 0}
+      on.click={workspace.change_to(workspace.saved.without_placements())}
+    >
+      "Release all"
     </button>
   </div>
 }

@@ -34,15 +34,18 @@ li {
 }
 
 li button { min-width: 4.2rem; }
-.bids small { grid-column: 1 / -1; padding-left: 0.95rem; }
-.bids li:first-child > :global(span) { font-weight: 700; }
-.total { font-variant-numeric: tabular-nums; }
+.bids li { grid-template-columns: 1fr auto auto; }
+.bids small { grid-area: 2 / 1 / auto / 3; padding-left: 0.95rem; }
+.bids button { grid-area: 1 / 3; }
+.bids li:first-child > :global(span):not(.load) { font-weight: 700; }
+.total, .load { font-variant-numeric: tabular-nums; }
+.load { grid-area: 2 / 3; justify-self: end; font-size: 0.76rem; }
 
 @media (min-width: 48rem) {
   .inspector {
     position: absolute;
     inset: 0.75rem 0.75rem auto auto;
-    width: min(19rem, 45%);
+    width: min(22rem, 45%);
     max-height: calc(100% - 1.5rem);
     overflow-y: auto;
     box-shadow: 0 8px 28px rgb(0 0 0 / 0.16);

@@ -4,9 +4,10 @@ import ../forms/editor
 import ../rules/bidding { bid, missing_training }
 import ../rules/grid { Spot }
 import ../rules/handovers { current_engineer, is_pin_ignored, planned_engineer }
-import ../rules/region { Engineer, Site }
+import ../rules/placement { has_pin_in_effect }
+import ../rules/region { Engineer, Id, Site }
 import ../rules/tipping { TippingPoint }
-import ../rules/workload { driving_hours }
+import ../rules/workload { Workload, driving_hours }
 import ../selection
 import ../workspace
 import ./numbers { hours, points, signed }
@@ -39,6 +40,8 @@ view Card(title: Str, detail: Str, spot: Spot, children: view()) {
 }
 
 view SiteCard(site: Site) {
+  is_held_by_pin = has_pin_in_effect(workspace.current.engineers, site)
+
   <Card
     title={site.name}
     detail="{site.machines.join(", ")} · {hours(site.visit_hours)} a year"
@@ -52,9 +55,12 @@ view SiteCard(site: Site) {
         "The pin has no effect, since {engineer.name} isn't trained on {missing}."
       </p>
     }
+    if is_held_by_pin {
+      <p class="unplaceable">"It's pinned, so it can't be placed. Edit it to take the pin off."</p>
+    }
     <ol class="bids">
       for engineer in bidding.ranking(workspace.current, site) {
-        <BidRow engineer={engineer} site={site}/>
+        <BidRow engineer={engineer} site={site} can_place={not is_held_by_pin}/>
       }
     </ol>
     untrained = untrained_for(site)
@@ -92,13 +98,35 @@ fn untrained_for(site: Site) -> List<Text> {
   untrained
 }
 
-view BidRow(engineer: Engineer, site: Site) {
+view BidRow(engineer: Engineer, site: Site, can_place: Bool) {
   offer = bid(engineer, site, workspace.current.weights)
+  territory = workspace.plan.territories.first_where(it => it.engineer.id == engineer.id)
+    else panic("every engineer has a territory")
+  work = Workload.with_site(territory, site)
 
   <li>
     <Person label={Label.of(engineer)}/>
     <span class="total">
-      if offer.is_pinned { "pinned" } else { "{points(offer.total())} points" }
+      if offer.is_pinned {
+        "pinned"
+      } else if offer.is_placed {
+        "placed"
+      } else {
+        "{points(offer.total())} points"
+      }
+    </span>
+    if can_place {
+      // One button does both, so that it keeps the focus.
+      <button
+        class="small"
+        aria-label={if offer.is_placed { "Release" } else { "Place with {engineer.name}" }}
+        on.click={place(site.id, if offer.is_placed { none } else { engineer.id })}
+      >
+        if offer.is_placed { "Release" } else { "Place" }
+      </button>
+    }
+    <span class="load">
+      "with it " <b class.alarm={work.is_overloaded()}>"{work.load()}%"</b>
     </span>
     <small>
       "pull {signed(engineer.pull)}"
@@ -106,6 +134,10 @@ view BidRow(engineer: Engineer, site: Site) {
       " · drive {points(-offer.distance)}"
     </small>
   </li>
+}
+
+fn place(id: Id, engineer_id: Id?) {
+  workspace.change_to(workspace.saved.with_placement(id, engineer_id))
 }
 
 view EngineerCard(engineer: Engineer) {

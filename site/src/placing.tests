@@ -1,0 +1,114 @@
+// Placing sites by hand, across the card, the forms and the rest of the page.
+import test_tabs { BrowserTab, css, open_tab, wait }
+import ./pages {
+  edit_site, loads, open_small, pick_site, pin_box, place, placements, record_of, rows,
+}
+
+with test_tabs
+
+const kaiser = "Kaiser Bremsen"
+const nobody_changes_hands = "Every customer keeps the engineer they have today."
+
+fn open_with_kaiser_placed() -> BrowserTab {
+  tab = open_tab("/")
+  place(tab, kaiser, "Anke Brandt")
+  tab
+}
+
+test "a site's card shows the load that each trained engineer would have with it" {
+  set_time_limit(120s)
+  tab = open_tab("/")
+  expect loads(tab) == "76% 126% 63% 111% 77% 72%"
+  pick_site(tab, kaiser)
+  expect tab.texts(css(".bids .person, .bids .load b")).join(" ")
+    == "Jonas Weber 126% Anke Brandt 94% Miriam Vogt 82% Emre Yılmaz 131% Katrin Seidel 98% "
+      + "Dieter Hofmann 102%"
+  expect tab.texts(css(".bids .alarm")) == ["126%", "131%", "102%"]
+  expect tab.count(css(".inspector button", text: "Place")) == 6
+  pick_site(tab, "Zorn Leichtbau")
+  expect tab.count(css(".inspector button", text: "Place")) == 0
+}
+
+test "a placed site counts in the plan, and its record is left alone" {
+  set_time_limit(120s)
+  tab = open_with_kaiser_placed()
+  expect loads(tab) == "94% 110% 63% 111% 77% 72%"
+  expect rows(tab, ".handovers") == ["{kaiser} | Jonas Weber | Anke Brandt | 2 | 192 h | +20 h"]
+  expect tab.texts(css(".bids .total"))[0] == "placed" and tab.is_focused("Release")
+  expect tab.is_visible("1 site placed")
+  tab.click("Edit")
+  expect (tab.value("Engineer today"), tab.value("Years with them")) == ("2", "2")
+  expect record_of(tab, kaiser) == ("Jonas Weber", 2, false)
+}
+
+test "a placement outlasts pulls, Balance and a reload, until it's released" {
+  set_time_limit(120s)
+  tab = open_with_kaiser_placed()
+  is_with_anke = css("#map [aria-label^='{kaiser}: Anke Brandt']")
+  tab.click("About Jonas Weber")
+  expect tab.count(css(".joining span")) == 3 and not tab.has_text(css(".inspector"), kaiser)
+  tab.type("Pull of Jonas Weber", "100")
+  expect tab.is_visible(is_with_anke)
+  for button in ["Balance", "Reset pulls"] {
+    tab.click(button)
+    wait(2s)
+    expect tab.is_visible(is_with_anke)
+  }
+
+  tab.reload()
+  expect loads(tab) == "94% 110% 63% 111% 77% 72%"
+  pick_site(tab, kaiser)
+  tab.click("Release")
+  expect tab.is_visible(nobody_changes_hands) and tab.is_visible("0 sites placed")
+}
+
+test "a pinned site's card says why it can't be placed" {
+  set_time_limit(120s)
+  tab = open_small()
+  edit_site(tab, "Border")
+  expect not tab.is_visible(css(".unplaceable"))
+  tab.click(pin_box)
+  tab.click("Save")
+  expect tab.count(css(".bids button")) == 0
+  expect tab.has_text(css(".unplaceable"), "It's pinned, so it can't be placed.")
+}
+
+test "each placing or release is one step to undo, and so is Release all" {
+  set_time_limit(120s)
+  tab = open_small()
+  expect tab.is_disabled("Release all")
+  place(tab, "Border", "Anna Adler")
+  expect tab.is_visible(nobody_changes_hands)
+  tab.click("Place with Bernd Busch")
+  place(tab, "Loyal", "Bernd Busch")
+  tab.click("Release")
+  tab.click("Place with Anna Adler")
+  expect tab.is_visible("2 sites placed")
+  tab.click("Release all")
+  var seen = List<Text>()
+  while not tab.is_disabled("Undo") {
+    seen.push(placements(tab).join(", "))
+    tab.click("Undo")
+  }
+
+  expect seen == [
+    "",
+    "Border: Bernd Busch, Loyal: Anna Adler",
+    "Border: Bernd Busch",
+    "Border: Bernd Busch, Loyal: Bernd Busch",
+    "Border: Bernd Busch",
+    "Border: Anna Adler",
+  ]
+}
+
+test "a form keeps the latest placement, even one that another tab has made meanwhile" {
+  set_time_limit(120s)
+  tab = open_small()
+  place(tab, "Border", "Anna Adler")
+  tab.click("Edit")
+  place(open_tab("/"), "Border", "Bernd Busch")
+  tab.type("Years with them", "9")
+  tab.click("Save")
+  expect placements(tab) == ["Border: Bernd Busch"]
+  expect record_of(tab, "Border") == ("Anna Adler", 9, false)
+}
