@@ -1,8 +1,9 @@
 // Placing sites by hand, across the card, the forms and the rest of the page.
 import test_tabs { BrowserTab, css, open_tab, wait }
 import ./pages {
-  edit_site, loads, open_small, pick_site, pin_box, place, placements, record_of, rows,
+  edit_site, loads, open_small, open_with, pick_site, pin_box, place, placements, record_of, rows,
 }
+import ./rules/fixtures { anna, bernd, border, near, small_region }
 
 with test_tabs
 
@@ -33,7 +34,8 @@ test "a placed site counts in the plan, and its record is left alone" {
   set_time_limit(120s)
   tab = open_with_kaiser_placed()
   expect loads(tab) == "94% 110% 63% 111% 77% 72%"
-  expect rows(tab, ".handovers") == ["{kaiser} | Jonas Weber | Anke Brandt | 2 | 192 h | +20 h"]
+  expect rows(tab, ".handovers")
+    == ["{kaiser} | Jonas Weber | Anke Brandt placed | 2 | 192 h | +20 h"]
   expect tab.texts(css(".bids .total"))[0] == "placed" and tab.is_focused("Release")
   expect tab.is_visible("1 site placed")
   tab.click("Edit")
@@ -111,4 +113,45 @@ test "a form keeps the latest placement, even one that another tab has made mean
   tab.click("Save")
   expect placements(tab) == ["Border: Bernd Busch"]
   expect record_of(tab, "Border") == ("Anna Adler", 9, false)
+}
+
+// Border is placed with Bernd and Near is held with Anna, while Loyal only follows Bernd's pull.
+fn open_with_marks() -> BrowserTab {
+  area = small_region().with_pull(bernd.id, 31)
+  open_with(area.with_placement(border.id, bernd.id).with_placement(near.id, anna.id))
+}
+
+const marked_handovers: List<Text> = [
+  "Loyal | Anna Adler | Bernd Busch | 25 | 120 h | −13 h",
+  "Border | Anna Adler | Bernd Busch placed | 1 | 300 h | +17 h",
+]
+
+test "the map, the card, the handovers and the list of sites mark just the placed sites" {
+  set_time_limit(120s)
+  tab = open_with_marks()
+  expect tab.count(css("#map .placed")) == 2 and rows(tab, ".handovers") == marked_handovers
+  for label in ["Border: Bernd Busch, placed", "Near: Anna Adler, placed"] {
+    expect tab.count(css("[aria-label='{label}'] .placed")) == 1
+  }
+
+  for (name, is_placed) in [("Near", true), ("Loyal", false)] {
+    pick_site(tab, name)
+    expect tab.has_text(css(".verdict"), "It's placed") == is_placed
+  }
+
+  tab.click("Sites")
+  expect rows(tab, ".sites").filter(row => row.contains("placed")) == [
+    "Border | Lathe | Anna Adler | Bernd Busch placed | 1 | 300 h | 92 h",
+    "Near | Lathe | Anna Adler | Anna Adler placed | 3 | 600 h | 100 h",
+  ]
+}
+
+test "a saved plan marks its placed sites on paper, but not in its CSV file" {
+  set_time_limit(120s)
+  tab = open_with_marks()
+  for target in ["Save plan", "Save", "View", "Handovers as CSV"] { tab.click(target) }
+  expect tab.downloads()[0].text().lines()[1] == "Border;Anna Adler;Bernd Busch;1;300;17"
+  tab.set_printing(true)
+  expect rows(tab, ".handovers") == marked_handovers and tab.is_visible(css(".handovers .badge"))
+  expect tab.count(css(".report .site .placed")) == 2
 }

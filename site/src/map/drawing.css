@@ -17,6 +17,7 @@ text { dominant-baseline: central; }
 .halo { fill: transparent; stroke: var(--halo, none); stroke-width: 0.4; }
 .dot { fill: var(--tint); stroke: var(--paper); stroke-width: 0.4; transition: fill 0.25s; }
 .ring { fill: var(--paper); stroke: var(--tint); stroke-width: 0.8; }
+.placed { fill: none; stroke: var(--foreground); stroke-width: 0.4; }
 
 .flag {
   fill: var(--alarm);

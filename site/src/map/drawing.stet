@@ -76,12 +76,16 @@ pub view Routes(territory: Territory, is_bold: Bool = false) {
 }
 
 // A dot whose area grows with the site's hours. If the site would change hands, it has a ring in
-// the color of the engineer that it would leave.
+// the color of the engineer that it would leave. If it's placed, it stands in a square.
 pub view SiteMark(site: Site, engineer: read Engineer?, leaves: read Engineer?) {
   radius = (F64(site.visit_hours).sqrt() / 5.0).clamp(1.2, 5.0)
 
   <g class="site" transform="translate({site.spot.east} {y(site.spot)})">
     <circle class="halo" r={max(radius + 2.6, 4.8)}/>
+    if site.placed_with is not none {
+      reach = radius + if leaves is none { 0.9 } else { 2.0 }
+      <rect class="placed" x={-reach} y={-reach} width={2.0 * reach} height={2.0 * reach}/>
+    }
     if leaves is some(former) {
       <circle class="ring tint-{tint(former)}" r={radius + 1.2}/>
     }

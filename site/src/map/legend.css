@@ -8,4 +8,10 @@ i { width: 0.75rem; height: 0.75rem; background: currentColor; }
 .ground { border-radius: 2px; opacity: 0.3; }
 .dot { border-radius: 50%; }
 .ringed { border: 2px solid var(--background); outline: 2px solid; }
+
+.placed {
+  border: 1.5px solid;
+  background: radial-gradient(closest-side, currentColor 70%, transparent 80%);
+}
+
 .flag { background: var(--alarm); clip-path: polygon(50% 0, 100% 100%, 0 100%); }

@@ -8,6 +8,7 @@ pub view Legend() {
       <li><i class="ground"></i>"who gets new customers"</li>
       <li><i class="dot"></i>"site, sized by hours"</li>
       <li><i class="dot ringed"></i>"changes hands"</li>
+      <li><i class="placed"></i>"placed"</li>
       <li><i class="flag"></i>"uncovered"</li>
     </ul>
     <select

@@ -69,11 +69,12 @@ view Territories(...Sheet) {
 
 view Customer(site: Site) {
   engineer = planned_engineer(workspace.current, site)
+  mark = if site.placed_with is none { "" } else { ", placed" }
 
   <Piece
     subject={:site(site.id)}
     machines={site.machines}
-    label="{site.name}: {engineer?.name else "uncovered"}"
+    label="{site.name}: {engineer?.name else "uncovered"}{mark}"
   >
     <SiteMark site={site} engineer={engineer} leaves={handover(workspace.current, site)?.from}/>
   </Piece>

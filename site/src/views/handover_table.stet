@@ -11,6 +11,7 @@ data HandoverRow {
   customer: Text,
   from: Label?,
   to: Label?,
+  is_placed: Bool,
   years: Int,
   visit_hours: Int,
   extra_driving: Int,
@@ -24,6 +25,7 @@ fn HandoverRow.of(handover: Handover) -> HandoverRow {
     customer: handover.site.name,
     from: handover.from.map(it => Label.of(it)),
     to: handover.to.map(it => Label.of(it)),
+    is_placed: handover.site.placed_with is not none,
     years: handover.years,
     visit_hours: handover.site.visit_hours,
     extra_driving: handover.extra_driving(),
@@ -57,7 +59,7 @@ pub view HandoverTable(region: Region) {
         } else {
           <span class="muted">"Nobody"</span>
         }
-        "to.name" => <Assignee label={row.to}/>
+        "to.name" => <Assignee label={row.to} is_placed={row.is_placed}/>
         "visit_hours" => "{hours(row.visit_hours)}"
         "extra_driving" => "{signed(row.extra_driving)} h"
         else => "{@table.cell_text(row, field)}"

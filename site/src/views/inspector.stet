@@ -83,7 +83,8 @@ fn outcome_for(site: Site) -> Text {
   engineer = planned_engineer(workspace.current, site)
     else return "Uncovered, since nobody is trained on all its machines."
   verb = if site.is_customer_of(engineer.id) { "Stays" } else { "Goes to {engineer.name}" }
-  "{verb}, at {hours(driving_hours(engineer, site))} of driving a year."
+  why = if site.placed_with is none { "" } else { " It's placed, whatever the sliders say." }
+  "{verb}, at {hours(driving_hours(engineer, site))} of driving a year.{why}"
 }
 
 // Each is named as on the map, with the types that they lack.

@@ -31,9 +31,10 @@ pub view Person(label: Label) {
 }
 
 // Whoever a plan gives a site to.
-pub view Assignee(label: Label?) {
+pub view Assignee(label: Label?, is_placed: Bool) {
   if label is some(engineer) {
     <Person label={engineer}/>
+    if is_placed { " " <span class="badge">"placed"</span> }
   } else {
     <span class="badge danger">"Uncovered"</span>
   }

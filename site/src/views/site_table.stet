@@ -17,6 +17,7 @@ data SiteRow {
   is_pinned: Bool,
   is_pin_ignored: Bool,
   planned: Label?,
+  is_placed: Bool,
   visit_hours: Int,
   driving_hours: Int?,
 }
@@ -34,6 +35,7 @@ fn SiteRow.of(region: Region, site: Site) -> SiteRow {
     is_pinned: site.relationship?.is_pinned else false,
     is_pin_ignored: is_pin_ignored(region, site),
     planned: engineer.map(it => Label.of(it)),
+    is_placed: site.placed_with is not none,
     visit_hours: site.visit_hours,
     driving_hours: engineer.map(it => driving_hours(it, site)),
   }
@@ -76,7 +78,7 @@ pub view SiteTable(region: Region) {
             " " <span class="badge">"pinned"</span>
           }
         }
-        "planned.name" => <Assignee label={row.planned}/>
+        "planned.name" => <Assignee label={row.planned} is_placed={row.is_placed}/>
         "visit_hours" => "{hours(row.visit_hours)}"
         "driving_hours" => if row.driving_hours is some(driven) { "{hours(driven)}" }
         else => "{@table.cell_text(row, field)}"
