@@ -1,9 +1,11 @@
 // Placing sites by hand, across the card, the forms and the rest of the page.
 import test_tabs { BrowserTab, css, open_tab, wait }
 import ./pages {
-  edit_site, loads, open_small, open_with, pick_site, pin_box, place, placements, record_of, rows,
+  edit_engineer, edit_site, loads, open_small, open_with, pick_site, pin_box, place, placements,
+  record_of, rows, stored_region,
 }
 import ./rules/fixtures { anna, bernd, border, near, small_region }
+import ./rules/sample { sample_region }
 
 with test_tabs
 
@@ -154,4 +156,54 @@ test "a saved plan marks its placed sites on paper, but not in its CSV file" {
   tab.set_printing(true)
   expect rows(tab, ".handovers") == marked_handovers and tab.is_visible(css(".handovers .badge"))
   expect tab.count(css(".report .site .placed")) == 2
+}
+
+fn says_ended(tab: BrowserTab, reason: Str) -> Bool {
+  tab.is_visible("The placement of {kaiser} has ended, since {reason}.")
+}
+
+fn give_press(tab: BrowserTab) {
+  edit_site(tab, kaiser)
+  tab.type("Machine types", "Press,")
+  tab.press_in("Name", "enter")
+}
+
+test "a machine that its engineer doesn't know ends a placement, and only Undo brings it back" {
+  set_time_limit(120s)
+  untrained = "the chosen engineer isn't trained for it"
+  tab = open_with_kaiser_placed()
+  before = stored_region(tab)
+  give_press(tab)
+  expect says_ended(tab, untrained) and tab.is_visible("{kaiser}: Jonas Weber")
+  wait(20s)
+  tab.click("Undo")
+  expect stored_region(tab) == before and not says_ended(tab, untrained)
+  tab.click("Redo")
+  expect says_ended(tab, untrained)
+  tab.click("Undo")
+  give_press(tab)
+  tab.click("Edit")
+  tab.click("Remove: Press")
+  tab.press_in("Name", "enter")
+  expect stored_region(tab) == sample_region()
+}
+
+test "pinning a site ends its placement" {
+  set_time_limit(120s)
+  tab = open_with_kaiser_placed()
+  tab.click("Edit")
+  tab.click(pin_box)
+  tab.click("Save")
+  expect says_ended(tab, "it's pinned") and placements(tab).is_empty()
+  expect tab.is_visible("{kaiser}: Jonas Weber")
+}
+
+test "removing an engineer ends their placements" {
+  set_time_limit(120s)
+  tab = open_with_kaiser_placed()
+  edit_engineer(tab, "Anke Brandt")
+  tab.click("Remove")
+  tab.click("Remove engineer")
+  expect says_ended(tab, "the chosen engineer isn't in the team")
+  expect tab.is_visible("0 sites placed") and tab.is_visible("{kaiser}: Jonas Weber")
 }

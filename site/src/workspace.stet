@@ -5,6 +5,7 @@ import widgets/dialog
 import widgets/toasts
 import ./lasting
 import ./rules/division
+import ./rules/endings { ending_notice }
 import ./rules/names
 import ./rules/region { Id, Pull, Region, Weights, nearest_pull }
 import ./rules/sample { sample_region }
@@ -54,7 +55,12 @@ pub fn show_preview(shown: Region) {
 // Makes a change that's one step to undo.
 pub fn change_to(next: Region) {
   if next != @saved { @history.record(@saved) }
+  announce_endings(next)
   save(next)
+}
+
+fn announce_endings(next: Region) {
+  toasts.show(ending_notice(@saved, next) else return, kind: :warning, duration: 10s)
 }
 
 // A change that fails saves nothing.
@@ -128,7 +134,9 @@ pub fn step_back() {
 
 pub fn step_forward() {
   var restored = copy @saved
-  if @history.redo(edit restored) { save(restored) }
+  if not @history.redo(edit restored) { return }
+  announce_endings(restored)
+  save(restored)
 }
 
 fn save(next: Region) {

@@ -1,5 +1,5 @@
 import test_tabs { BrowserTab, css, open_tab }
-import ../pages { open_small, store_region, stored_region }
+import ../pages { open_small, place, placements, store_region, stored_region }
 import ../rules/fixtures { small_region }
 
 with test_tabs
@@ -59,6 +59,11 @@ test "an edited backup that breaks a rule is refused whole, with the reason" {
     (`"engineer_id":2`, `"engineer_id":3`, "The engineer of Stamping doesn't exist."),
     (`["Press"]`, `[]`, "Stamping has no machines."),
     (`"Mixed"`, `"near"`, "Two sites are called near."),
+    (
+      `"name":"Optics"`,
+      `"name":"Optics","placed_with":2`,
+      "Optics can't be placed, since the chosen engineer isn't trained for it.",
+    ),
   ]
   tab = open_tab("/")
   choose(tab, "Import sites or a backup…")
@@ -184,4 +189,31 @@ test "restoring keeps every plan that differs in more than its id, once each" {
     expect kept.map(it => Plan { ..it, id: own.id }) == plans
     expect Set.of(kept.map(it => it.id)).size == plans.size
   }
+}
+
+test "a backup carries the placements of the region and of its plans" {
+  set_time_limit(120s)
+  tab = open_small()
+  place(tab, "Border", "Bernd Busch")
+  tab.click("Save plan")
+  tab.click("Save")
+  place(tab, "Loyal", "Anna Adler")
+  choose(tab, "Download a backup")
+  other = open_tab("/", browser: "laptop")
+  choose(other, "Import sites or a backup…")
+  drop_in(other, "backup.json", tab.downloads()[0].text())
+  expect placements(other) == ["Border: Bernd Busch", "Loyal: Anna Adler"]
+  other.click("Plans")
+  expect other.count(css(".report .site .placed")) == 1
+}
+
+test "a CSV import says which placements it has ended" {
+  set_time_limit(120s)
+  tab = open_small()
+  for name in ["Near", "Border", "Loyal"] { place(tab, name, "Bernd Busch") }
+  choose(tab, "Import sites or a backup…")
+  lines = "Near;40;110;Laser;60\nBorder;85;80;Lathe;60\nLoyal;100;80;Laser;60"
+  drop_in(tab, "sites.csv", "customer;east;north;machines;visit_hours\n{lines}")
+  expect tab.is_visible("2 placements have ended: Near, Loyal.")
+  expect placements(tab) == ["Border: Bernd Busch"]
 }

@@ -67,7 +67,8 @@ pub fn write_handovers(region: Region) -> Text {
 }
 
 // Returns the region with the file's sites in it. One whose name is known is updated, and the
-// others get ids from `first_id` up. One bad row refuses the whole file.
+// others get ids from `first_id` up. One bad row refuses the whole file. The placements that can
+// still be made are kept.
 pub fn with_sites_from(region: Region, text: Str, first_id: Id) -> Region {
   var sites = region.sites
   var seen = Set<Text>()
@@ -81,7 +82,7 @@ pub fn with_sites_from(region: Region, text: Str, first_id: Id) -> Region {
   }
 
   merged = Region(region.engineers, sites) catch flaw { fail Unreadable { reason: flaw.reason } }
-  merged.with_weights(region.weights)
+  merged.with_weights(region.weights).with_placements_of(region)
 }
 
 fn read_lines(text: Str) -> List<SiteLine> {

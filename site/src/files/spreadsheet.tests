@@ -110,3 +110,21 @@ test "a spreadsheet's blank rows, line endings and other columns make no differe
   expect with_sites_from(Region(), file, 500)
     == with_sites_from(Region(), "{header}\nNeu,1,1,Lathe,6,,", 500)
 }
+
+test "an import keeps a placement for as long as it can be made, and an export leaves it out" {
+  (cells, kept): (Text, Id?) = each(
+    ("Border,1,1,lathe,6,Bernd Busch,2", bernd.id),
+    ("Neu,1,1,Laser,6,,", bernd.id),
+    ("Border,85,80,Laser,300,,", none),
+  )
+  area = small_region().with_placement(border.id, bernd.id)
+  expect with_sites_from(area, "{header}\n{cells}", 500).site(border.id)?.placed_with == kept
+  expect write_sites(area) == write_sites(small_region().with_pull(bernd.id, 13))
+}
+
+test "an import that gives a pin its effect ends the placement" {
+  pin = Relationship { engineer_id: bernd.id, years: 7, is_pinned: true }
+  site = Site { ..border, machines: ["Laser"], relationship: pin, placed_with: anna.id }
+  expect with_sites_from(Region([anna, bernd], [site]), "{header}\nBorder,85,80,Lathe,300,,", 500)
+    == Region([anna, bernd], [Site { ..border, relationship: pin }])
+}

@@ -240,6 +240,18 @@ pub fn Region.with_placement(self, id: Id, engineer_id: Id?) -> Region {
   @with_placements(@sites.map(site => if site.id == id { engineer_id } else { site.placed_with }))
 }
 
+// Replaces the placements with those of another region that can be made in this one.
+pub fn Region.with_placements_of(self, other: Region) -> Region {
+  claim result.engineers == @engineers and result.weights == @weights
+  claim result.sites.size == @sites.size
+  claim every i, site in @sites {
+    result.sites[i] == placed(@engineers, site, other.site(site.id)?.placed_with)
+  }
+
+  chosen = other.sites.filter(site => site.placed_with is not none)
+  @with_placements(@sites.map(site => chosen.first_where(it => it.id == site.id)?.placed_with))
+}
+
 pub fn Region.without_placements(self) -> Region {
   claim result.engineers == @engineers and result.weights == @weights
   claim result.sites.size == @sites.size
