@@ -1,5 +1,5 @@
 import test_tabs { BrowserTab, css, open_tab, wait }
-import ../pages { open_small, rows }
+import ../pages { edit_engineer, open_small, place, placements, rows }
 
 with test_tabs
 
@@ -40,7 +40,7 @@ test "plans are compared side by side, and one's sliders can be brought back" {
     == [1, 2]
   tab.click("Open Spring")
   expect not tab.is_visible(css(".report .warning"))
-  tab.click("Use its sliders")
+  tab.click("Use this plan")
   wait(2s)
   expect tab.value("Pull of Bernd Busch") == "13"
 }
@@ -84,4 +84,26 @@ test "the dialog says so when there's no room for another plan" {
   tab.set_storage_full(true)
   tab.click("Save")
   expect tab.has_text(css("dialog"), "couldn't be saved")
+}
+
+test "using a plan replaces the placements in one step, and says if it leaves any out" {
+  set_time_limit(120s)
+  notice = "1 of the plan's placements can no longer be made."
+  tab = open_small()
+  for name in ["Border", "Stamping"] { place(tab, name, "Bernd Busch") }
+  save_plan(tab, "Spring", "5")
+  tab.click("Release all")
+  place(tab, "Loyal", "Anna Adler")
+  tab.click("Plans")
+  expect not tab.is_visible(css(".report .warning"))
+  tab.click("Use this plan")
+  expect placements(tab) == ["Border: Bernd Busch", "Stamping: Bernd Busch"]
+  expect not tab.is_visible(notice)
+  tab.click("Undo")
+  expect placements(tab) == ["Loyal: Anna Adler"]
+
+  edit_engineer(tab, "Bernd Busch")
+  tab.click("Remove: Lathe")
+  for target in ["Save", "Plans", "Use this plan"] { tab.click(target) }
+  expect placements(tab) == ["Stamping: Bernd Busch"] and tab.is_visible(notice)
 }

@@ -3,6 +3,7 @@ import browser
 import icons { Icon }
 import locale
 import widgets/dialog
+import widgets/toasts
 import ../files/spreadsheet { write_handovers }
 import ../map/picture { Picture }
 import ../rules/division { planned }
@@ -46,8 +47,14 @@ pub view Report(plan: Plan) {
 
 view Buttons(plan: Plan) {
   fn load() {
+    next = plan.applied_to(workspace.saved)
+    left_out = plan.region.placed_count() - next.placed_count()
+    if left_out > 0 {
+      toasts.show("{left_out} of the plan's placements can no longer be made.", kind: :warning)
+    }
+
     screens.show(:map)
-    workspace.glide_to(plan.applied_to(workspace.saved))
+    workspace.glide_to(next)
   }
 
   fn download() {
@@ -55,7 +62,7 @@ view Buttons(plan: Plan) {
   }
 
   <div class="row buttons">
-    <button class="primary" on.click={load()}>"Use its sliders"</button>
+    <button class="primary" on.click={load()}>"Use this plan"</button>
     <button class="ghost" on.click={download()}>
       <Icon name={icons.download}/>"Handovers as CSV"
     </button>

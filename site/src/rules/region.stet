@@ -216,7 +216,7 @@ pub fn Region.with_relationships(self, relationships: [Relationship?]) -> Region
   Region { ..self, sites }
 }
 
-pub fn Region.placements(self) -> List<Id?> { @sites.map(site => site.placed_with) }
+pub fn Region.placed_count(self) -> Size { @sites.count(site => site.placed_with is not none) }
 
 // `wanted` has one for each site, in order. A site is released if its placement can't be made.
 pub fn Region.with_placements(self, wanted: [Id?]) -> Region {

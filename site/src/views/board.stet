@@ -64,7 +64,7 @@ view Actions() {
 }
 
 view Placements() {
-  count = workspace.saved.sites.count(site => site.placed_with is not none)
+  count = workspace.saved.placed_count()
 
   <div class="placements">
     <span>"{count.with_noun("site")} placed"</span>
