@@ -19,6 +19,13 @@ test "the help explains the driving, and lists the keys" {
   expect tab.count(css("dialog")) == 0
 }
 
+test "the help explains placing and Relieve" {
+  tab = open_tab("/")
+  tab.click("How it works")
+  expect tab.has_text(css("dialog"), "until you release it")
+    and tab.has_text(css("dialog"), "for each hour that it relieves")
+}
+
 test "damaged saved data is reported, and isn't quietly replaced by the sample" {
   tab = open_tab("/")
   expect not tab.is_visible(css(".unreadable"))
@@ -75,6 +82,7 @@ test "whatever there's no room for, the page says that it wasn't saved" {
   set_time_limit(120s)
   clicks: List<Text> = each(
     ["Balance"],
+    ["Relieve"],
     ["Carry out this plan", "Carry it out"],
     ["About Anna Adler", "Edit", "Remove", "Remove engineer"],
     ["Save plan", "Save"],

@@ -22,7 +22,8 @@ aside {
 
 .actions { display: flex; flex-wrap: wrap; gap: 0.4rem; }
 .actions .primary { flex: 1; }
-.placements { display: flex; justify-content: space-between; align-items: center; }
+.placements { display: flex; align-items: center; gap: 0.4rem; margin-left: auto; }
+.placements span { color: var(--muted-foreground); }
 
 @media screen and (min-width: 60rem) {
   /* The map is as wide as the window's height allows. */

@@ -7,6 +7,7 @@ import ../plans/save_button { SaveButton }
 import ../rules/balancing { balanced }
 import ../rules/division { planned }
 import ../rules/handovers { carried_out, has_changes_to_carry_out }
+import ../rules/relief { relieve }
 import ../rules/workload { Summary }
 import ../workspace
 import ./figures { Figures, load_range }
@@ -18,7 +19,6 @@ pub view Board() {
   <div class="board">
     <aside aria-label="Sliders">
       <Actions/>
-      <Placements/>
       <Pulls/>
       <WeightSliders/>
     </aside>
@@ -52,6 +52,9 @@ view Actions() {
     <button class="primary" disabled={workspace.saved.engineers.size < 2} on.click={balance()}>
       <Icon name={icons.scale}/>"Balance"
     </button>
+    <button disabled={workspace.saved.engineers.size < 2} on.click={relieve_overloads()}>
+      <Icon name={icons.hand_helping}/>"Relieve"
+    </button>
     <SaveButton/>
     <button
       class="ghost"
@@ -60,6 +63,7 @@ view Actions() {
     >
       "Reset pulls"
     </button>
+    <Placements/>
   </div>
 }
 
@@ -69,7 +73,7 @@ view Placements() {
   <div class="placements">
     <span>"{count.with_noun("site")} placed"</span>
     <button
-      class="ghost small"
+      class="ghost"
       disabled={count == 0}
       on.click={workspace.change_to(workspace.saved.without_placements())}
     >
@@ -86,6 +90,19 @@ fn balance() {
 
   workspace.glide_to(next)
   toasts.show("Workloads are now {load_range(Summary.of(planned(next)))}.")
+}
+
+fn relieve_overloads() {
+  relief = relieve(workspace.saved)
+  workspace.change_to(relief.region)
+  overloaded = Summary.of(planned(relief.region)).overloaded
+  outcome = if overloaded == 0 {
+    "Nobody is overloaded."
+  } else {
+    "{overloaded.with_noun("engineer is", "engineers are")} still overloaded."
+  }
+
+  toasts.show("Moved {relief.moved.with_noun("site")}, and held {relief.held}. {outcome}")
 }
 
 fn reset_pulls() {

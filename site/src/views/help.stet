@@ -32,7 +32,7 @@ view Explanation() {
     <b>"Who gets a site. "</b>
     "Every engineer who is trained on all its machines scores their pull, plus points for each "
     "year that they've looked after it, less points for each minute's drive from home. The best "
-    "score wins, unless the site is pinned. If nobody is trained for it, it's uncovered."
+    "score wins, unless the site is pinned or placed. If nobody is trained for it, it's uncovered."
   </p>
   <p>
     <b>"Workloads. "</b>
@@ -45,10 +45,24 @@ view Explanation() {
     "familiarity count for more to protect old relationships, or distance to favor short drives, and balance again."
   </p>
   <p>
+    <b>"Placing. "</b>
+    "Click a site, and place it with any trained engineer. It goes to them whatever the sliders say, "
+    "even after the plan is carried out, until you release it. Its record doesn't change. A pinned "
+    "site can't be placed, and a placement ends if the site is pinned, or if its engineer is removed "
+    "or is no longer trained for it."
+  </p>
+  <p>
+    <b>"Relieve. "</b>
+    "This starts from today's engineers and your placements, and moves sites from those who are "
+    "overloaded to those who have room. Each time it takes the move that costs least, in years and "
+    "extra driving, for each hour that it relieves. It places the sites that it moves, and holds any "
+    "others that the sliders would send away. Pinned and placed sites stay, and so do the sliders."
+  </p>
+  <p>
     <b>"The map. "</b>
     "The ground shows who would get a new customer there, if everyone were trained for it. A dot "
-    "of another color is held by training, history or a pin, so click it to see which. Drag a site "
-    "or a home to move it, and right-click to add one."
+    "of another color is held by training, history, a pin or a placement, so click it to see which. "
+    "Drag a site or a home to move it, and right-click to add one."
   </p>
   <p><b>"Your data "</b> "stays in this browser. The Files menu downloads a backup."</p>
 }
