@@ -1,6 +1,7 @@
 // The customers who would change hands if a plan were carried out.
 import ./bidding { is_trained, winner }
 import ./division { Division, planned, today }
+import ./placement { has_pin_in_effect }
 import ./region { Engineer, Region, Relationship, Site, Years }
 import ./workload { driving_hours }
 
@@ -29,12 +30,15 @@ pub fn is_pin_ignored(region: Region, site: Site) -> Bool {
 }
 
 // A pin is said to have no effect exactly when the plan takes the site from its engineer anyway.
+// Any other pin rules out a placement.
 pub proof fn every_pin_holds_or_is_flagged(region: Region, position: Size, site: Site) {
   require position < region.engineers.size and region.sites.has(site)
   require site.is_customer_of(region.engineers[position].id)
 
   spec stays = planned(region).territories[position].sites.has(site)
   claim is_pin_ignored(region, site) == (site.relationship?.is_pinned == true and not stays)
+  claim has_pin_in_effect(region.engineers, site)
+    == (site.relationship?.is_pinned == true and stays)
 }
 
 pub fn handover(region: Region, site: Site) -> Handover? {
