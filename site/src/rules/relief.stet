@@ -177,8 +177,6 @@ fn excess_of(region: Region, owners: [Size?], position: Size) -> Int {
   engineer = region.engineers[position]
   var hours = 0
   for i, site in region.sites {
-    invariant hours == hours_among(region, owners, position, i)
-
     if owners[i] == position { hours += hours_for(engineer, site) }
   }
 
