@@ -115,7 +115,9 @@ test "no table cuts a name or a machine type short, on any screen" {
   })
 
   name = "Schwäbische Präzisionswerkzeugmaschinenfabrik GmbH, Werk Ulm"
-  tab = open_with(Region(team, [Site { ..border, name, machines }]).with_pull(bernd.id, 13))
+  site = Site { ..border, name, machines }
+  placed = Site { ..site, id: 99, name: "{name} 2", placed_with: bernd.id }
+  tab = open_with(Region(team, [site, placed]).with_pull(bernd.id, 13))
   tab.resize(each(1280, 800, 390), 800)
   tab.click("Save plan")
   tab.click("Save")
