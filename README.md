@@ -42,7 +42,7 @@ The brief is silent on these, and the owner has decided them as follows. None is
 - *Can a site be split between engineers?* No. One engineer has to be trained on all its machines, or it's uncovered.
 - *Is any drive too long, or any workload too high?* No. A site goes to a trained engineer however far away or busy they are, and an overload is shown in red.
 - *How is driving counted?* Each visit is a day trip from home, with up to 6 hours on site, in a straight line at 60 km/h. There are no tours of several sites. The grid is 240 by 160 km.
-- *What if a backup was edited by hand?* Its machine types are tidied as a form's are, so "lathe" becomes "Lathe" if that came first. If its region or any of its plans has a blank or repeated name, a repeated id, a site with no machines, or a site whose engineer doesn't exist, the whole file is refused with the reason.
+- *What if a backup was edited by hand?* Its machine types are tidied as a form's are, so "lathe" becomes "Lathe" if that came first. If its region or any of its plans has a blank or repeated name, a repeated id, a site with no machines, a site whose engineer doesn't exist, or a placement that can't be made, the whole file is refused with the reason.
 - *What if the browser already holds such a region?* The page's first version let them in, so they're mended as they're read, with no notice. A repeated name becomes "Name (2)" and a blank one "Unnamed (1)", a missing engineer becomes nobody, and a site with no machines gets the type "Unknown", which flags it as uncovered while nobody is trained on that.
 - *What if saved data can't be read at all?* The page warns, and shows the sample or no plans. The next save ends the warning, and sets the text aside in the browser, where no backup includes it.
 - *What does a CSV file change?* Headings may be in any case, with spaces for underscores, and other columns are ignored. A blank engineer or blank years leave what the site has, but a new engineer starts with no pin, and no years unless the file gives some. Years for a site with no engineer refuse the file. Pins aren't exported.
@@ -67,8 +67,16 @@ customer's engineer today, years or pin.
 
 - The engineer has to be trained for the site, and a site whose pin has effect can't be placed.
 - A change that removes the engineer, leaves them untrained for the site or gives it a pin that has effect ends the placement, and the page says so. That includes a CSV import, and training the engineer that a site is pinned to. The placement doesn't return by itself. A backup that holds such a placement is refused with the reason.
-- Otherwise placements last, even when a plan is carried out. Saved plans and backups keep them, and they never make a plan out of date. Older data opens with none.
+- Otherwise placements last, even when a plan is carried out. Saved plans and backups keep them, and they never make a plan out of date. Older data opens with none, and an older version of the page drops them.
 - The map, a site's card, the list of sites and the handovers mark placed sites, and the CSV files don't. An engineer's card never lists one as joining or leaving.
+
+The ticket left these details open, and the owner hasn't been asked about them:
+
+- On a site's card, the chosen engineer comes first, and their "Place" button becomes "Release". A pinned site's card has the loads but no buttons.
+- The notice for one ended placement gives the reason. For several, it names three and counts the rest. Redo gives the notice again, and "Use this plan" says how many it had to leave out.
+- A site's form can still be saved after another tab has placed or released the site, and keeps that change.
+- A placement in the browser's own data that can't be made is ended as it's read, with no notice, like the other flaws there.
+- Relieve, like Balance, is disabled with fewer than two engineers.
 
 ### Relieve
 
@@ -92,21 +100,26 @@ that nothing panics. The claims are in site/src/rules/, and stop at the values t
 | No plan gives anybody a machine they aren't trained on. | division.stet |
 | Raising only one engineer's pull never takes a site away from that engineer, and gives nobody else a site. | division.stet |
 | A pinned site stays with its engineer, if they're trained for it. | division.stet |
+| A placed site is with its chosen engineer, who is trained for it. No region has a placement on a site whose pin has effect. | division.stet, region.stet |
 | Any other site goes to the trained engineer with the best score, with ties broken as above. | bidding.stet |
-| A pin is found to have no effect exactly when the plan doesn't leave the site with its engineer. | handovers.stet |
+| A pin is found to have no effect exactly when the plan doesn't leave the site with its engineer. Just the other pins rule out a placement. | handovers.stet |
 | "Today" has each site with the engineer on its record, and with nobody only if it has none. | division.stet |
 | A customer who has an engineer today is on the list of handovers exactly when the plan takes them from that engineer. No site comes into a territory without being on the list. | handovers.stet |
 | Each handover is listed once. "From" is today's engineer, "to" is the plan's, the two differ, and the years are those on the site's record. | handovers.stet |
-| Carrying a plan out leaves each covered site with its planned engineer. A customer who stays or is uncovered keeps their engineer, years and pin. One who goes to another engineer has no years and no pin, and nothing else changes. | handovers.stet |
+| Carrying a plan out leaves each covered site with its planned engineer. A customer who stays or is uncovered keeps their engineer, years and pin. One who goes to another engineer has no years and no pin, and nothing else changes, so the placements stay. | handovers.stet |
 | A plan is found to have nothing to carry out exactly when carrying it out would leave the region the same. | handovers.stet |
 | The workloads count each covered site's visit hours exactly once, for its engineer, both today and in a plan. | workload.stet |
 | Driving is counted as above, to the nearest minute each way and the nearest hour for each site. | grid.stet, workload.stet |
 | A load is rounded up, so it's over 100% exactly when the hours exceed the capacity. The range of loads, the number overloaded and the total driving agree with the workloads. | workload.stet |
-| Balance changes nothing but pulls. Using a plan's sliders brings back its weights and its engineers' pulls, and changes nothing but sliders. | balancing.stet, plan.stet |
+| Balance changes nothing but pulls. Using a plan brings back its weights, its engineers' pulls and just those of its placements that can still be made, and changes nothing else. Placements alone never make a plan out of date. | balancing.stet, plan.stet |
+| Placing a site succeeds exactly when the engineer is trained for it and no pin has effect. Placing and releasing change nothing but that site's placement, and releasing all changes nothing but placements. | placement.stet, region.stet |
+| Relieve changes nothing but placements, and keeps those that were there. | relief.stet |
+| Relieve overloads nobody who wasn't overloaded in step 1, and takes no site from them. Nobody who was ends with more hours. | relief.stet |
+| Relieve only leaves someone overloaded if no trained engineer has room for any of their sites that may move. | relief.stet |
 | Every site and engineer has a name and an id that no other of their kind has. Every site has a machine, and its engineer exists. No machine type is spelled one way in someone's training and another at a site. | region.stet, draft.stet |
 | No two engineers have the same name on the map, even ignoring case. | names.stet |
 | Checking a region, as it's loaded or imported, leaves out no site or engineer, and changes nothing but their lists of machines. | region.stet |
-| Adding or changing a site or an engineer stores it as it's given, apart from its list of machines. It leaves the others alone, and a refused edit changes nothing. Removing one keeps the others, and ends only that engineer's relationships. | region.stet |
+| Adding or changing a site or an engineer stores it as it's given, apart from its list of machines. It ends just the placements that could no longer be made, and otherwise leaves the others alone. A refused edit changes nothing. Removing one keeps the others, and ends only that engineer's relationships and placements. | region.stet |
 
 Three claims in app.stet cover every handler on the page. It takes a yes in a dialog to delete a saved plan,
 to carry a plan out, or to remove an engineer who has customers on record. They don't cover Undo, Redo or
@@ -116,22 +129,24 @@ They rest on Stet's experimental model of pages.
 ## What's checked as it runs
 
 - That Balance never raises the highest load is checked on every call: it keeps the old pulls if the new ones fail that check.
-- The rules on names, ids and machines are checked whenever a region is read, imported or changed in a form. It's proved that the check refuses just the regions that break them, and that every other change keeps them.
+- The rules on names, ids, machines and placements are checked whenever a region is read, imported or changed in a form. It's proved that the check refuses just the regions that break them, and that every other change keeps them.
 
 ## What's only tested
 
 - That a form passes on what was typed, that tidying machine types to one spelling loses none of them, and that flawed saved data is mended. Which names count as the same is left to Stet's `unicode.name_key`.
 - That a form resets the years and the pin for a new engineer, the types that its warning names, and the figures in the question before a removal.
 - Which word of a name the map shows, and that only namesakes get their whole names, on drawn teams.
+- Which move Relieve picks, that it places no more sites than its steps say, and the counts that it reports. They're compared with a slow model of the five steps, on drawn regions of up to 20 engineers and 500 sites.
+- That the page says when a placement has ended, that a form and a CSV import keep those that can still be made, and the load that a card shows for each engineer.
 - That Balance evens things out. It's a search, and may miss the best pulls. It's tried on 100 drawn regions of 2 to 20 engineers, where a highest load of 100% is possible. It has to average 101% or less at each size, and never exceed 105%. On 200 such regions of up to six engineers, it has to overload nobody. In a trial by hand of 2,400, it left an overload in 21, all with 12 or more engineers, and the worst was 106%.
 - The pulls at which border customers tip, the colored ground, a site's ranking of bids, and a handover's extra driving, each against the proved rules on random regions of up to 20 engineers and 500 sites.
 - That a saved plan with 400 handovers gives every row when it's scrolled, printed or downloaded. The printing test uses the print styles at the width of an A4 sheet, and doesn't see the breaks between sheets. By hand, a PDF of 13 sheets had all its 446 handovers. Stet prints at most 10,000 rows of a list.
 - That work outlasts a browser that's killed. The tests only see that it's in Stet's storage area for that, and the kill was tried by hand. Earlier versions saved in another area. Their data is moved as the page opens, if there's room to copy it, and they can't see it afterward. So download a backup before going back to one.
 - All else that the page shows and does: figures, lists, the map, forms, dragging, Undo, saving, two tabs at once, and files.
 
-Speed was only tried by hand. With 20 engineers and 500 sites, Balance took about half a second, a slider redrew
-about 15 times a second, and the page loaded 20 such plans in 0.6 s. Importing known sites again takes time
-that grows with the square of their number: under a second for 500, and 2 to 10 s for 2,000.
+Speed was only tried by hand. With 20 engineers and 500 sites, Balance took about half a second, and Relieve a
+third of a second when it had to move all 500. A slider redrew about 15 times a second, and the page loaded 20
+such plans in 0.6 s. Importing known sites again takes time that grows with the square of their number: under a second for 500, and 2 to 10 s for 2,000.
 
 ## The code
 
