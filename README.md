@@ -19,6 +19,7 @@ and downloads or restores a backup. It asks before it replaces sites and enginee
 - **Drag a pull,** or press **Balance** to have them all set. Two more sliders say how much distance and familiarity count.
 - **Press Relieve** to end overloads by placing a few sites, with the sliders left as they are.
 - **Place** a site with any trained engineer from its card, which shows the load that each would have with it. **Release** gives it back to the sliders, and **Release all** does so for every site.
+- **Hand over** an engineer's sites from their card. Choose a colleague, and it shows the load that they would have.
 - **Click a site** to see why it goes where it does. **Click an engineer** to see which customers would join or leave next, and at what pull.
 - **Add** sites and engineers from the top bar, or by a right click on the map. Move them by dragging or with the arrow keys. On a touch screen, tap one before you drag it.
 - **Pin** a key customer to their engineer in the site's form. Pinned or not, the form warns while today's engineer lacks training for its machines, since no plan can leave the site with them. It can still be saved. If it's pinned, the site's card and the list of sites then say that the pin has no effect.
@@ -28,7 +29,7 @@ and downloads or restores a backup. It asks before it replaces sites and enginee
 - **Carry out this plan** makes it today's state, which later plans are compared with. An uncovered site keeps its engineer, years and pin on record until another engineer takes it over, and stays listed as going to "Uncovered". The button is disabled when it would change nothing.
 
 Undo takes back the last 200 changes to the region, until the page is reloaded or another tab changes it.
-A drag or a held key is one change, and so is a placing, a release or Relieve. A form isn't saved if another tab has changed its site or engineer
+A drag or a held key is one change, and so is a placing, a release, Relieve or Hand over. A form isn't saved if another tab has changed its site or engineer
 meanwhile, and a yes to a question about the region lapses in the same way.
 
 The browser has room for about 50 plans of 500 sites, and the page says when something couldn't be saved.
@@ -37,7 +38,7 @@ That tab's work then stands.
 
 ## Decided questions
 
-The brief is silent on these, and the owner has decided them as follows. None is open.
+The brief is silent on these, and the owner has decided them as follows. What's still open is under [Hand over](#hand-over).
 
 - *Can a site be split between engineers?* No. One engineer has to be trained on all its machines, or it's uncovered.
 - *Is any drive too long, or any workload too high?* No. A site goes to a trained engineer however far away or busy they are, and an overload is shown in red.
@@ -62,16 +63,13 @@ one, and then to the one who's listed first.
 ### Placements
 
 A placed site goes to its chosen engineer whatever the sliders say, and that may be today's. It counts in all the
-plan's figures and handovers, and Balance works round it. Placing, releasing and Relieve never change a
+plan's figures and handovers, and Balance works round it. Placing, releasing, Relieve and Hand over never change a
 customer's engineer today, years or pin.
 
 - The engineer has to be trained for the site, and a site whose pin has effect can't be placed.
 - A change that removes the engineer, leaves them untrained for the site or gives it a pin that has effect ends the placement, and the page says so. That includes a CSV import, and training the engineer that a site is pinned to. The placement doesn't return by itself. A backup that holds such a placement is refused with the reason.
 - Otherwise placements last, even when a plan is carried out. Saved plans and backups keep them, and they never make a plan out of date. Older data opens with none, and an older version of the page drops them.
 - The map, a site's card, the list of sites and the handovers mark placed sites, and the CSV files don't. An engineer's card never lists one as joining or leaving.
-
-The ticket left these details open, and the owner hasn't been asked about them:
-
 - On a site's card, the chosen engineer comes first, and their "Place" button becomes "Release". A pinned site's card has the loads but no buttons.
 - The notice for one ended placement gives the reason. For several, it names three and counts the rest. Redo gives the notice again, and "Use this plan" says how many it had to leave out.
 - A site's form can still be saved after another tab has placed or released the site, and keeps that change.
@@ -80,13 +78,33 @@ The ticket left these details open, and the owner hasn't been asked about them:
 
 ### Relieve
 
-1. It starts with each placed site where it's placed, and each other site with today's engineer, if they're trained for it, or else where the sliders send it.
+1. It starts with each placed site where it's placed, and each other site with today's engineer, if they're trained for it, or else where the sliders send it. That's so even after Balance.
 2. A move takes one site from an overloaded engineer to a trained one who is then at 100% or less. Sites that are placed, or whose pin has effect, don't move.
 3. A move costs `20 + familiarity × years + distance × extra minutes`. The years count only if the giver is today's engineer. The extra minutes are one way, and 0 if the taker is nearer. Its relief is the site's visits and driving for the giver, but at most the giver's hours over capacity.
 4. It makes the move with the lowest cost per hour of relief, until there's none. Ties go to the earlier site and then the earlier engineer, in a backup's order.
 5. It places each site that it moved, and holds by a placement any other that the sliders would send away from where it started.
 
 So it never overloads someone who wasn't overloaded in step 1, and takes no site from them.
+
+### Hand over
+
+It takes the sites that the plan now gives an engineer, including those that a pull drew in or that are placed with
+them, and places them with the chosen colleague, even if that overloads the colleague. They're ordinary placements,
+and the sliders stay as they are. The load that the card shows is the one that the colleague has afterward, and no
+third engineer gains or loses a site.
+
+No colleague is chosen when a card opens. The button is disabled until one is, and while the engineer has no sites in
+the plan. In a team of one, the card has neither the choice nor the button.
+
+The ticket asks for all the sites to be placed, but two older rules outrank it. The owner hasn't been asked about this:
+
+- A site stays with the engineer if the colleague isn't trained for it, or if its pin has effect. If it was placed with the engineer, it still is.
+- The load that's shown leaves those sites out. The card says how many would stay and why, and so does the notice afterward. A site that stays for both reasons is counted as untrained.
+- If every site has to stay, the button can still be pressed. It says that 0 were placed, and leaves nothing to undo.
+
+Nor about these details:
+
+- The colleague stays chosen after Hand over, for as long as the card is open and they're in the team.
 
 ## What's proved
 
