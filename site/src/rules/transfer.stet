@@ -9,6 +9,8 @@ import ./workload { Workload }
 // for either reason. `work` is the colleague's, afterward.
 pub data Transfer { region: Region, placed: Int, untrained: Int, pinned: Int, work: Workload }
 
+pub fn Transfer.has_sites(self) -> Bool { @placed + @untrained + @pinned > 0 }
+
 // The giver and the colleague are positions in the team.
 pub fn hand_over(region: Region, giver: Size, colleague: Size) -> Transfer {
   require giver < region.engineers.size and colleague < region.engineers.size

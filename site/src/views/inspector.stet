@@ -10,6 +10,7 @@ import ../rules/tipping { TippingPoint }
 import ../rules/workload { Workload, driving_hours }
 import ../selection
 import ../workspace
+import ./hand_over { HandOver }
 import ./numbers { hours, points, signed }
 import ./people { Label, Person }
 
@@ -150,6 +151,8 @@ view EngineerCard(engineer: Engineer) {
     detail="{training} · {hours(engineer.capacity)} a year"
     spot={engineer.home}
   >
+    // The key has each engineer's card open with no colleague chosen.
+    <HandOver key={engineer.id} giver_id={engineer.id}/>
     <TippingList
       class="joining"
       title="More pull draws in"

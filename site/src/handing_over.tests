@@ -1,0 +1,133 @@
+// Handing an engineer's sites to a colleague, from the engineer's card.
+import test_tabs { BrowserTab, css, open_tab, role, wait }
+import ./pages { edit_site, loads, open_with, placements, record_of, rows, stored_region }
+import ./rules/region { Region }
+import ./rules/sample { sample_region }
+
+with test_tabs
+
+const choice = "Colleague to stand in"
+const nobody_changes_hands = "Every customer keeps the engineer they have today."
+
+fn choose(tab: BrowserTab, giver: Str, colleague: Str) {
+  tab.click("About {giver}")
+  tab.type(choice, colleague)
+}
+
+fn hand_over(tab: BrowserTab, giver: Str, colleague: Str) {
+  choose(tab, giver, colleague)
+  tab.click("Hand over")
+}
+
+fn offered(tab: BrowserTab) -> List<Text> { tab.texts(css(".hand-over option:not([value=''])")) }
+
+// The colleague's load as the card shows it, which is empty until one is chosen.
+fn load_shown(tab: BrowserTab) -> Text {
+  color = if tab.is_visible(css(".hand-over .alarm")) { " in red" } else { "" }
+  tab.texts(css(".hand-over b")).join(" ") + color
+}
+
+fn count_placed_with(tab: BrowserTab, name: Str) -> Int {
+  placements(tab).count(it => it.ends_with(": {name}"))
+}
+
+test "choosing a colleague shows their load, and Hand over places the sites in one step" {
+  set_time_limit(120s)
+  tab = open_tab("/")
+  tab.click("About Dieter Hofmann")
+  expect offered(tab)
+    == ["Anke Brandt", "Jonas Weber", "Miriam Vogt", "Emre Yılmaz", "Katrin Seidel"]
+  expect tab.is_disabled("Hand over") and load_shown(tab) == ""
+  tab.type(choice, "Miriam Vogt")
+  expect load_shown(tab) == "129% in red" and loads(tab) == "76% 126% 63% 111% 77% 72%"
+  expect tab.is_visible("0 sites placed") and tab.is_disabled("Undo")
+  tab.click("Hand over")
+  expect tab.is_visible("8 sites were placed with Miriam Vogt.")
+  expect loads(tab) == "76% 126% 129% 111% 77% 0%"
+  expect tab.texts(css(".figure"))[2] == "1,509 h" and tab.is_visible("32 years at stake")
+  expect rows(tab, ".handovers").map(it => it.contains("| Dieter Hofmann | Miriam Vogt placed |"))
+    == List.filled(8, true)
+  expect tab.is_disabled("Hand over")
+  edit_site(tab, "Haas Wälzlager")
+  expect (tab.value("Engineer today"), tab.value("Years with them")) == ("6", "19")
+  expect record_of(tab, "Haas Wälzlager") == ("Dieter Hofmann", 19, false)
+  tab.click("Cancel")
+  tab.click("Undo")
+  expect stored_region(tab) == sample_region() and tab.is_disabled("Undo")
+}
+
+test "a site that a pull drew in is handed over too, and the pull stays" {
+  set_time_limit(120s)
+  tab = open_tab("/")
+  tab.type("Pull of Anke Brandt", "5")
+  hand_over(tab, "Anke Brandt", "Miriam Vogt")
+  expect tab.is_visible("8 sites placed") and loads(tab) == "0% 109% 197% 111% 77% 72%"
+  expect rows(tab, ".handovers")
+    .any(it => it.starts_with("Lang Fördertechnik | Jonas Weber | Miriam Vogt placed |"))
+  expect tab.value("Pull of Anke Brandt") == "5"
+}
+
+test "a site that's placed with the engineer is handed over too" {
+  set_time_limit(120s)
+  tab = open_tab("/")
+  tab.click("Relieve")
+  expect placements(tab).size == 3 and placements(tab).has("Nagel Walzen: Dieter Hofmann")
+  choose(tab, "Dieter Hofmann", "Emre Yılmaz")
+  expect load_shown(tab) == "189% in red"
+  tab.click("Hand over")
+  expect tab.is_visible("9 sites were placed with Emre Yılmaz.")
+  expect tab.is_visible("11 sites placed") and placements(tab).has("Nagel Walzen: Emre Yılmaz")
+  handed = rows(tab, ".handovers")
+  expect handed.size == 10 and not handed.any(it => it.starts_with("Nagel Walzen"))
+  expect loads(tab) == "94% 99% 75% 189% 77% 0%" and tab.is_visible("38 years at stake")
+}
+
+test "another card opens with no colleague chosen, and sites can be handed back" {
+  set_time_limit(120s)
+  tab = open_tab("/")
+  hand_over(tab, "Jonas Weber", "Katrin Seidel")
+  expect tab.is_visible("15 sites placed") and loads(tab) == "76% 0% 63% 111% 231% 72%"
+  tab.click("About Katrin Seidel")
+  expect tab.value(choice) == "" and load_shown(tab) == "" and tab.is_disabled("Hand over")
+  tab.type(choice, "Jonas Weber")
+  tab.click("Hand over")
+  expect tab.is_visible("24 sites placed") and loads(tab) == "76% 211% 63% 111% 0% 72%"
+  expect rows(tab, ".handovers").size == 9
+  tab.click("Undo")
+  expect tab.is_visible("15 sites placed") and loads(tab) == "76% 0% 63% 111% 231% 72%"
+}
+
+test "sites that were handed over are saved, released and brought back like any placed ones" {
+  set_time_limit(120s)
+  tab = open_tab("/")
+  hand_over(tab, "Dieter Hofmann", "Miriam Vogt")
+  for target in ["Save plan", "Save"] { tab.click(target) }
+  tab.reload()
+  tab.click(role(:tab, "Map"))
+  expect tab.is_visible("8 sites placed")
+  tab.click("Release all")
+  expect tab.is_visible(nobody_changes_hands) and placements(tab).is_empty()
+  for target in ["Plans", "Use this plan"] { tab.click(target) }
+  wait(2s)
+  expect tab.is_visible("8 sites placed") and count_placed_with(tab, "Miriam Vogt") == 8
+}
+
+fn add_engineer(tab: BrowserTab, name: Str) {
+  tab.click("Add engineer")
+  tab.type("Name", name)
+  tab.type("East, km", "100")
+  tab.type("North, km", "80")
+  tab.click("Save")
+}
+
+test "it takes a second engineer to offer Hand over, and a site to enable it" {
+  set_time_limit(120s)
+  tab = open_with(Region.empty())
+  add_engineer(tab, "Ada")
+  tab.click("About Ada")
+  expect tab.texts(css(".inspector h2")) == ["Ada"]
+  expect not tab.is_visible(css(".inspector select")) and not tab.is_visible("Hand over")
+  add_engineer(tab, "Ben")
+  choose(tab, "Ada", "Ben")
+  expect offered(tab) == ["Ben"] and load_shown(tab) == "0%" and tab.is_disabled("Hand over")
+}
