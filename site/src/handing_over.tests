@@ -1,6 +1,9 @@
 // Handing an engineer's sites to a colleague, from the engineer's card.
 import test_tabs { BrowserTab, css, open_tab, role, wait }
-import ./pages { edit_site, loads, open_with, placements, record_of, rows, stored_region }
+import ./pages {
+  edit_site, loads, open_small, open_with, pin_box, placements, record_of, rows, stored_region,
+}
+import ./rules/fixtures { small_region }
 import ./rules/region { Region }
 import ./rules/sample { sample_region }
 
@@ -130,4 +133,28 @@ test "it takes a second engineer to offer Hand over, and a site to enable it" {
   add_engineer(tab, "Ben")
   choose(tab, "Ada", "Ben")
   expect offered(tab) == ["Ben"] and load_shown(tab) == "0%" and tab.is_disabled("Hand over")
+}
+
+test "the card and the notice say how many sites can't go, and the load leaves them out" {
+  set_time_limit(120s)
+  staying = "1 site that Bernd Busch isn't trained for and 1 pinned site can't be handed over."
+  tab = open_small()
+  edit_site(tab, "Near")
+  for target in [pin_box, "Save"] { tab.click(target) }
+  choose(tab, "Anna Adler", "Bernd Busch")
+  expect load_shown(tab) == "106% in red" and tab.texts(css(".hand-over .warning")) == [staying]
+  tab.click("Hand over")
+  expect tab.is_visible("2 sites were placed with Bernd Busch. {staying}")
+  expect placements(tab) == ["Border: Bernd Busch", "Loyal: Bernd Busch"]
+  expect loads(tab) == "74% 106%" and record_of(tab, "Near") == ("Anna Adler", 3, true)
+}
+
+test "if no site can go, Hand over says so and leaves nothing to undo" {
+  set_time_limit(120s)
+  tab = open_small()
+  hand_over(tab, "Bernd Busch", "Anna Adler")
+  expect tab.is_visible(
+    "0 sites were placed with Anna Adler. 1 site that Anna Adler isn't trained for can't be handed over."
+  )
+  expect stored_region(tab) == small_region() and tab.is_disabled("Undo")
 }

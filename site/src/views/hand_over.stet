@@ -15,7 +15,12 @@ pub view HandOver(giver_id: Id) {
   fn go_ahead() {
     done = copy @outcome else return
     name = @colleague?.name else return
-    toasts.show("{done.placed.with_noun("site was", "sites were")} placed with {name}.")
+    notice = "{done.placed.with_noun("site was", "sites were")} placed with {name}."
+    match why_sites_stay(done, name) {
+      some(why) => toasts.show("{notice} {why}", kind: :warning, duration: 10s)
+      none => toasts.show(notice)
+    }
+
     workspace.change_to(done.region)
   }
 
@@ -32,8 +37,9 @@ pub view HandOver(giver_id: Id) {
     </label>
     <button disabled={@outcome?.has_sites() != true} on.click={go_ahead()}>"Hand over"</button>
     <div role="status">
-      if @outcome is some(it) {
+      if @outcome is some(it) and @colleague is some(taker) {
         <p>"Their load afterward: " <b class.alarm={it.work.is_overloaded()}>"{it.work.load()}%"</b></p>
+        if why_sites_stay(it, taker.name) is some(why) { <p class="alert warning">{why}</p> }
       }
     </div>
   </div>
@@ -44,4 +50,16 @@ fn outcome_of(giver_id: Id, colleague_id: Id?) -> Transfer? {
   giver = try workspace.saved.engineers.find_where(it => it.id == giver_id)
   colleague = try workspace.saved.engineers.find_where(it => it.id == colleague_id)
   hand_over(workspace.saved, giver, colleague)
+}
+
+// This is none if all the sites can go.
+fn why_sites_stay(outcome: Transfer, colleague: Str) -> Text? {
+  var reasons = List<Text>()
+  if outcome.untrained > 0 {
+    reasons.push("{outcome.untrained.with_noun("site")} that {colleague} isn't trained for")
+  }
+
+  if outcome.pinned > 0 { reasons.push(outcome.pinned.with_noun("pinned site")) }
+  if reasons.is_empty() { return none }
+  "{reasons.join(" and ")} can't be handed over."
 }
