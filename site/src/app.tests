@@ -26,6 +26,12 @@ test "the help explains placing and Relieve" {
     and tab.has_text(css("dialog"), "for each hour that it relieves")
 }
 
+test "the help explains Hand over" {
+  tab = open_tab("/")
+  tab.click("How it works")
+  expect tab.has_text(css("dialog"), "Hand over then places all the sites")
+}
+
 test "damaged saved data is reported, and isn't quietly replaced by the sample" {
   tab = open_tab("/")
   expect not tab.is_visible(css(".unreadable"))

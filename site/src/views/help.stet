@@ -52,6 +52,13 @@ view Explanation() {
     "or is no longer trained for it."
   </p>
   <p>
+    <b>"Hand over. "</b>
+    "Click an engineer, and choose a colleague to see the load that they would have as a stand-in. "
+    "Hand over then places all the sites that the plan gives the engineer with that colleague, even "
+    "if it overloads them. Pinned sites stay, and so do those that the colleague isn't trained for. "
+    "One Undo takes it back, or release the sites like any others."
+  </p>
+  <p>
     <b>"Relieve. "</b>
     "This starts from today's engineers and your placements, and moves sites from those who are "
     "overloaded to those who have room. Each time it takes the move that costs least, in years and "
