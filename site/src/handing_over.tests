@@ -1,7 +1,8 @@
 // Handing an engineer's sites to a colleague, from the engineer's card.
 import test_tabs { BrowserTab, css, open_tab, role, wait }
 import ./pages {
-  edit_site, loads, open_small, open_with, pin_box, placements, record_of, rows, stored_region,
+  edit_engineer, edit_site, loads, open_small, open_with, pin_box, placements, record_of, rows,
+  stored_region,
 }
 import ./rules/fixtures { small_region }
 import ./rules/region { Region }
@@ -157,4 +158,47 @@ test "if no site can go, Hand over says so and leaves nothing to undo" {
     "0 sites were placed with Anna Adler. 1 site that Anna Adler isn't trained for can't be handed over."
   )
   expect stored_region(tab) == small_region() and tab.is_disabled("Undo")
+}
+
+test "the load that's shown is the one that results, even while the borders are gliding" {
+  set_time_limit(120s)
+  tab = open_tab("/")
+  choose(tab, "Jonas Weber", "Katrin Seidel")
+  tab.click("Balance")
+  (shown, loads_meanwhile) = (load_shown(tab), loads(tab))
+  wait(2s)
+  expect loads(tab) != loads_meanwhile and load_shown(tab) == shown and shown != "231% in red"
+  tab.click("Reset pulls")
+  expect load_shown(tab) == "231% in red" and loads(tab) != "76% 126% 63% 111% 77% 72%"
+  tab.click("Hand over")
+  wait(2s)
+  expect loads(tab) == "76% 0% 63% 111% 231% 72%"
+}
+
+test "the choice follows another tab's changes, and lapses while the colleague is out of the team" {
+  set_time_limit(120s)
+  tab = open_tab("/")
+  choose(tab, "Dieter Hofmann", "Miriam Vogt")
+  other = open_tab("/")
+  hand_over(other, "Anke Brandt", "Dieter Hofmann")
+  shown = load_shown(tab)
+  tab.click("Hand over")
+  expect shown != "129% in red" and shown == "{loads(other).words().list()[2]} in red"
+  edit_engineer(other, "Miriam Vogt")
+  for target in ["Remove", "Remove engineer"] { other.click(target) }
+  expect tab.value(choice) == "" and load_shown(tab) == "" and tab.is_disabled("Hand over")
+  other.click("Undo")
+  expect tab.value(choice) == "3" and load_shown(tab) == shown
+}
+
+test "the keyboard can undo Hand over, though its button is disabled under the focus" {
+  set_time_limit(120s)
+  tab = open_tab("/")
+  choose(tab, "Dieter Hofmann", "Miriam Vogt")
+  tab.press_in("Hand over", "enter")
+  expect tab.is_visible("8 sites placed")
+  tab.press("ctrl+z")
+  expect tab.is_visible("0 sites placed") and not tab.is_disabled("Hand over")
+  tab.type(choice, "Choose…")
+  expect load_shown(tab) == "" and tab.is_disabled("Hand over")
 }
