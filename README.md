@@ -102,9 +102,8 @@ The ticket asks for all the sites to be placed, but two older rules outrank it. 
 - The load that's shown leaves those sites out. The card says how many would stay and why, and so does the notice afterward. A site that stays for both reasons is counted as untrained.
 - If every site has to stay, the button can still be pressed. It says that 0 were placed, and leaves nothing to undo.
 
-Nor about these details:
-
-- The colleague stays chosen after Hand over, for as long as the card is open and they're in the team.
+The ticket doesn't say how long the choice lasts. It stays after Hand over, until the card closes, and lapses while
+the colleague is out of the team.
 
 ## What's proved
 
@@ -134,6 +133,9 @@ that nothing panics. The claims are in site/src/rules/, and stop at the values t
 | Relieve changes nothing but placements, and keeps those that were there. | relief.stet |
 | Relieve overloads nobody who wasn't overloaded in step 1, and takes no site from them. Nobody who was ends with more hours. | relief.stet |
 | Relieve only leaves someone overloaded if no trained engineer has room for any of their sites that may move. | relief.stet |
+| Hand over places with the colleague just those of the engineer's sites in the plan that may be placed with them. It changes no other placement, and nothing but placements, so no customer's engineer today, years or pin. | transfer.stet |
+| By Hand over, no third engineer gains or loses a site, the colleague loses none, and none becomes uncovered. | transfer.stet |
+| The workload that's worked out for the colleague is the one that the plan gives them after Hand over. Each of the engineer's sites is counted once, as placed, untrained or pinned. | transfer.stet |
 | Every site and engineer has a name and an id that no other of their kind has. Every site has a machine, and its engineer exists. No machine type is spelled one way in someone's training and another at a site. | region.stet, draft.stet |
 | No two engineers have the same name on the map, even ignoring case. | names.stet |
 | Checking a region, as it's loaded or imported, leaves out no site or engineer, and changes nothing but their lists of machines. | region.stet |
@@ -156,6 +158,7 @@ They rest on Stet's experimental model of pages.
 - Which word of a name the map shows, and that only namesakes get their whole names, on drawn teams.
 - Which move Relieve picks, that it places no more sites than its steps say, and the counts that it reports. They're compared with a slow model of the five steps, on drawn regions of up to 20 engineers and 500 sites.
 - That the page says when a placement has ended, that a form and a CSV import keep those that can still be made, and the load that a card shows for each engineer.
+- That an engineer's card passes the chosen colleague to Hand over, shows the load and the counts that come back, and saves the result as one step.
 - That Balance evens things out. It's a search, and may miss the best pulls. It's tried on 100 drawn regions of 2 to 20 engineers, where a highest load of 100% is possible. It has to average 101% or less at each size, and never exceed 105%. On 200 such regions of up to six engineers, it has to overload nobody. In a trial by hand of 2,400, it left an overload in 21, all with 12 or more engineers, and the worst was 106%.
 - The pulls at which border customers tip, the colored ground, a site's ranking of bids, and a handover's extra driving, each against the proved rules on random regions of up to 20 engineers and 500 sites.
 - That a saved plan with 400 handovers gives every row when it's scrolled, printed or downloaded. The printing test uses the print styles at the width of an A4 sheet, and doesn't see the breaks between sheets. By hand, a PDF of 13 sheets had all its 446 handovers. Stet prints at most 10,000 rows of a list.
@@ -163,7 +166,7 @@ They rest on Stet's experimental model of pages.
 - All else that the page shows and does: figures, lists, the map, forms, dragging, Undo, saving, two tabs at once, and files.
 
 Speed was only tried by hand. With 20 engineers and 500 sites, Balance took about half a second, and Relieve a
-third of a second when it had to move all 500. A slider redrew about 15 times a second, and the page loaded 20
+third of a second when it had to move all 500. Handing all 500 over took a fifth. A slider redrew about 15 times a second, and the page loaded 20
 such plans in 0.6 s. Importing known sites again takes time that grows with the square of their number: under a second for 500, and 2 to 10 s for 2,000.
 
 ## The code
@@ -172,7 +175,8 @@ In site/src/, rules/ has no vars or views, and workspace.stet holds the region a
 folders map/, views/, forms/, plans/ and files/ are the parts of the page.
 
 It uses Stet's look, data_table, zoomable, undo, uploads, icons, dialog, toasts, tabs, menus,
-tooltips, shortcuts and combobox. Two parts that might have fitted were left out:
+tooltips, shortcuts and combobox. These parts might have fitted, and were left out:
 
 - extra/panes fills its parent, while here the map's width follows the window's height, and the page scrolls on to the handovers.
 - data_table's grid edits cells in place, but not lists or records, which a site's machines and spot are. A form does that.
+- combobox's SearchableSelect is for more options than can be scrolled through. A team is short, so a colleague is chosen from a plain select, as a site's engineer is.
