@@ -38,7 +38,9 @@ pub view HandOver(giver_id: Id) {
     <button disabled={@outcome?.has_sites() != true} on.click={go_ahead()}>"Hand over"</button>
     <div role="status">
       if @outcome is some(it) and @colleague is some(taker) {
-        <p>"Their load afterward: " <b class.alarm={it.work.is_overloaded()}>"{it.work.load()}%"</b></p>
+        <p>
+          "Their load afterward: " <b class.alarm={it.work.is_overloaded()}>"{it.work.load()}%"</b>
+        </p>
         if why_sites_stay(it, taker.name) is some(why) { <p class="alert warning">{why}</p> }
       }
     </div>
