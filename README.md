@@ -25,7 +25,7 @@ and downloads or restores a backup. It asks before it replaces sites and enginee
 - **Pin** a key customer to their engineer in the site's form. Pinned or not, the form warns while today's engineer lacks training for its machines, since no plan can leave the site with them. It can still be saved. If it's pinned, the site's card and the list of sites then say that the pin has no effect.
 - **Choose another "Engineer today"** in a site's form, and its years go to 0 and its pin is cleared, ready for others to be entered. Choosing the engineer that the form opened with brings back the years and pin that it opened with.
 - **Remove** an engineer in their form. If any site has them on record, it first asks, and says how many customers, years and pins would be lost.
-- **Save plan** keeps a snapshot. Under Plans, each one lists its driving hours, its workloads and every customer who would change hands, ready to print. **Use this plan** brings back its sliders, and replaces the placements with those of its own that can still be made.
+- **Save plan** keeps a snapshot. Under Plans, each one lists its driving hours, its workloads and every customer who would change hands, ready to print. **Use this plan** brings back its sliders, with a pull of 0 for anyone who has joined since, and replaces the placements with those of its own that can still be made.
 - **Carry out this plan** makes it today's state, which later plans are compared with. An uncovered site keeps its engineer, years and pin on record until another engineer takes it over, and stays listed as going to "Uncovered". The button is disabled when it would change nothing.
 
 Undo takes back the last 200 changes to the region, until the page is reloaded or another tab changes it.
@@ -107,44 +107,59 @@ the colleague is out of the team.
 
 ## What's proved
 
-These hold for every region and every setting of the sliders, in any call that returns. It isn't proved
-that nothing panics. The claims are in site/src/rules/, and stop at the values that the page is given to draw.
+These hold for every region and every setting of the sliders. The claims are in site/src/rules/.
+All the rules share three gaps:
 
-| Rule | Where |
+- They're about the data as it's stored. That this is what you typed or imported is only tested, and that includes each engineer's training and each site's machine types.
+- They're about what's worked out. That the page shows and saves it is only tested.
+- It isn't proved that a calculation always finishes without an error.
+
+| Who gets a site | Where |
 |-|-|
 | Every site has exactly one engineer or is flagged as uncovered, and never both. | division.stet |
-| A site is uncovered only if every engineer lacks training on one of its machines, in whatever case that's spelled. | division.stet |
+| A site is uncovered only if no engineer is trained on all its machines. Upper or lower case makes no difference. | division.stet |
 | No plan gives anybody a machine they aren't trained on. | division.stet |
 | Raising only one engineer's pull never takes a site away from that engineer, and gives nobody else a site. | division.stet |
-| A pinned site stays with its engineer, if they're trained for it. | division.stet |
-| A placed site is with its chosen engineer, who is trained for it. No region has a placement on a site whose pin has effect. | division.stet, region.stet |
+| A pinned site stays with its engineer if they're trained for it, and then it can't be placed. Otherwise the pin is flagged as having no effect. | division.stet, handovers.stet, region.stet |
+| A placed site is with its chosen engineer, who is trained for it. | division.stet |
 | Any other site goes to the trained engineer with the best score, with ties broken as above. | bidding.stet |
-| A pin is found to have no effect exactly when the plan doesn't leave the site with its engineer. Just the other pins rule out a placement. | handovers.stet |
+
+| Figures and lists | Where |
+|-|-|
 | "Today" has each site with the engineer on its record, and with nobody only if it has none. | division.stet |
-| A customer who has an engineer today is on the list of handovers exactly when the plan takes them from that engineer. No site comes into a territory without being on the list. | handovers.stet |
-| Each handover is listed once. "From" is today's engineer, "to" is the plan's, the two differ, and the years are those on the site's record. | handovers.stet |
-| Carrying a plan out leaves each covered site with its planned engineer. A customer who stays or is uncovered keeps their engineer, years and pin. One who goes to another engineer has no years and no pin, and nothing else changes, so the placements stay. | handovers.stet |
-| A plan is found to have nothing to carry out exactly when carrying it out would leave the region the same. | handovers.stet |
-| The workloads count each covered site's visit hours exactly once, for its engineer, both today and in a plan. | workload.stet |
+| The list of handovers has every customer whom the plan takes from their engineer, or gives to a new one, and nobody else. | handovers.stet |
+| Each handover is listed once, with today's engineer, the plan's engineer and the years on the site's record. | handovers.stet |
+| Each site's visit hours count exactly once, for its engineer, both today and in a plan. A site with no engineer counts for nobody. | workload.stet |
 | Driving is counted as above, to the nearest minute each way and the nearest hour for each site. | grid.stet, workload.stet |
 | A load is rounded up, so it's over 100% exactly when the hours exceed the capacity. The range of loads, the number overloaded and the total driving agree with the workloads. | workload.stet |
-| Balance changes nothing but pulls. Using a plan brings back its weights, its engineers' pulls and just those of its placements that can still be made, and changes nothing else. Placements alone never make a plan out of date. | balancing.stet, plan.stet |
-| Placing a site succeeds exactly when the engineer is trained for it and no pin has effect. Placing and releasing change nothing but that site's placement, and releasing all changes nothing but placements. | placement.stet, region.stet |
-| Relieve changes nothing but placements, and keeps those that were there. | relief.stet |
-| Relieve overloads nobody who wasn't overloaded in step 1, and takes no site from them. Nobody who was ends with more hours. | relief.stet |
-| Relieve only leaves someone overloaded if no trained engineer has room for any of their sites that may move. | relief.stet |
-| Hand over places with the colleague just those of the engineer's sites in the plan that may be placed with them. It changes no other placement, and nothing but placements, so no customer's engineer today, years or pin. | transfer.stet |
-| By Hand over, no third engineer gains or loses a site, the colleague loses none, and none becomes uncovered. | transfer.stet |
-| The workload that's worked out for the colleague is the one that the plan gives them after Hand over. Each of the engineer's sites is counted once, as placed, untrained or pinned. | transfer.stet |
-| Every site and engineer has a name and an id that no other of their kind has. Every site has a machine, and its engineer exists. No machine type is spelled one way in someone's training and another at a site. | region.stet, draft.stet |
 | No two engineers have the same name on the map, even ignoring case. | names.stet |
-| Checking a region, as it's loaded or imported, leaves out no site or engineer, and changes nothing but their lists of machines. | region.stet |
-| Adding or changing a site or an engineer stores it as it's given, apart from its list of machines. It ends just the placements that could no longer be made, and otherwise leaves the others alone. A refused edit changes nothing. Removing one keeps the others, and ends only that engineer's relationships and placements. | region.stet |
 
-Three claims in app.stet cover every handler on the page. It takes a yes in a dialog to delete a saved plan,
-to carry a plan out, or to remove an engineer who has customers on record. They don't cover Undo, Redo or
-replacing the whole region, and don't say what the dialog asked, or which plan or engineer it was about.
-They rest on Stet's experimental model of pages.
+| What the buttons do | Where |
+|-|-|
+| **Balance** changes nothing but pulls. | balancing.stet |
+| **Place** succeeds exactly when the engineer is trained for the site and no pin has effect. Place and **Release** change only that site's placement, and **Release all** ends every placement and changes nothing else. | placement.stet, region.stet |
+| **Relieve** changes nothing but placements, and keeps those that were there. | relief.stet |
+| Relieve overloads nobody who wasn't overloaded at its start, and takes no site from them. Nobody who was overloaded ends with more hours. Its start is today's engineers and your placements ([step 1](#relieve)), so it can bring back an overload that the sliders had ended. | relief.stet |
+| Relieve leaves someone overloaded only if no trained engineer has room for any of their sites that may move. That it lets every site move unless it's placed or pinned is only tested. | relief.stet |
+| **Hand over** places with the colleague all the sites that the plan gives the engineer, except those that the colleague isn't trained for or whose pin has effect. It changes nothing else, so no customer's engineer today, years or pin. | transfer.stet |
+| By Hand over, no third engineer gains or loses a site, the colleague loses none, and no site becomes uncovered. | transfer.stet |
+| The load that's foretold for the colleague is the one that they have after Hand over. The counts of sites that go and that stay are right. | transfer.stet |
+| **Use this plan** brings back the plan's distance, familiarity and pulls, and replaces the placements with those of its own that can still be made. It changes nothing but sliders and placements. It also sets the pull of anyone who has joined since to 0, which is only tested. | plan.stet |
+| Placing or releasing sites never marks a saved plan as out of date. | plan.stet |
+| **Carry out this plan** makes each covered site's planned engineer today's. A customer who changes engineer starts with no years and no pin. One who stays or is uncovered keeps their engineer, years and pin. Nothing else changes, so the placements stay. | handovers.stet |
+| There's "nothing to carry out" exactly when carrying the plan out would change nothing. | handovers.stet |
+
+| Your sites and engineers | Where |
+|-|-|
+| Every site and engineer has a name and an id that no other of their kind has. Every site has a machine, and its engineer, if it has one, is in the team. No machine type is spelled one way in someone's training and another at a site. | region.stet, draft.stet |
+| A region that passes the check on loading or importing keeps every site and engineer, and only their lists of machine types may be tidied. Saved data that fails the check is mended, which can change names, engineers today and placements, and is only tested. | region.stet |
+| An accepted edit from a form is stored as it's given, apart from tidying its machine types. It changes no other site or engineer, except to end placements that could no longer be made. A refused edit changes nothing. That no good edit is refused is only tested. | region.stet |
+| Removing a site or an engineer keeps all the others. A removed engineer's placements end, and their customers are left with no engineer today, years or pin. No other site changes. | region.stet |
+
+Three claims in app.stet say that it takes a yes in a dialog to delete a saved plan, to carry a plan out, or to
+remove an engineer who has customers on record. They cover every use of those three actions on the page, but don't
+say that the dialog asked about the right plan or engineer. Nor do they cover other ways to lose a customer's history:
+a site's form, a CSV import, Undo, Redo or replacing the whole region. They rest on Stet's experimental model of pages.
 
 ## What's checked as it runs
 
