@@ -47,3 +47,50 @@ All of it was in Chromium, on the page as `stet run` serves it.
 - 40 engineers and 2,000 sites. Balance took 12 s, importing them again 3 s, and Hand over and Relieve about 2 s each.
 
 Touch screens, dragging and printing weren't tried.
+
+## 2027-01-08, second review, at ee48131
+
+This looked where the first didn't: the pointer, touch, printing and the lists. It found one bug, on the map.
+The code hasn't changed since the first review, so that bug is still open too.
+
+### Bug: clicking or dragging a site's dot takes a neighbor
+
+**Input,** from the sample, with a mouse:
+
+1. Add the site Neu at 112, 109, with 36 visit hours and the type Mill. Close its card. Its dot stands 4 km east of Lenz Optik's, with clear ground between them.
+2. Click the middle of Lenz Optik's dot, at 108, 109.
+3. Close the card, and drag from the same point to 60, 130.
+
+**The right answer.** Lenz Optik's card opens, and then Lenz Optik moves. README.md says "Click a site to see why it
+goes where it does", and that sites are moved by dragging. The pointer is on its dot, and nothing is drawn over it.
+
+**What it did.** Neu's card opened. The drag left Lenz Optik where it was, moved Neu to 60, 130, and saved that with no
+notice. Undo takes it back, until a reload. At the largest zoom, the click still picks Neu.
+
+- **Near a home, the engineer moves.** Add a site at 211, 58, whose dot is clear of Dieter's house, and drag it to 180, 90. The site stays, and Dieter's home is saved at 180, 90, which changes his driving and his load.
+- **The filter doesn't help.** Give Neu the type Press instead, and show "Laser only". A click on Lenz Optik still picks Neu, which is faded out.
+- **It's common in a larger region.** With sites added to the sample at random spots, the middle of a dot belonged to another site or a home for 3 of 100 sites, 22 of 200 and 149 of 500. Some of those dots do overlap. The sample alone has no such case.
+
+Place and Release are only on a site's card, so the click that's meant to reach them offers them for another customer.
+
+### For the owner to decide
+
+Each of these was seen. Touch was emulated, in a window 390 pixels wide.
+
+- **A swipe to scroll a form can move the customer.** On a phone 664 pixels high, a site's Save is below the edge. A swipe up from the form's small map doesn't scroll, but sets the spot. Albrecht Drehteile went from 127, 118 to 120, 80, and Save stored it. The fields do show the new numbers.
+- **A swipe to scroll the sliders can set a pull.** One straight up from Anke's slider scrolled the page, and also saved a pull of +54, which put her at 203%. A bare slider in Chromium does the same, but here they're what a phone scrolls through.
+- **A pinch moves the picked site if the first finger lands on it.** Tap Albrecht Drehteile and spread two fingers from it. The map doesn't zoom, and the site is saved 50 km away.
+- **A house hides a site at the same spot,** even its red flag. With an uncovered site at Dieter's 204, 58, the figures and the list under the map have it, but the map shows nothing.
+- **The list of sites can't be narrowed to the uncovered ones.** "In this plan" offers only engineers, and searching for "Uncovered" finds nothing, though Zorn Leichtbau's row says "Uncovered".
+
+### What was tried
+
+All of it was in Chromium, on the page as `stet run` serves it. These went right:
+
+- Dragging on a zoomed and panned map, off its edge, and while the borders glide. Undo and Redo after dragging a slider.
+- Printing to A4 PDFs. A plan of 500 sites listed all its 351 handovers, upright, sideways, with wide margins and from a phone. Dark mode prints on white.
+- SPEC.md's three rules, on the map, at every pull from −100 to 100 for one engineer in each of 8 drawn regions with pins, placements and many ties. The 38 pulls that their cards gave for joining or leaving were exact.
+- A German browser. `1.200` and `1.000` are refused in a form and in a CSV file, and never read as 1.
+- Savings in the handovers' CSV file, a plan's name with a slash, a double click on Place and Release, restoring a backup twice, and using an old plan after another was carried out.
+
+No real phone, screen reader or other browser was tried.
