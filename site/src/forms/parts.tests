@@ -1,5 +1,5 @@
 import test_tabs { BrowserTab, css, role }
-import ../pages { edit_engineer, loads, open_with, stored_region }
+import ../pages { edit_engineer, loads, open_with, store_region, stored_region }
 import ../rules/names { engineer_named }
 import ../rules/region { Region, Site }
 import ../rules/sample { sample_region }
@@ -69,5 +69,80 @@ test "a site takes a suggested type only by a click, or by an arrow key and Ente
     tab.focus("Name")
     expect chips(tab) == [expected]
     tab.click("Cancel")
+  }
+}
+
+table Form | button: Str                       | field: Str {
+  site     | "Albrecht Drehteile: Jonas Weber" | "Machine types"
+  engineer | "About Dieter Hofmann"            | "Trained on"
+}
+
+fn open_form(tab: BrowserTab, form: Form) {
+  tab.press_in(form.button, "enter")
+  tab.click("Edit")
+}
+
+fn stored_types(tab: BrowserTab, form: Form) -> List<Machine>? {
+  match form {
+    :site => stored_region(tab)?.sites[0].machines
+    :engineer => training_of(tab, "Dieter Hofmann")
+  }
+}
+
+fn suggestions(tab: BrowserTab) -> List<Text> { tab.texts(css(".machines [role=option]")) }
+
+type Ending = enter | comma | leave | close_list | change_of_mind | down | up | click
+
+// Ends what's been typed, and returns the suggestion that this chose, if any.
+fn end_entry(tab: BrowserTab, ending: Ending) -> Text? {
+  offered = suggestions(tab)
+  keys: List<Text> = match ending {
+    :comma => [","]
+    :leave => ["tab"]
+    _ if offered.is_empty() => ["enter"]
+    :enter => ["enter"]
+    :close_list => ["down", "escape", "enter"]
+    :change_of_mind => ["down", "space", "backspace", "enter"]
+    :down => ["down", "enter"]
+    :up => ["up", "enter"]
+    :click => []
+  }
+
+  for key in keys { tab.press(key) }
+  if keys.is_empty() { tab.click(role(:option, offered[0])) }
+  match ending {
+    :down | :click => offered.first()
+    :up => offered.last()
+    else => none
+  }
+}
+
+test "however an entry is ended, a form gains just the type that was typed or chosen" {
+  set_time_limit(240s)
+  form = each(Form.site, Form.engineer)
+
+  // What's typed, and the type that it means. Both forms open with Lathe.
+  words: List<(Text, Text?)> = [
+    ("lathe", "Lathe"), ("", none), ("Las", "Las"), (" ", none), ("PRESS ", "Press"),
+    ("Robot", "Robot"), ("e", "e"),
+  ]
+  tab = open_with(with_cnc_lathe())
+  for round in 0..Ending.all.size {
+    store_region(tab, with_cnc_lathe())
+    open_form(tab, form)
+    var expected = stored_types(tab, form) else []
+    for i, (typed, meant) in words {
+      tab.click(form.field)
+      tab.type(form.field, typed)
+      gained = end_entry(tab, Ending.all[(round + i) % Ending.all.size]) else meant
+      if gained is some(machine) and not expected.has(machine) { expected.push(machine) }
+
+      // With nothing typed and the list closed, Enter saves the form.
+      if meant is none and tab.count(css("dialog")) == 0 { open_form(tab, form) }
+      expect chips(tab) == expected
+    }
+
+    tab.press_in("Name", "enter")
+    expect stored_types(tab, form) == expected
   }
 }
