@@ -22,6 +22,7 @@ and downloads or restores a backup. It asks before it replaces sites and enginee
 - **Hand over** an engineer's sites from their card. Choose a colleague, and it shows the load that they would have.
 - **Click a site** to see why it goes where it does. **Click an engineer** to see which customers would join or leave next, and at what pull.
 - **Add** sites and engineers from the top bar, or by a right click on the map. Move them by dragging or with the arrow keys. On a touch screen, tap one before you drag it.
+- **Enter a machine type** in either form. Enter adds just what you typed, in the known spelling if only case differs, and nothing if you typed nothing. To take a suggestion, click it, or move to it by the arrow keys and press Enter.
 - **Pin** a key customer to their engineer in the site's form. Pinned or not, the form warns while today's engineer lacks training for its machines, since no plan can leave the site with them. It can still be saved. If it's pinned, the site's card and the list of sites then say that the pin has no effect.
 - **Choose another "Engineer today"** in a site's form, and its years go to 0 and its pin is cleared, ready for others to be entered. Choosing the engineer that the form opened with brings back the years and pin that it opened with.
 - **Remove** an engineer in their form. If any site has them on record, it first asks, and says how many customers, years and pins would be lost.
@@ -169,6 +170,7 @@ a site's form, a CSV import, Undo, Redo or replacing the whole region. They rest
 ## What's only tested
 
 - That a form passes on what was typed, that tidying machine types to one spelling loses none of them, and that flawed saved data is mended. Which names count as the same is left to Stet's `unicode.name_key`.
+- That a form saves only machine types that it opened with, or that you typed or chose. Seven kinds of text are each ended in eight ways, in both forms.
 - That a form resets the years and the pin for a new engineer, the types that its warning names, and the figures in the question before a removal.
 - Which word of a name the map shows, and that only namesakes get their whole names, on drawn teams.
 - Which move Relieve picks, that it places no more sites than its steps say, and the counts that it reports. They're compared with a slow model of the five steps, on drawn regions of up to 20 engineers and 500 sites.

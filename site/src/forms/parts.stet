@@ -17,6 +17,7 @@ pub const changed_elsewhere =
 pub view MachinesField(label: Str, edit machines: List<Machine>) {
   var search = ""
   live known = machine_types(workspace.saved)
+  live suggested = @known.filter(it => text_search.contains(it, @search)).map(option)
 
   <div class="machines">
     <label for="machines">{label}</label>
@@ -26,14 +27,25 @@ pub view MachinesField(label: Str, edit machines: List<Machine>) {
       placeholder="Pick or type"
       no_options="Press Enter to add this type"
       chosen={@machines.map(option)}
-      options={@known.filter(it => text_search.contains(it, @search)).map(option)}
+      options={if @suggested.is_empty() { [] } else { [as_typed(@search)] + @suggested }}
       on.search={@search = value}
       on.change={@machines = tidy_machines(value.map(it => it.value), @known)}
-    />
+    >
+      view row(it) {
+        <span class.as-typed={it == as_typed(@search)}>{it.label}</span>
+      }
+    </combobox.MultiSelect>
   </div>
 }
 
 fn option(machine: Machine) -> Option { Option { value: machine, label: machine } }
+
+// A MultiSelect gives Enter to its first option until an arrow key is pressed. So the suggestions
+// come after this one, which isn't drawn. Tidying drops its comma, which keeps it apart from every
+// type, even one that's already chosen.
+fn as_typed(search: Str) -> Option {
+  Option { value: "{search},", label: if search.is_blank() { "nothing" } else { search } }
+}
 
 pub view SpotField(edit east: East?, edit north: North?) {
   fn choose(spot: Spot) { (@east, @north) = (spot.east, spot.north) }

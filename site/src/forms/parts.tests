@@ -146,3 +146,22 @@ test "however an entry is ended, a form gains just the type that was typed or ch
     expect stored_types(tab, form) == expected
   }
 }
+
+test "a type that's being corrected becomes what's typed, though its old name is suggested" {
+  tab = open_with(sample_region())
+  open_form(tab, :engineer)
+  tab.click("Grinder")
+  tab.press("backspace")
+  expect suggestions(tab) == ["Grinder"]
+  tab.press("enter")
+  expect chips(tab) == ["Lathe", "Mill", "Grinde"]
+}
+
+test "no empty list is shown when the only match is already chosen" {
+  tab = open_with(sample_region())
+  open_form(tab, :engineer)
+  for (typed, is_listed) in [("Las", true), ("Lat", false)] {
+    tab.type("Trained on", typed)
+    expect tab.is_visible(css(".machines .floating-panel")) == is_listed
+  }
+}
