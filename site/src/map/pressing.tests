@@ -1,9 +1,13 @@
 // Which site or home the pointer takes, where they stand close together.
+import random
 import test_tabs { BrowserTab, css, wait }
 import ../pages { open_with, stored_region }
+import ../rules/fixtures { draw_region, with_random_placements }
 import ../rules/grid { Spot }
-import ../rules/region { Region, Site }
+import ../rules/handovers { handover, planned_engineer }
+import ../rules/region { Engineer, Region, Site }
 import ../rules/sample { sample_region }
+import ../selection { Subject }
 
 with test_tabs
 
@@ -85,4 +89,88 @@ test "a near miss on open ground still names a site, picks it, and lets the keys
   expect stored_region(tab)?.site(115)?.spot == Spot { east: 217, north: 102 }
   drag(tab, beside, Spot { east: 230, north: 120 })
   expect stored_region(tab) == with_neighbors().with_site_at(115, Spot { east: 230, north: 120 })
+}
+
+// This part of the grid stays in view at the largest zoom.
+fn crowded_spot(edit rng: random.Rng) -> Spot {
+  Spot { east: 96 + rng.below(48), north: 66 + rng.below(28) }
+}
+
+// Dots of all sizes, some with rings or squares, among flags and houses.
+fn crowd(seed: u64) -> Region {
+  var rng = random.new(seed)
+  drawn = draw_region(edit rng, 2, 24)
+  engineers = drawn.engineers.map(it => Engineer { ..it, home: crowded_spot(edit rng) })
+  sites = drawn.sites.map(it => Site { ..it, spot: crowded_spot(edit rng) })
+  with_random_placements(edit rng, Region(engineers, sites))
+}
+
+// All of its paint is within `extent` kilometers of its spot.
+data Mark { subject: Subject, name: Text, spot: Spot, extent: F64 }
+
+// In the order in which they're drawn.
+fn marks_of(area: Region) -> List<Mark> {
+  sites = area.sites.map(site => {
+    dot = max(F64(site.visit_hours).sqrt() / 5.0, 1.2)
+    ring = if handover(area, site) is none { 0.3 } else { 1.7 }
+    extent = max(dot + ring, if planned_engineer(area, site) is none { 4.5 } else { 0.0 })
+    Mark { subject: :site(site.id), name: site.name, spot: site.spot, extent }
+  })
+
+  sites + area.engineers.map(it => Mark {
+    subject: :engineer(it.id),
+    name: it.name,
+    spot: it.home,
+    extent: 6.9,
+  })
+}
+
+fn Mark.may_cover(self, spot: Spot) -> Bool {
+  F64(@spot.east - spot.east).hypot(F64(@spot.north - spot.north)) <= @extent
+}
+
+type Way = point | click | tap | drag
+
+test "in a crowd, the pointer takes whichever mark is on top, at any zoom and with any filter" {
+  set_time_limit(240s)
+  way = each(Way.point, Way.click, Way.tap, Way.drag)
+  is_zoomed = each(false, true)
+  area = crowd(u64(2 * Int(way) + if is_zoomed { 1 } else { 0 }))
+  tab = open_with(area)
+  if is_zoomed { zoom_in_fully(tab) }
+  marks = marks_of(area)
+  for i, mark in marks {
+    if marks[i + 1..].any(later => later.may_cover(mark.spot)) { continue }
+    tab.type("Machine type to show", ["All machine types", "Laser only", "Press only"][i % 3])
+    match way {
+      :point => {
+        point_at(tab, mark.spot)
+        wait(1s)
+        tips = tab.texts(css("[role=tooltip]")).map(it => "{it.cut(':').0.replace("Home of ", "")}")
+        expect tips == [mark.name]
+        tab.press("escape")
+      }
+      :click => {
+        click_at(tab, mark.spot)
+        expect picked(tab) == mark.name
+      }
+      :tap => {
+        tab.finger_down(css("#map"), F64(mark.spot.east), F64(grid.height - mark.spot.north))
+        tab.finger_up()
+        expect picked(tab) == mark.name
+        wait(1s)  // A second tap that came sooner would zoom.
+      }
+      :drag => {
+        to = Spot { east: 120, north: 97 }
+        drag(tab, mark.spot, to)
+        expect stored_region(tab) == match mark.subject {
+          :site(id) => area.with_site_at(id, to)
+          :engineer(id) => area.with_home_at(id, to)
+        }
+
+        expect picked(tab) == mark.name
+        tab.click("Undo")
+      }
+    }
+  }
 }
