@@ -21,6 +21,7 @@ and downloads or restores a backup. It asks before it replaces sites and enginee
 - **Place** a site with any trained engineer from its card, which shows the load that each would have with it. **Release** gives it back to the sliders, and **Release all** does so for every site.
 - **Hand over** an engineer's sites from their card. Choose a colleague, and it shows the load that they would have.
 - **Click a site** to see why it goes where it does. **Click an engineer** to see which customers would join or leave next, and at what pull.
+- **Point at, click, tap or drag** a dot, flag or house, and it's that one that's taken. Where they're drawn over each other it's the top one, even if a filter has faded it. A near miss on open ground picks too. Between close neighbors it takes the one that's drawn later, which pointing shows.
 - **Add** sites and engineers from the top bar, or by a right click on the map. Move them by dragging or with the arrow keys. On a touch screen, tap one before you drag it.
 - **Enter a machine type** in either form. Enter adds just what you typed, in the known spelling if only case differs, and nothing if you typed nothing. To take a suggestion, click it, or move to it by the arrow keys and press Enter.
 - **Pin** a key customer to their engineer in the site's form. Pinned or not, the form warns while today's engineer lacks training for its machines, since no plan can leave the site with them. It can still be saved. If it's pinned, the site's card and the list of sites then say that the pin has no effect.
@@ -171,6 +172,7 @@ a site's form, a CSV import, Undo, Redo or replacing the whole region. They rest
 
 - That a form passes on what was typed, that tidying machine types to one spelling loses none of them, and that flawed saved data is mended. Which names count as the same is left to Stet's `unicode.name_key`.
 - That a form saves only machine types that it opened with, or that you typed or chose. Seven kinds of text are each ended in eight ways, in both forms.
+- That a press on a dot, flag or house takes no other. It's tried on the middle of each mark in drawn crowds, by mouse and by an emulated finger, with the zoom and filters.
 - That a form resets the years and the pin for a new engineer, the types that its warning names, and the figures in the question before a removal.
 - Which word of a name the map shows, and that only namesakes get their whole names, on drawn teams.
 - Which move Relieve picks, that it places no more sites than its steps say, and the counts that it reports. They're compared with a slow model of the five steps, on drawn regions of up to 20 engineers and 500 sites.

@@ -2,7 +2,7 @@
 import random
 import test_tabs { BrowserTab, css, wait }
 import ../pages { open_with, stored_region }
-import ../rules/fixtures { draw_region, with_random_placements }
+import ../rules/fixtures { anna, bernd, border, draw_region, near, with_random_placements }
 import ../rules/grid { Spot }
 import ../rules/handovers { handover, planned_engineer }
 import ../rules/region { Engineer, Region, Site }
@@ -173,4 +173,15 @@ test "in a crowd, the pointer takes whichever mark is on top, at any zoom and wi
       }
     }
   }
+}
+
+test "a dot can be clicked through a neighbor's square, or through its ring while that's faded" {
+  big = Site { ..border, machines: ["Press"], visit_hours: 400, placed_with: bernd.id }
+
+  // The big dot's radius is 4 km, its ring's 5.2, and its square reaches 6 each way.
+  small = Site { ..near, spot: Spot { ..big.spot, east: big.spot.east + each(5, 6) } }
+  tab = open_with(Region([anna, bernd], [Site { ..small, visit_hours: 1 }, big]))
+  tab.type("Machine type to show", "Lathe only")
+  click_at(tab, small.spot)
+  expect picked(tab) == "Near"
 }

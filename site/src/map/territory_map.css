@@ -1,5 +1,6 @@
 .piece { cursor: pointer; outline: none; }
 .piece.faded { opacity: 0.22; }
+.piece.faded :global(.ring) { pointer-events: none; }  /* A neighbor shows through it. */
 .piece:hover { --halo: color-mix(in srgb, var(--foreground) 30%, transparent); }
 .piece:focus-visible, .piece[aria-pressed="true"] { --halo: var(--foreground); }
 

@@ -6,10 +6,10 @@ import ../forms/editor
 import ../rules/division { Territory }
 import ../rules/grid { Spot }
 import ../rules/handovers { handover, planned_engineer }
-import ../rules/region { Machine, Site }
+import ../rules/region { Engineer, Machine, Site }
 import ../selection { Subject }
 import ../workspace
-import ./drawing { GridLines, Ground, HomeMark, NameTag, Routes, Sheet, SiteMark }
+import ./drawing { GridLines, Ground, HomeMark, NameTag, Reach, Routes, Sheet, SiteMark }
 import ./moving
 
 pub view TerritoryMap() {
@@ -57,6 +57,7 @@ view Territories(...Sheet) {
         is_bold={selection.subject == :engineer(territory.engineer.id)}
       />
     }
+    <NearMisses/>
     for site in workspace.current.sites { <Customer site={site}/> }
     for position, territory in workspace.plan.territories key territory.engineer.id {
       <Home territory={territory} name={workspace.short_names[position]}/>
@@ -67,15 +68,48 @@ view Territories(...Sheet) {
   </Sheet>
 }
 
+fn site_label(site: Site, engineer: read Engineer?) -> Text {
+  mark = if site.placed_with is none { "" } else { ", placed" }
+  "{site.name}: {engineer?.name else "uncovered"}{mark}"
+}
+
+fn home_label(engineer: Engineer) -> Text { "Home of {engineer.name}" }
+
+// These are all drawn before any piece, so that none can take a press that's on a neighbor.
+view NearMisses() {
+  for site in workspace.current.sites {
+    label = site_label(site, planned_engineer(workspace.current, site))
+    <NearMiss subject={:site(site.id)} machines={site.machines} label={label}>
+      <Reach spot={site.spot} radius={drawing.site_reach(site)}/>
+    </NearMiss>
+  }
+  for it in workspace.current.engineers {
+    <NearMiss subject={:engineer(it.id)} machines={it.training} label={home_label(it)}>
+      <Reach spot={it.home} radius={drawing.home_reach}/>
+    </NearMiss>
+  }
+}
+
+// The ground round a piece, which the pointer takes for that piece.
+view NearMiss(subject: Subject, machines: [Machine], label: Str, children: view()) {
+  <Handle
+    subject={subject}
+    machines={machines}
+    label={label}
+    role="presentation"
+    on.click={
+      selection.pick(subject)
+      Window.focus(piece_id(subject))
+    }
+  >
+    children()
+  </Handle>
+}
+
 view Customer(site: Site) {
   engineer = planned_engineer(workspace.current, site)
-  mark = if site.placed_with is none { "" } else { ", placed" }
 
-  <Piece
-    subject={:site(site.id)}
-    machines={site.machines}
-    label="{site.name}: {engineer?.name else "uncovered"}{mark}"
-  >
+  <Piece subject={:site(site.id)} machines={site.machines} label={site_label(site, engineer)}>
     <SiteMark site={site} engineer={engineer} leaves={handover(workspace.current, site)?.from}/>
   </Piece>
 }
@@ -84,28 +118,47 @@ view Home(territory: Territory, name: Str) {
   <Piece
     subject={:engineer(territory.engineer.id)}
     machines={territory.engineer.training}
-    label="Home of {territory.engineer.name}"
+    label={home_label(territory.engineer)}
   >
     <HomeMark territory={territory} name={name}/>
   </Piece>
 }
 
-// The empty handler makes the piece hold on to the pointer, whose moves then bubble to the Sheet.
+fn piece_id(subject: Subject) -> HtmlName {
+  match subject {
+    :site(id) => "site-{id}"
+    :engineer(id) => "home-{id}"
+  }
+}
+
 view Piece(subject: Subject, machines: [Machine], label: Str, children: view()) {
-  <g
-    class="piece"
-    class.faded={not has_shown_machine(machines)}
+  <Handle
+    subject={subject}
+    machines={machines}
+    label={label}
+    id={piece_id(subject)}
     role="button"
     tabindex="0"
     aria-label={label}
     aria-pressed={selection.subject == subject}
-    data-tip={label}
     on.click={selection.pick(subject)}
-    on.pointerdown={moving.grab(subject, event)}
-    on.pointermove={}
     on.keydown={moving.nudge(subject, event)}
     on.keydown.enter={selection.pick(subject)}
     on.keydown.space.prevent={selection.pick(subject)}
+  >
+    children()
+  </Handle>
+}
+
+// The empty handler makes this hold on to the pointer, whose moves then bubble to the Sheet.
+view Handle(subject: Subject, machines: [Machine], label: Str, children: view(), ...g) {
+  <g
+    class="piece"
+    class.faded={not has_shown_machine(machines)}
+    data-tip={label}
+    on.pointerdown={moving.grab(subject, event)}
+    on.pointermove={}
+    ...
   >
     children()
   </g>
