@@ -1,5 +1,7 @@
 import test_tabs { BrowserTab, css, open_tab }
-import ../pages { open_small, place, placements, store_region, stored_region }
+import ../pages {
+  edit_site, open_small, pin_box, place, placements, record_of, store_region, stored_region,
+}
 import ../rules/fixtures { small_region }
 
 with test_tabs
@@ -216,4 +218,59 @@ test "a CSV import says which placements it has ended" {
   drop_in(tab, "sites.csv", "customer;east;north;machines;visit_hours\n{lines}")
   expect tab.is_visible("2 placements have ended: Near, Loyal.")
   expect placements(tab) == ["Border: Bernd Busch"]
+}
+
+const five_headings = "customer;east;north;machines;visit_hours"
+const question = "dialog.confirm"
+
+fn import_csv(tab: BrowserTab, text: Str) {
+  choose(tab, "Import sites or a backup…")
+  drop_in(tab, "sites{Random.below(1 << 30)}.csv", text)
+}
+
+const to_katrin = """
+  customer;east;north;machines;visit_hours;engineer_today;years
+  Haas Wälzlager;210;40;Lathe, Mill;72;Katrin Seidel;
+  Böhm Federn;185;50;Mill;48;Katrin Seidel;5
+  Amann Hydraulik;172;44;Grinder;100;Dieter Hofmann;
+  """
+
+test "a CSV import that would end years or a pin asks first, and is one step to undo" {
+  set_time_limit(120s)
+  tab = open_tab("/")
+  edit_site(tab, "Haas Wälzlager")
+  tab.click(pin_box)
+  tab.click("Save")
+  before = stored_region(tab)
+  import_csv(tab, to_katrin)
+  expect stored_region(tab) == before
+  expect tab.texts(css("{question} p"))
+    == ["The file gives 2 customers a different engineer, which ends 21 years and 1 pin."]
+  tab.click(css("{question} button", text: "Cancel"))
+  expect stored_region(tab) == before and tab.is_visible("Nothing was imported.")
+
+  import_csv(tab, to_katrin)
+  tab.click(css("{question} button", text: "Import"))
+  expect record_of(tab, "Haas Wälzlager") == ("Katrin Seidel", 0, false)
+  expect record_of(tab, "Böhm Federn") == ("Katrin Seidel", 5, false)
+  expect record_of(tab, "Amann Hydraulik") == ("Dieter Hofmann", 2, false)
+  expect stored_region(tab)?.site(102)?.visit_hours == 100
+  tab.click("Undo")
+  expect stored_region(tab) == before
+}
+
+test "a CSV import names the columns that it didn't read, except the export's own" {
+  set_time_limit(120s)
+  tab = open_tab("/")
+  row = "Neu;100;100;Mill;60;Jonas Weber;9;gate 2"
+  import_csv(tab, "{five_headings};engineer_today;Years together;Notes\n{row}")
+  expect record_of(tab, "Neu") == ("Jonas Weber", 0, false)
+  expect tab.is_visible(
+    "Added 1 site, and changed 0. These columns weren't read: “Years together”, “Notes”."
+  )
+
+  before = stored_region(tab)
+  choose(tab, "Export sites as CSV")
+  import_csv(tab, tab.downloads()[0].text())
+  expect tab.is_visible("Added 0 sites, and changed 0.") and stored_region(tab) == before
 }
