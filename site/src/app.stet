@@ -6,6 +6,7 @@ import widgets/tabs
 import widgets/toasts
 import widgets/tooltips
 import ./files/file_menu { FileMenu }
+import ./files/spreadsheet { Import }
 import ./forms/editor { Editor }
 import ./map/moving
 import ./plans/gallery { Gallery }
@@ -32,6 +33,11 @@ claim before carried_out(_) {
 claim before Region.remove_engineer(region, id) {
   (dialog.confirm returned true and workspace.confirm returned true)
     or every site in region.sites { site.relationship?.engineer_id != id }
+}
+
+// Nor is a CSV file taken in without a yes, if that would end a customer's years or pin.
+claim before Import.accepted(pending) {
+  (dialog.confirm returned true and workspace.confirm returned true) or pending.keeps_all_history()
 }
 
 type Step = undo | redo | cancel

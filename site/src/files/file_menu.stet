@@ -12,7 +12,7 @@ import ../rules/plan { Plan }
 import ../rules/region { Region }
 import ../rules/sample { sample_region }
 import ../workspace
-import ./spreadsheet { Unreadable }
+import ./spreadsheet { Import, Unreadable }
 
 data Backup { region: Region, plans: List<Plan> }
 Backup is Json { is_saved = true }
@@ -117,7 +117,7 @@ fn import_file(file: File) -> Text {
   text = await Files.read_text(file)
     else fail Unreadable { reason: "Save the file as “CSV UTF-8”, and try again." }
   if text.trim().starts_with("\{") { return await restore(text) }
-  merged = spreadsheet.with_sites_from(workspace.saved, text, workspace.new_id())
+  merged = Import(workspace.saved, text, workspace.new_id()).accepted()
   added = merged.sites.size - workspace.saved.sites.size
   changed = workspace.saved.sites.count(site => merged.site(site.id) != site)
   workspace.change_to(merged)

@@ -274,3 +274,23 @@ test "a CSV import names the columns that it didn't read, except the export's ow
   import_csv(tab, tab.downloads()[0].text())
   expect tab.is_visible("Added 0 sites, and changed 0.") and stored_region(tab) == before
 }
+
+test "whichever columns a file has, the notice names just those that were skipped" {
+  set_time_limit(120s)
+
+  // The further headings, their cells, and what's said of them.
+  cases: List<(Text, Text, Text)> = [
+    ("Engineer Today; YEARS ;Engineer planned", "Anna Adler;3;Bernd Busch", ""),
+    (";", ";", ""),
+    ("engineer", "Anna Adler", " This column wasn't read: “engineer”."),
+    ("Pin; Größe ;Pin", "yes;;no", " These columns weren't read: “Pin”, “Größe”."),
+    ("years;;", ";9;", " This column wasn't read: number 7 (no heading)."),
+  ]
+  tab = open_small()
+  for (headings, cells, remark) in cases {
+    store_region(tab, small_region())
+    import_csv(tab, "\u{feff}{five_headings};{headings}\nNeu;1;1;Lathe;6;{cells}")
+    expect tab.texts(css(".toast")) == ["Added 1 site, and changed 0.{remark} ×"]
+    tab.reload()
+  }
+}

@@ -3,6 +3,7 @@ import csv
 import unicode
 import ../rules/grid { East, North, Spot }
 import ../rules/handovers { current_engineer, handovers, planned_engineer }
+import ../rules/history { ends_no_history }
 import ../rules/names { engineer_named, machine_types, site_named, tidy_machines }
 import ../rules/region { Id, Machine, Region, Relationship, Site, YearlyHours, Years, put_among }
 
@@ -66,10 +67,22 @@ pub fn write_handovers(region: Region) -> Text {
   as_csv(rows)
 }
 
+// A file that's been read, but not yet taken in. Other modules can only get the new region from
+// `accepted`, so that app.stet can say when they may.
+pub type Import { before: Region, after: Region }
+
+pub fn Import.new(region: Region, text: Str, first_id: Id) -> Import {
+  Import { before: region, after: with_sites_from(region, text, first_id) }
+}
+
+pub spec fn Import.keeps_all_history(self) -> Bool { ends_no_history(@before, @after) }
+
+pub fn Import.accepted(self) -> Region { @after }
+
 // Returns the region with the file's sites in it. One whose name is known is updated, and the
 // others get ids from `first_id` up. One bad row refuses the whole file. The placements that can
 // still be made are kept.
-pub fn with_sites_from(region: Region, text: Str, first_id: Id) -> Region {
+fn with_sites_from(region: Region, text: Str, first_id: Id) -> Region {
   var sites = region.sites
   var seen = Set<Text>()
   types = machine_types(region)
