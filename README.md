@@ -49,6 +49,7 @@ The brief is silent on these, and the owner has decided them as follows. What's 
 - *What if the browser already holds such a region?* The page's first version let them in, so they're mended as they're read, with no notice. A repeated name becomes "Name (2)" and a blank one "Unnamed (1)", a missing engineer becomes nobody, and a site with no machines gets the type "Unknown", which flags it as uncovered while nobody is trained on that.
 - *What if saved data can't be read at all?* The page warns, and shows the sample or no plans. The next save ends the warning, and sets the text aside in the browser, where no backup includes it.
 - *What does a CSV file change?* Headings may be in any case, with spaces for underscores, and other columns are ignored. A blank engineer or blank years leave what the site has, but a new engineer starts with no pin, and no years unless the file gives some. Years for a site with no engineer refuse the file. Pins aren't exported.
+- *What if a CSV file would end a customer's history?* If it gives a different engineer to customers who have years or a pin, the page asks first, and says how many customers, years and pins that ends. Cancel imports nothing. Other years for the same engineer are taken without a question.
 - *May Balance overload someone to relieve a worse overload?* Yes. In a team that's short of hands it spreads the overload, so more people may end over 100%.
 
 ## How it decides
@@ -158,10 +159,11 @@ All the rules share three gaps:
 | An accepted edit from a form is stored as it's given, apart from tidying its machine types. It changes no other site or engineer, except to end placements that could no longer be made. A refused edit changes nothing. That no good edit is refused is only tested. | region.stet |
 | Removing a site or an engineer keeps all the others. A removed engineer's placements end, and their customers are left with no engineer today, years or pin. No other site changes. | region.stet |
 
-Three claims in app.stet say that it takes a yes in a dialog to delete a saved plan, to carry a plan out, or to
-remove an engineer who has customers on record. They cover every use of those three actions on the page, but don't
-say that the dialog asked about the right plan or engineer. Nor do they cover other ways to lose a customer's history:
-a site's form, a CSV import, Undo, Redo or replacing the whole region. They rest on Stet's experimental model of pages.
+Four claims in app.stet say that it takes a yes in a dialog to delete a saved plan, to carry a plan out, to
+remove an engineer who has customers on record, or to import a CSV file that changes the engineer of a customer who has
+years or a pin. They cover every use of those four actions on the page, but don't say that the dialog asked about the
+right plan, engineer or file. Nor do they cover other ways to lose a customer's history: a site's form, a file's own
+years for the same engineer, Undo, Redo or replacing the whole region. They rest on Stet's experimental model of pages.
 
 ## What's checked as it runs
 
@@ -173,7 +175,7 @@ a site's form, a CSV import, Undo, Redo or replacing the whole region. They rest
 - That a form passes on what was typed, that tidying machine types to one spelling loses none of them, and that flawed saved data is mended. Which names count as the same is left to Stet's `unicode.name_key`.
 - That a form saves only machine types that it opened with, or that you typed or chose. Seven kinds of text are each ended in eight ways, in both forms.
 - That a press on a dot, flag or house takes no other. It's tried on the middle of each mark in drawn crowds, by mouse and by an emulated finger, with the zoom and filters.
-- That a form resets the years and the pin for a new engineer, the types that its warning names, and the figures in the question before a removal.
+- That a form resets the years and the pin for a new engineer, the types that its warning names, and the figures in the question before a removal or a CSV import.
 - Which word of a name the map shows, and that only namesakes get their whole names, on drawn teams.
 - Which move Relieve picks, that it places no more sites than its steps say, and the counts that it reports. They're compared with a slow model of the five steps, on drawn regions of up to 20 engineers and 500 sites.
 - That the page says when a placement has ended, that a form and a CSV import keep those that can still be made, and the load that a card shows for each engineer.

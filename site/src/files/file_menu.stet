@@ -9,7 +9,7 @@ import widgets/toasts
 import ../plans/shelf
 import ../rules/draft { Draft }
 import ../rules/plan { Plan }
-import ../rules/region { Region }
+import ../rules/region { Region, Relationship }
 import ../rules/sample { sample_region }
 import ../workspace
 import ./spreadsheet { Import, Unreadable }
@@ -117,11 +117,29 @@ fn import_file(file: File) -> Text {
   text = await Files.read_text(file)
     else fail Unreadable { reason: "Save the file as “CSV UTF-8”, and try again." }
   if text.trim().starts_with("\{") { return await restore(text) }
-  merged = Import(workspace.saved, text, workspace.new_id()).accepted()
+  pending = Import(workspace.saved, text, workspace.new_id())
+  losses = pending.losses()
+  if not losses.is_empty()
+      and not await workspace.confirm(
+        "Import this file?",
+        describe_losses(losses),
+        "Import",
+        is_destructive: true,
+      ) {
+    return "Nothing was imported."
+  }
+
+  merged = pending.accepted()
   added = merged.sites.size - workspace.saved.sites.size
   changed = workspace.saved.sites.count(site => merged.site(site.id) != site)
   workspace.change_to(merged)
   "Added {added.with_noun("site")}, and changed {changed}."
+}
+
+fn describe_losses(losses: [Relationship]) -> Text {
+  (years, pins) = (losses.sum(it => it.years), losses.count(it => it.is_pinned))
+  "The file gives {losses.size.with_noun("customer")} a different engineer, which ends "
+    + "{years.with_noun("year")} and {pins.with_noun("pin")}."
 }
 
 fn restore(text: Str) -> Text {

@@ -2,7 +2,8 @@ import test_tabs { BrowserTab, css, open_tab }
 import ../pages {
   edit_site, open_small, pin_box, place, placements, record_of, store_region, stored_region,
 }
-import ../rules/fixtures { small_region }
+import ../rules/fixtures { anna, bernd, border, small_region }
+import ../rules/region { Site }
 
 with test_tabs
 
@@ -293,4 +294,37 @@ test "whichever columns a file has, the notice names just those that were skippe
     expect tab.texts(css(".toast")) == ["Added 1 site, and changed 0.{remark} ×"]
     tab.reload()
   }
+}
+
+test "a CSV import asks just when it gives another engineer to someone with years or a pin" {
+  set_time_limit(120s)
+
+  // The customer's years and pin with Anna, the file's engineer and years, and what that ends.
+  cases: List<(Int, Bool, Text, Text?)> = [
+    (0, true, "Bernd Busch;", "0 years and 1 pin"),
+    (1, false, "Bernd Busch;1", "1 year and 0 pins"),
+    (0, false, "Bernd Busch;", none),
+    (9, true, "anna adler;0", none),
+    (9, true, ";", none),
+  ]
+  tab = open_small()
+  for (years, is_pinned, cells, loss) in cases {
+    relationship = Relationship { engineer_id: anna.id, years, is_pinned }
+    area = Region([anna, bernd], [Site { ..border, relationship }])
+    store_region(tab, area)
+    import_csv(tab, "{five_headings};engineer_today;years\nBorder;1;1;Lathe;6;{cells}")
+    expect tab.texts(css("{question} p")).first()
+      == loss.map(it => "The file gives 1 customer a different engineer, which ends {it}.")
+    if loss is not none { tab.press("escape") }
+    expect (stored_region(tab) == area) == (loss is not none)
+  }
+}
+
+test "a yes to a CSV import lapses if another tab has made a change meanwhile" {
+  tab = open_tab("/")
+  import_csv(tab, to_katrin)
+  theirs = sample_region().with_pull(1, 5)
+  store_region(tab, theirs)
+  tab.click(css("{question} button", text: "Import"))
+  expect stored_region(tab) == theirs and tab.is_visible("Nothing was imported.")
 }

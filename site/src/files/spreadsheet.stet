@@ -3,7 +3,7 @@ import csv
 import unicode
 import ../rules/grid { East, North, Spot }
 import ../rules/handovers { current_engineer, handovers, planned_engineer }
-import ../rules/history { ends_no_history }
+import ../rules/history { ended_histories, ends_no_history }
 import ../rules/names { engineer_named, machine_types, site_named, tidy_machines }
 import ../rules/region { Id, Machine, Region, Relationship, Site, YearlyHours, Years, put_among }
 
@@ -76,6 +76,8 @@ pub fn Import.new(region: Region, text: Str, first_id: Id) -> Import {
 }
 
 pub spec fn Import.keeps_all_history(self) -> Bool { ends_no_history(@before, @after) }
+
+pub fn Import.losses(self) -> List<Relationship> { ended_histories(@before, @after) }
 
 pub fn Import.accepted(self) -> Region { @after }
 
