@@ -48,7 +48,7 @@ The brief is silent on these, and the owner has decided them as follows. What's 
 - *What if a backup was edited by hand?* Its machine types are tidied as a form's are, so "lathe" becomes "Lathe" if that came first. If its region or any of its plans has a blank or repeated name, a repeated id, a site with no machines, a site whose engineer doesn't exist, or a placement that can't be made, the whole file is refused with the reason.
 - *What if the browser already holds such a region?* The page's first version let them in, so they're mended as they're read, with no notice. A repeated name becomes "Name (2)" and a blank one "Unnamed (1)", a missing engineer becomes nobody, and a site with no machines gets the type "Unknown", which flags it as uncovered while nobody is trained on that.
 - *What if saved data can't be read at all?* The page warns, and shows the sample or no plans. The next save ends the warning, and sets the text aside in the browser, where no backup includes it.
-- *What does a CSV file change?* Headings may be in any case, with spaces for underscores, and other columns are ignored. A blank engineer or blank years leave what the site has, but a new engineer starts with no pin, and no years unless the file gives some. Years for a site with no engineer refuse the file. Pins aren't exported.
+- *What does a CSV file change?* Headings may be in any case, with spaces for underscores, and other columns are ignored. The notice names those, apart from the export's own engineer_planned. A column with no heading is named by its number, if there's anything in it. A blank engineer or blank years leave what the site has, but a new engineer starts with no pin, and no years unless the file gives some. Years for a site with no engineer refuse the file. Pins aren't exported.
 - *What if a CSV file would end a customer's history?* If it gives a different engineer to customers who have years or a pin, the page asks first, and says how many customers, years and pins that ends. Cancel imports nothing. Other years for the same engineer are taken without a question.
 - *May Balance overload someone to relieve a worse overload?* Yes. In a team that's short of hands it spreads the overload, so more people may end over 100%.
 

@@ -81,7 +81,7 @@ view ImportDialog(on.close) {
       return
     }
 
-    toasts.show(outcome)
+    toasts.show(outcome, duration: 10s)
     await on.close()
   }
 
@@ -112,7 +112,7 @@ view ImportDialog(on.close) {
   </dialog.Dialog>
 }
 
-// Returns a sentence that says what was done.
+// Returns a notice that says what was done.
 fn import_file(file: File) -> Text {
   text = await Files.read_text(file)
     else fail Unreadable { reason: "Save the file as “CSV UTF-8”, and try again." }
@@ -133,7 +133,15 @@ fn import_file(file: File) -> Text {
   added = merged.sites.size - workspace.saved.sites.size
   changed = workspace.saved.sites.count(site => merged.site(site.id) != site)
   workspace.change_to(merged)
-  "Added {added.with_noun("site")}, and changed {changed}."
+  "Added {added.with_noun("site")}, and changed {changed}.{describe_unread(pending.unread_columns)}"
+}
+
+fn describe_unread(columns: [Text]) -> Text {
+  match columns {
+    [] => ""
+    [only] => " This column wasn't read: {only}."
+    else => " These columns weren't read: {columns.join(", ")}."
+  }
 }
 
 fn describe_losses(losses: [Relationship]) -> Text {

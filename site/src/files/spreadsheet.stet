@@ -25,6 +25,8 @@ data SiteLine {
 
 SiteLine is csv.Csv
 
+fn exported_columns() -> List<Text> { csv.column_names<SiteLine>() + ["engineer_planned"] }
+
 fn as_csv(rows: [List<Text>]) -> Text {
   var writer = csv.Writer.for_people(separator)
   for row in rows { writer.write_row(row) }
@@ -32,7 +34,7 @@ fn as_csv(rows: [List<Text>]) -> Text {
 }
 
 pub fn write_sites(region: Region) -> Text {
-  var rows: List<List<Text>> = [csv.column_names<SiteLine>() + ["engineer_planned"]]
+  var rows: List<List<Text>> = [exported_columns()]
   for site in region.sites {
     rows.push([
       "{site.name}",
@@ -69,10 +71,11 @@ pub fn write_handovers(region: Region) -> Text {
 
 // A file that's been read, but not yet taken in. Other modules can only get the new region from
 // `accepted`, so that app.stet can say when they may.
-pub type Import { before: Region, after: Region }
+pub type Import { before: Region, after: Region, pub readonly unread_columns: List<Text> }
 
 pub fn Import.new(region: Region, text: Str, first_id: Id) -> Import {
-  Import { before: region, after: with_sites_from(region, text, first_id) }
+  after = with_sites_from(region, text, first_id)
+  Import { before: region, after, unread_columns: unread_columns(text) }
 }
 
 pub spec fn Import.keeps_all_history(self) -> Bool { ends_no_history(@before, @after) }
@@ -116,14 +119,32 @@ fn read_lines(text: Str) -> List<SiteLine> {
   lines
 }
 
-// Some columns may be left out, so "Engineer today" would otherwise be skipped without a word.
+// Names each column that the export doesn't have, unless it has nothing in it at all.
+fn unread_columns(text: Str) -> List<Text> {
+  guessed = csv.guess_separator(text)
+  rows = csv.rows(csv.repair(text, guessed), guessed) catch e { fail Unreadable { reason: "{e}" } }
+  var unread = List<Text>()
+  for column, heading in rows[0] {
+    if exported_columns().has(plain_heading(heading)) { continue }
+    if rows.all(row => unicode.trim(row[column]).is_empty()) { continue }
+    written = unicode.trim(heading)
+    name = if written.is_empty() { "number {column + 1} (no heading)" } else { "“{written}”" }
+    if not unread.has(name) { unread.push(name) }
+  }
+
+  unread
+}
+
+fn plain_heading(heading: Str) -> Text { unicode.name_key(heading).replace(" ", "_") }
+
+// Some columns may be left out, so "Engineer today" would otherwise be skipped.
 fn with_plain_headings(text: Str, between_cells: csv.Separator) -> Text {
   repaired = csv.repair(text, between_cells)
   var reader = csv.reader(repaired, between_cells)
   if not reader.next() { return repaired }
   var changes = List<csv.Change>()
   for column, heading in reader.row {
-    changes.push(:set(reader.row_number, column, unicode.name_key(heading).replace(" ", "_")))
+    changes.push(:set(reader.row_number, column, plain_heading(heading)))
   }
 
   csv.with_changes(repaired, csv.Writer.for_programs(between_cells), changes)
