@@ -1,6 +1,6 @@
 import test_tabs { BrowserTab, css, open_tab }
 import ../pages {
-  edit_site, open_small, pin_box, place, placements, record_of, store_region, stored_region,
+  edit_site, loads, open_small, pin_box, place, placements, record_of, store_region, stored_region,
 }
 import ../rules/fixtures { anna, bernd, border, small_region }
 import ../rules/region { Site }
@@ -327,4 +327,11 @@ test "a yes to a CSV import lapses if another tab has made a change meanwhile" {
   store_region(tab, theirs)
   tab.click(css("{question} button", text: "Import"))
   expect stored_region(tab) == theirs and tab.is_visible("Nothing was imported.")
+}
+
+test "a customer whose name has a doubled space in a CSV file is counted once" {
+  tab = open_tab("/")
+  import_csv(tab, "{five_headings}\nHaas  Wälzlager;210;40;\"Lathe; Mill\";80")
+  expect tab.count(css("#map .site")) == 59 and loads(tab).ends_with(" 73%")
+  expect record_of(tab, "Haas Wälzlager") == ("Dieter Hofmann", 19, false)
 }

@@ -1,4 +1,5 @@
 import ../rules/fixtures { anna, bernd, border, near, small_region }
+import ../rules/sample { sample_region }
 
 const header = "customer,east,north,machines,visit_hours,engineer_today,years"
 
@@ -127,4 +128,30 @@ test "an import that gives a pin its effect ends the placement" {
   site = Site { ..border, machines: ["Laser"], relationship: pin, placed_with: anna.id }
   expect with_sites_from(Region([anna, bernd], [site]), "{header}\nBorder,85,80,Lathe,300,,", 500)
     == Region([anna, bernd], [Site { ..border, relationship: pin }])
+}
+
+const five_headings = "customer;east;north;machines;visit_hours"
+
+fn haas() -> Site {
+  site_named(sample_region(), "Haas Wälzlager") else panic("it's in the sample")
+}
+
+test "a doubled or non-breaking space doesn't add a customer, and a cell's types can be on lines" {
+  name = each("Haas  Wälzlager", "Haas\u{a0}Wälzlager")
+  machines = each("Lathe; Mill", "Lathe\nMill", "Lathe\r\nMill", "Lathe\rMill")
+  var expected = sample_region()
+  expected.put_site(Site { ..haas(), visit_hours: 80 })
+  file = "{five_headings}\n{name};210;40;\"{machines}\";80"
+  expect with_sites_from(sample_region(), file, 500) == expected
+}
+
+test "rows for both spacings of a customer refuse the file, unless a form has added both" {
+  file = "{five_headings}\nHaas Wälzlager;210;40;Mill;80\nHaas  Wälzlager;210;40;Mill;80"
+  expect with_sites_from(each(sample_region(), Region()), file, 500) fails Unreadable {
+    reason: "Haas  Wälzlager is listed twice.",
+  }
+
+  var area = sample_region()
+  area.put_site(Site { ..near, name: "Haas  Wälzlager" })
+  expect with_sites_from(area, write_sites(area), 500) == area
 }
