@@ -1,4 +1,5 @@
 import ../rules/fixtures { anna, bernd, border, near, small_region }
+import ../rules/region { Engineer }
 import ../rules/sample { sample_region }
 
 const header = "customer,east,north,machines,visit_hours,engineer_today,years"
@@ -154,4 +155,57 @@ test "rows for both spacings of a customer refuse the file, unless a form has ad
   var area = sample_region()
   area.put_site(Site { ..near, name: "Haas  Wälzlager" })
   expect with_sites_from(area, write_sites(area), 500) == area
+}
+
+table Gap  | text: Str {
+  single   | " "
+  doubled  | "  "
+  unbroken | "\u{a0}"
+  narrow   | "\u{202f}"
+  mixed    | " \u{a0} "
+}
+
+// Each space in the words becomes this gap.
+fn spaced(words: Str, gap: Gap) -> Text { words.replace(" ", gap.text) }
+
+// An engineer and their customer, whose names and machine type all have this gap.
+fn spaced_pair(gap: Gap) -> (Engineer, Site) {
+  (id, machines): (Id, List<Machine>) = (Int(gap), [spaced("CNC Lathe", gap), "Mill"])
+  relationship = Relationship { engineer_id: id, years: 4, is_pinned: true }
+  (
+    Engineer { ..anna, id, name: spaced("Anna von Adler", gap), training: machines },
+    Site { ..near, id, name: spaced("Beck & Söhne", gap), machines, relationship },
+  )
+}
+
+test "however a file spaces its names, it means the known ones, and an exact match comes first" {
+  (first, second, typed) = (each(Gap.all), each(Gap.all), each(Gap.all))
+  pairs = (if first == second { [first].list() } else { [first, second].list() }).map(spaced_pair)
+  area = Region(pairs.map(it => it.0), pairs.map(it => it.1))
+  meant = spaced_pair(if typed == second { second } else { first }).1
+  var expected = copy area
+  expected.put_site(Site { ..meant, visit_hours: 7 })
+  for between in [",", ";", "\n", " ;\r\n"] {
+    cells = `Beck & Söhne,40,110,"cnc Lathe|Mill",7,ANNA von Adler,`
+    file = "{header}\n{spaced(cells, typed).replace("|", between)}"
+    expect with_sites_from(area, file, 500) == expected
+  }
+}
+
+test "however a file spaces a new name, it's one type, or one customer" {
+  (first, second) = (each(Gap.all), each(Gap.all))
+  (saw, same_saw) = (spaced("Band saw", first), spaced("BAND saw", second))
+  file = "{header}\nA,1,1,{saw};{same_saw},6,,\nB,1,1,{same_saw},6,,"
+  expect with_sites_from(Region(), file, 500).sites.map(it => it.machines) == [[saw], [saw]]
+  twice =
+    "{header}\n{spaced("Neu AG", first)},1,1,Mill,6,,\n{spaced("neu AG", second)},1,1,Mill,6,,"
+  expect with_sites_from(Region(), twice, 500) fails Unreadable { .. }
+}
+
+test "a file can change the case of a known customer's name, but not its spacing" {
+  (known, typed) = (each(Gap.all), each(Gap.all))
+  area = Region([], [Site { ..near, name: spaced("Beck & Söhne", known), relationship: none }])
+  file = "{header}\n{spaced("BECK & söhne", typed)},1,1,Mill,6,,"
+  expect with_sites_from(area, file, 500).sites.map(it => it.name)
+    == [spaced("BECK & söhne", known)]
 }
