@@ -49,6 +49,7 @@ The brief is silent on these, and the owner has decided them as follows. What's 
 - *What if the browser already holds such a region?* The page's first version let them in, so they're mended as they're read, with no notice. A repeated name becomes "Name (2)" and a blank one "Unnamed (1)", a missing engineer becomes nobody, and a site with no machines gets the type "Unknown", which flags it as uncovered while nobody is trained on that.
 - *What if saved data can't be read at all?* The page warns, and shows the sample or no plans. The next save ends the warning, and sets the text aside in the browser, where no backup includes it.
 - *What does a CSV file change?* Headings may be in any case, with spaces for underscores, and other columns are ignored. The notice names those, apart from the export's own engineer_planned. A column with no heading is named by its number, if there's anything in it. A blank engineer or blank years leave what the site has, but a new engineer starts with no pin, and no years unless the file gives some. Years for a site with no engineer refuse the file. Pins aren't exported.
+- *Which names in a CSV file are the same?* Those of customers, engineers or types that differ only in case, or by doubled or non-breaking spaces. One with just the same spaces comes first. A known name keeps its spacing, and a new one is stored as it's first written. Two rows for one customer refuse the file. A comma, a semicolon or a line break separates machine types. Forms, backups and saved data do tell spaces apart.
 - *What if a CSV file would end a customer's history?* If it gives a different engineer to customers who have years or a pin, the page asks first, and says how many customers, years and pins that ends. Cancel imports nothing. Other years for the same engineer are taken without a question.
 - *May Balance overload someone to relieve a worse overload?* Yes. In a team that's short of hands it spreads the overload, so more people may end over 100%.
 
@@ -62,6 +63,8 @@ one, and then to the one who's listed first.
 - "Today" counts each site for the engineer on its record, trained or not. A site that has none, as when its engineer was removed, counts for nobody today, and is listed as coming from "Nobody" once a plan gives it to someone.
 - The map, and "Not trained for it" on a site's card, call an engineer by the first word of their name that doesn't end in a full stop, or by the whole name if there's none. Engineers for whom that would be the same get their whole names. Initials may repeat, and so do the ten colors.
 - Names of sites, engineers and machine types are compared without regard to case.
+- If a CSV file's name differs only by spaces from several known ones, and matches none exactly, it means the earliest in a backup's order. The file's headings may have such spaces too.
+- A known type that has a semicolon in it is split like any other when it's exported and imported again.
 
 ### Placements
 
@@ -175,6 +178,7 @@ years for the same engineer, Undo, Redo or replacing the whole region. They rest
 - That a form passes on what was typed, that tidying machine types to one spelling loses none of them, and that flawed saved data is mended. Which names count as the same is left to Stet's `unicode.name_key`.
 - That a form saves only machine types that it opened with, or that you typed or chose. Seven kinds of text are each ended in eight ways, in both forms.
 - That a press on a dot, flag or house takes no other. It's tried on the middle of each mark in drawn crowds, by mouse and by an emulated finger, with the zoom and filters.
+- Which known names a CSV file means, for five kinds of spacing, and the columns that its notice names.
 - That a form resets the years and the pin for a new engineer, the types that its warning names, and the figures in the question before a removal or a CSV import.
 - Which word of a name the map shows, and that only namesakes get their whole names, on drawn teams.
 - Which move Relieve picks, that it places no more sites than its steps say, and the counts that it reports. They're compared with a slow model of the five steps, on drawn regions of up to 20 engineers and 500 sites.

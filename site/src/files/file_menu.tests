@@ -335,3 +335,11 @@ test "a customer whose name has a doubled space in a CSV file is counted once" {
   expect tab.count(css("#map .site")) == 59 and loads(tab).ends_with(" 73%")
   expect record_of(tab, "Haas Wälzlager") == ("Dieter Hofmann", 19, false)
 }
+
+test "a form still tells names apart by their spaces" {
+  tab = open_tab("/")
+  edit_site(tab, "Lenz Optik")
+  tab.type("Name", "Haas  Wälzlager")
+  tab.click("Save")
+  expect stored_region(tab)?.site(132)?.name == "Haas  Wälzlager"
+}

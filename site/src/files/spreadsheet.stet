@@ -4,8 +4,9 @@ import unicode
 import ../rules/grid { East, North, Spot }
 import ../rules/handovers { current_engineer, handovers, planned_engineer }
 import ../rules/history { ended_histories, ends_no_history }
-import ../rules/names { engineer_named, machine_types, site_named, tidy_machines }
+import ../rules/names { machine_types_of, tidy_machines }
 import ../rules/region { Id, Machine, Region, Relationship, Site, YearlyHours, Years, put_among }
+import ./known_names { KnownNames, spaced_like }
 
 // Excel in Germany expects semicolons, and needs this mark to show umlauts.
 const separator = ';'
@@ -88,15 +89,26 @@ pub fn Import.accepted(self) -> Region { @after }
 // others get ids from `first_id` up. One bad row refuses the whole file. The placements that can
 // still be made are kept.
 fn with_sites_from(region: Region, text: Str, first_id: Id) -> Region {
+  team = KnownNames(region.engineers.map(it => it.name))
+  var customers = KnownNames(region.sites.map(it => it.name))
+  var types = KnownNames(machine_types_of(region.engineers, region.sites))
   var sites = region.sites
-  var seen = Set<Text>()
-  types = machine_types(region)
+  var seen = Set<Size>()
   for index, line in read_lines(text) {
-    if not seen.add(unicode.name_key(line.customer)) {
+    position = customers.find_or_add(line.customer)
+    if not seen.add(position) {
       fail Unreadable { reason: "{line.customer} is listed twice." }
     }
 
-    put_among(edit sites, line.to_site(region, types, first_id + index))
+    known: read Site? = region.sites.get(position)
+    put_among(edit sites, Site {
+      id: known?.id else first_id + index,
+      name: line.name(known),
+      spot: Spot { east: line.east, north: line.north },
+      machines: line.types(edit types),
+      visit_hours: line.visit_hours,
+      relationship: line.relationship(region, team, known?.relationship),
+    })
   }
 
   merged = Region(region.engineers, sites) catch flaw { fail Unreadable { reason: flaw.reason } }
@@ -135,7 +147,7 @@ fn unread_columns(text: Str) -> List<Text> {
   unread
 }
 
-fn plain_heading(heading: Str) -> Text { unicode.name_key(heading).replace(" ", "_") }
+fn plain_heading(heading: Str) -> Text { unicode.words(unicode.name_key(heading)).join("_") }
 
 // Some columns may be left out, so "Engineer today" would otherwise be skipped.
 fn with_plain_headings(text: Str, between_cells: csv.Separator) -> Text {
@@ -150,24 +162,35 @@ fn with_plain_headings(text: Str, between_cells: csv.Separator) -> Text {
   csv.with_changes(repaired, csv.Writer.for_programs(between_cells), changes)
 }
 
-fn SiteLine.to_site(self, region: Region, types: [Machine], new_id: Id) -> Site {
+fn SiteLine.name(self, known: read Site?) -> Text {
   name = unicode.trim(@customer)
-  machines = tidy_machines([@machines], types)
   if name.is_empty() { fail Unreadable { reason: "One row has no customer." } }
-  if machines.is_empty() { fail Unreadable { reason: "{name} has no machines." } }
-  known = site_named(region, name)
-  Site {
-    id: known?.id else new_id,
-    name,
-    spot: Spot { east: @east, north: @north },
-    machines,
-    visit_hours: @visit_hours,
-    relationship: @relationship(region, known?.relationship),
+  if known is some(site) { spaced_like(name, site.name) } else { name }
+}
+
+// A new type is added to those that are known, so that later rows spell it the same way.
+fn SiteLine.types(self, edit known: KnownNames) -> List<Machine> {
+  with_commas = @machines.replace(";", ",").replace("\n", ",").replace("\r", ",")
+  var types = List<Machine>()
+  for typed in tidy_machines([with_commas], []) {
+    position = known.find_or_add(typed)
+    if not types.has(known.names[position]) { types.push(known.names[position]) }
   }
+
+  if types.is_empty() {
+    fail Unreadable { reason: "{unicode.trim(@customer)} has no machines." }
+  }
+
+  types
 }
 
 // What the file leaves blank stays as it was, and so does a pin, unless the engineer has changed.
-fn SiteLine.relationship(self, region: Region, known: Relationship?) -> Relationship? {
+fn SiteLine.relationship(
+  self,
+  region: Region,
+  team: KnownNames,
+  known: Relationship?,
+) -> Relationship? {
   name = @engineer_today else {
     if known is none and (@years else 0) > 0 {
       fail Unreadable { reason: "{@customer} has years, but no engineer_today." }
@@ -176,8 +199,9 @@ fn SiteLine.relationship(self, region: Region, known: Relationship?) -> Relation
     return known.map(kept => Relationship { ..kept, years: @years else kept.years })
   }
 
-  engineer = engineer_named(region, name)
+  position = team.find(name)
     else fail Unreadable { reason: "There's no engineer called {name}. Add them first." }
+  engineer = region.engineers[position]
   if known is some(kept) and kept.engineer_id == engineer.id {
     Relationship { ..kept, years: @years else kept.years }
   } else {

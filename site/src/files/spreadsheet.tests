@@ -1,4 +1,5 @@
 import ../rules/fixtures { anna, bernd, border, near, small_region }
+import ../rules/names { machine_types, site_named }
 import ../rules/region { Engineer }
 import ../rules/sample { sample_region }
 
@@ -76,13 +77,14 @@ test "the years in a file aren't lost to a capital letter, or to a missing engin
     == Relationship { engineer_id: anna.id, years: 26 }
 }
 
-type Spelling = exact | capitals | words
+type Spelling = exact | capitals | words | odd_spaces
 
 fn spelled(headings: Str, spelling: Spelling) -> Text {
   match spelling {
     :exact => headings
     :capitals => headings.upper_ascii()
     :words => headings.replace("_", " ").replace(",", " , ")
+    :odd_spaces => headings.replace("_", " \u{a0}")
   }
 }
 
