@@ -1,4 +1,4 @@
-import test_tabs { BrowserTab, css, role }
+import test_tabs { BrowserTab, css, open_blank_tab, role }
 import ../pages { edit_engineer, loads, open_with, store_region, stored_region }
 import ../rules/names { engineer_named }
 import ../rules/region { Region, Site }
@@ -164,4 +164,32 @@ test "no empty list is shown when the only match is already chosen" {
     tab.type("Trained on", typed)
     expect tab.is_visible(css(".machines .floating-panel")) == is_listed
   }
+}
+
+fn open_phone() -> BrowserTab {
+  tab = open_blank_tab()
+  tab.add_touch_screen()
+  tab.resize(390, 664)
+  tab.visit("/")
+  tab
+}
+
+const picker = "#spot-picker"
+
+fn shown_spot(tab: BrowserTab) -> Text { "{tab.value("East, km")}, {tab.value("North, km")}" }
+
+test "a swipe up from the small map scrolls the form, and only a tap sets the spot" {
+  set_time_limit(120s)
+  tab = open_phone()
+  open_form(tab, :site)
+  before = tab.bounding_box(css(picker))
+  tab.finger_down(css(picker), 120.0, 80.0)
+  tab.finger_move(css(picker), 120.0, 80.0 - 150.0 * 174.0 / before.height)
+  tab.finger_up()
+  expect shown_spot(tab) == "127, 118" and tab.bounding_box(css(picker)).y < before.y
+  tab.click("Save")
+  expect stored_region(tab)?.site(101)?.spot == Spot { east: 127, north: 118 }
+  open_form(tab, :site)
+  tab.tap(css(picker))
+  expect shown_spot(tab) == "120, 80"
 }
