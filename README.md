@@ -24,6 +24,7 @@ and downloads or restores a backup. It asks before it replaces sites and enginee
 - **Point at, click, tap or drag** a dot, flag or house, and it's that one that's taken. Where they're drawn over each other it's the top one, even if a filter has faded it. A near miss on open ground picks too. Between close neighbors it takes the one that's drawn later, which pointing shows.
 - **Add** sites and engineers from the top bar, or by a right click on the map. Move them by dragging or with the arrow keys. On a touch screen, tap one before you drag it.
 - **Enter a machine type** in either form. Enter adds just what you typed, in the known spelling if only case differs, and nothing if you typed nothing. To take a suggestion, click it, or move to it by the arrow keys and press Enter.
+- **Set a spot** in either form by a click or a tap on its small map. A swipe there scrolls the form.
 - **Pin** a key customer to their engineer in the site's form. Pinned or not, the form warns while today's engineer lacks training for its machines, since no plan can leave the site with them. It can still be saved. If it's pinned, the site's card and the list of sites then say that the pin has no effect.
 - **Choose another "Engineer today"** in a site's form, and its years go to 0 and its pin is cleared, ready for others to be entered. Choosing the engineer that the form opened with brings back the years and pin that it opened with.
 - **Remove** an engineer in their form. If any site has them on record, it first asks, and says how many customers, years and pins would be lost.

@@ -48,15 +48,28 @@ fn as_typed(search: Str) -> Option {
 }
 
 pub view SpotField(edit east: East?, edit north: North?) {
-  fn choose(spot: Spot) { (@east, @north) = (spot.east, spot.north) }
-
   // A click's position is cut to whole pixels, which on this small map can be a kilometer out.
+  var pressed: Spot? = none
+
+  fn choose() {
+    spot = @pressed.take() else return
+    (@east, @north) = (spot.east, spot.north)
+  }
+
+  // A finger or a pen may be about to scroll, and then no click follows.
+  fn press(event: PointerEvent) {
+    @pressed = drawing.spot_at(event)
+    if not event.touch and not event.pen { choose() }
+  }
+
   <div class="spot">
     <Sheet
       id="spot-picker"
       role="img"
       aria-label="The grid, to click a spot on"
-      on.pointerdown={choose(drawing.spot_at(event))}
+      on.pointerdown={press(event)}
+      on.pointercancel={@pressed = none}
+      on.click={choose()}
     >
       <Ground engineers={workspace.saved.engineers} weights={workspace.saved.weights}/>
       <GridLines/>
