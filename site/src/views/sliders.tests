@@ -1,5 +1,7 @@
 import test_tabs { BrowserTab, css, open_tab }
-import ../pages { edit_engineer }
+import ../pages { edit_engineer, open_with, pick_site }
+import ../rules/fixtures { anna, bernd, small_region }
+import ../rules/region { Engineer }
 
 with test_tabs
 
@@ -23,5 +25,24 @@ test "a long name leaves the hours and the load in view" {
     expect tab.texts(css(".pull-row:last-child :is(small, .load)")) == ["8 sites · 786 h", "72%"]
     expect are_loads_in_view(tab)
     tab.click("Edit")
+  }
+}
+
+test "no name that the form accepts pushes a load out of the panel or a card, at any width" {
+  set_time_limit(240s)
+  name =
+    each("W".repeat(60), "Wm ".repeat(19) + "Wm", "Wm\u{a0}".repeat(19) + "Wm", "機".repeat(60))
+
+  // With all the sites and one hour a year, his figures are at their widest too.
+  var area = small_region().with_pull(anna.id, -100)
+  area.put_engineer(Engineer { ..bernd, name, capacity: 1, pull: 100 })
+  tab = open_with(area)
+  for width in [320, 390, 768, 960, 1440] {
+    tab.resize(width, 664)
+    tab.press_in(css(".pull-row:last-child .name"), "enter")
+    expect are_loads_in_view(tab)
+      and not tab.overflows_horizontally(css(".inspector, .pull-row .name"))
+    pick_site(tab, "Border")
+    expect are_loads_in_view(tab) and not tab.overflows_horizontally(css(".inspector"))
   }
 }
