@@ -63,6 +63,7 @@ one, and then to the one who's listed first.
 - A workload is visits plus driving, as a percentage of the engineer's own yearly hours, rounded up.
 - "Today" counts each site for the engineer on its record, trained or not. A site that has none, as when its engineer was removed, counts for nobody today, and is listed as coming from "Nobody" once a plan gives it to someone.
 - The map, and "Not trained for it" on a site's card, call an engineer by the first word of their name that doesn't end in a full stop, or by the whole name if there's none. Engineers for whom that would be the same get their whole names. Initials may repeat, and so do the ten colors.
+- Beside the sliders, a long name wraps, so that the hours and the load stay in view.
 - Names of sites, engineers and machine types are compared without regard to case.
 - If a CSV file's name differs only by spaces from several known ones, and matches none exactly, it means the earliest in a backup's order. The file's headings may have such spaces too.
 - A known type that has a semicolon in it is split like any other when it's exported and imported again.

@@ -12,10 +12,10 @@ small { color: var(--muted-foreground); font-size: 0.78rem; line-height: 1.35; }
 }
 
 .picked { background: color-mix(in oklab, var(--tint) 10%, transparent); }
-.name { width: auto; font-weight: 600; overflow-wrap: anywhere; }
+.name { flex-shrink: 1; width: auto; font-weight: 600; overflow-wrap: anywhere; }
 .name:hover { text-decoration: underline; }
 .heading small { margin-left: auto; white-space: nowrap; }
-.load { min-width: 2.6rem; text-align: right; font-variant-numeric: tabular-nums; }
+.load { flex: none; min-width: 2.6rem; text-align: right; font-variant-numeric: tabular-nums; }
 
 .slider {
   display: grid;
