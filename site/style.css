@@ -43,3 +43,6 @@
 
 /* Two names may differ only in their last word, and one German word can be wider than a column. */
 table .wrap { white-space: normal; overflow-wrap: anywhere; }
+
+/* A notice may quote a name, or a file's heading, that's wider than a phone. */
+.toast { overflow-wrap: anywhere; }

@@ -343,3 +343,11 @@ test "a form still tells names apart by their spaces" {
   tab.click("Save")
   expect stored_region(tab)?.site(132)?.name == "Haas  Wälzlager"
 }
+
+test "a long heading doesn't push the notice off a phone's screen" {
+  tab = open_small()
+  tab.resize(390, 664)
+  import_csv(tab, "{five_headings};{"W".repeat(60)}\nNeu;1;1;Lathe;6;x")
+  expect tab.has_text(css(".toast"), "wasn't read")
+    and not tab.overflows_horizontally(css(".toast"))
+}
