@@ -185,3 +185,13 @@ test "a dot can be clicked through a neighbor's square, or through its ring whil
   click_at(tab, small.spot)
   expect picked(tab) == "Near"
 }
+
+test "a near miss at the window's edge doesn't scroll the map from under the pointer" {
+  tab = open_with(sample_region())
+  tab.resize(1280, 440)
+  point_at(tab, Spot { east: 187, north: 15 })
+  before = tab.bounding_box(css("#map"))
+  tab.pointer_down()
+  tab.pointer_up()
+  expect tab.is_focused("Wolf Messer: Dieter Hofmann") and tab.bounding_box(css("#map")) == before
+}

@@ -1,4 +1,5 @@
 // The map that the manager works on.
+import browser
 import extra/zoomable { Zoomable }
 import widgets/floating
 import widgets/menus
@@ -99,7 +100,7 @@ view NearMiss(subject: Subject, machines: [Machine], label: Str, children: view(
     role="presentation"
     on.click={
       selection.pick(subject)
-      Window.focus(piece_id(subject))
+      focus_piece(subject)
     }
   >
     children()
@@ -129,6 +130,12 @@ fn piece_id(subject: Subject) -> HtmlName {
     :site(id) => "site-{id}"
     :engineer(id) => "home-{id}"
   }
+}
+
+// Window.focus would scroll to a piece that's partly out of view, which a click on it doesn't.
+fn focus_piece(subject: Subject) {
+  piece = document.get_element_by_id("{piece_id(subject)}")?.as<SVGElement>() else return
+  piece.focus(prevent_scroll: true)
 }
 
 view Piece(subject: Subject, machines: [Machine], label: Str, children: view()) {
