@@ -5,6 +5,7 @@
 .machines :global(.floating-panel):has(:global(:only-child) > .as-typed) { display: none; }
 
 .spot { display: grid; grid-template-columns: 2fr 1fr; gap: 0.5rem 1rem; align-items: start; }
-.spot :global(svg) { grid-row: span 2; border-radius: var(--radius); cursor: crosshair; }
+.picker { grid-row: span 2; }
+.spot :global(svg) { border-radius: var(--radius); cursor: crosshair; }
 .spot :global(text) { display: none; }
 .remove { margin-right: auto; }

@@ -63,18 +63,21 @@ pub view SpotField(edit east: East?, edit north: North?) {
   }
 
   <div class="spot">
-    <Sheet
-      id="spot-picker"
-      role="img"
-      aria-label="The grid, to click a spot on"
-      on.pointerdown={press(event)}
-      on.pointercancel={@pressed = none}
-      on.click={choose()}
-    >
-      <Ground engineers={workspace.saved.engineers} weights={workspace.saved.weights}/>
-      <GridLines/>
-      if @east is some(east) and @north is some(north) { <Crosshair spot={Spot { east, north }}/> }
-    </Sheet>
+    <div class="picker" role="presentation" on.click={choose()}>
+      <Sheet
+        id="spot-picker"
+        role="img"
+        aria-label="The grid, to click a spot on"
+        on.pointerdown={press(event)}
+        on.pointercancel={@pressed = none}
+      >
+        <Ground engineers={workspace.saved.engineers} weights={workspace.saved.weights}/>
+        <GridLines/>
+        if @east is some(east) and @north is some(north) {
+          <Crosshair spot={Spot { east, north }}/>
+        }
+      </Sheet>
+    </div>
     <label>
       "East, km"
       <input required inputmode="numeric" placeholder="0 to {grid.width}" value={edit @east}/>
