@@ -41,7 +41,7 @@ That tab's work then stands.
 
 ## Decided questions
 
-The brief is silent on these, and the owner has decided them as follows. What's still open is under [Hand over](#hand-over).
+The brief is silent on these, and the owner has decided them as follows.
 
 - *Can a site be split between engineers?* No. One engineer has to be trained on all its machines, or it's uncovered.
 - *Is any drive too long, or any workload too high?* No. A site goes to a trained engineer however far away or busy they are, and an overload is shown in red.
@@ -104,14 +104,13 @@ third engineer gains or loses a site.
 No colleague is chosen when a card opens. The button is disabled until one is, and while the engineer has no sites in
 the plan. In a team of one, the card has neither the choice nor the button.
 
-The ticket asks for all the sites to be placed, but two older rules outrank it. The owner hasn't been asked about this:
+Two rules outrank it, as the owner has decided:
 
 - A site stays with the engineer if the colleague isn't trained for it, or if its pin has effect. If it was placed with the engineer, it still is.
 - The load that's shown leaves those sites out. The card says how many would stay and why, and so does the notice afterward. A site that stays for both reasons is counted as untrained.
 - If every site has to stay, the button can still be pressed. It says that 0 were placed, and leaves nothing to undo.
 
-The ticket doesn't say how long the choice lasts. It stays after Hand over, until the card closes, and lapses while
-the colleague is out of the team.
+The choice of colleague stays after Hand over, until the card closes, and lapses while they're out of the team.
 
 ## What's proved
 
@@ -162,6 +161,7 @@ All the rules share three gaps:
 | Every site and engineer has a name and an id that no other of their kind has. Every site has a machine, and its engineer, if it has one, is in the team. No machine type is spelled one way in someone's training and another at a site. | region.stet, draft.stet |
 | A region that passes the check on loading or importing keeps every site and engineer, and only their lists of machine types may be tidied. Saved data that fails the check is mended, which can change names, engineers today and placements, and is only tested. | region.stet |
 | An accepted edit from a form is stored as it's given, apart from tidying its machine types. It changes no other site or engineer, except to end placements that could no longer be made. A refused edit changes nothing. That no good edit is refused is only tested. | region.stet |
+| A CSV import finds something to ask about exactly when a customer who has years or a pin wouldn't keep their engineer. The figures in the question are only tested. | history.stet |
 | Removing a site or an engineer keeps all the others. A removed engineer's placements end, and their customers are left with no engineer today, years or pin. No other site changes. | region.stet |
 
 Four claims in app.stet say that it takes a yes in a dialog to delete a saved plan, to carry a plan out, to
@@ -190,11 +190,12 @@ years for the same engineer, Undo, Redo or replacing the whole region. They rest
 - The pulls at which border customers tip, the colored ground, a site's ranking of bids, and a handover's extra driving, each against the proved rules on random regions of up to 20 engineers and 500 sites.
 - That a saved plan with 400 handovers gives every row when it's scrolled, printed or downloaded. The printing test uses the print styles at the width of an A4 sheet, and doesn't see the breaks between sheets. By hand, a PDF of 13 sheets had all its 446 handovers. Stet prints at most 10,000 rows of a list.
 - That work outlasts a browser that's killed. The tests only see that it's in Stet's storage area for that, and the kill was tried by hand. Earlier versions saved in another area. Their data is moved as the page opens, if there's room to copy it, and they can't see it afterward. So download a backup before going back to one.
+- That a swipe leaves a form's spot alone, with an emulated finger. No real phone or pen was tried.
 - All else that the page shows and does: figures, lists, the map, forms, dragging, Undo, saving, two tabs at once, and files.
 
 Speed was only tried by hand. With 20 engineers and 500 sites, Balance took about half a second, and Relieve a
 third of a second when it had to move all 500. Handing all 500 over took a fifth. A slider redrew about 15 times a second, and the page loaded 20
-such plans in 0.6 s. Importing known sites again takes time that grows with the square of their number: under a second for 500, and 2 to 10 s for 2,000.
+such plans in 0.6 s. Importing known sites again takes time that grows with the square of their number. For 2,000, that and an Undo took about 2 s.
 
 ## The code
 
