@@ -49,8 +49,8 @@ The brief is silent on these, and the owner has decided them as follows.
 - *What if a backup was edited by hand?* Its machine types are tidied as a form's are, so "lathe" becomes "Lathe" if that came first. If its region or any of its plans has a blank or repeated name, a repeated id, a site with no machines, a site whose engineer doesn't exist, or a placement that can't be made, the whole file is refused with the reason.
 - *What if the browser already holds such a region?* The page's first version let them in, so they're mended as they're read, with no notice. A repeated name becomes "Name (2)" and a blank one "Unnamed (1)", a missing engineer becomes nobody, and a site with no machines gets the type "Unknown", which flags it as uncovered while nobody is trained on that.
 - *What if saved data can't be read at all?* The page warns, and shows the sample or no plans. The next save ends the warning, and sets the text aside in the browser, where no backup includes it.
-- *What does a CSV file change?* Headings may be in any case, with spaces for underscores, and other columns are ignored. The notice names those, apart from the export's own engineer_planned. A column with no heading is named by its number, if there's anything in it. A blank engineer or blank years leave what the site has, but a new engineer starts with no pin, and no years unless the file gives some. Years for a site with no engineer refuse the file. Pins aren't exported.
-- *Which names in a CSV file are the same?* Those of customers, engineers or types that differ only in case, or by doubled or non-breaking spaces. One with just the same spaces comes first. A known name keeps its spacing, and a new one is stored as it's first written. Two rows for one customer refuse the file. A comma, a semicolon or a line break separates machine types. Forms, backups and saved data do tell spaces apart.
+- *What does a CSV file change?* Headings may be in any case, with spaces for underscores, and other columns are ignored. The notice names those, apart from the export's own engineer_planned. A blank engineer or blank years leave what the site has, but a new engineer starts with no pin, and no years unless the file gives some. Years for a site with no engineer refuse the file. Pins aren't exported.
+- *Which names in a CSV file are the same?* Those of customers, engineers or types that differ only in case, or by doubled or non-breaking spaces. One with just the same spaces comes first. A known name keeps its spacing. Two rows for one customer refuse the file. A comma, a semicolon or a line break separates machine types. Forms, backups and saved data do tell spaces apart.
 - *What if a CSV file would end a customer's history?* If it gives a different engineer to customers who have years or a pin, the page asks first, and says how many customers, years and pins that ends. Cancel imports nothing. Other years for the same engineer are taken without a question.
 - *May Balance overload someone to relieve a worse overload?* Yes. In a team that's short of hands it spreads the overload, so more people may end over 100%.
 
@@ -65,7 +65,8 @@ one, and then to the one who's listed first.
 - The map, and "Not trained for it" on a site's card, call an engineer by the first word of their name that doesn't end in a full stop, or by the whole name if there's none. Engineers for whom that would be the same get their whole names. Initials may repeat, and so do the ten colors.
 - Beside the sliders, a long name wraps, so that the hours and the load stay in view.
 - Names of sites, engineers and machine types are compared without regard to case.
-- If a CSV file's name differs only by spaces from several known ones, and matches none exactly, it means the earliest in a backup's order. The file's headings may have such spaces too.
+- If a CSV file's name differs only by spaces from several known ones, and matches none exactly, it means the earliest in a backup's order. A new name is stored as it's first written. The file's headings may have such spaces too.
+- An import's notice names a column that has no heading by its number, if there's anything in it.
 - A known type that has a semicolon in it is split like any other when it's exported and imported again.
 
 ### Placements
@@ -167,8 +168,9 @@ All the rules share three gaps:
 Four claims in app.stet say that it takes a yes in a dialog to delete a saved plan, to carry a plan out, to
 remove an engineer who has customers on record, or to import a CSV file that changes the engineer of a customer who has
 years or a pin. They cover every use of those four actions on the page, but don't say that the dialog asked about the
-right plan, engineer or file. Nor do they cover other ways to lose a customer's history: a site's form, a file's own
-years for the same engineer, Undo, Redo or replacing the whole region. They rest on Stet's experimental model of pages.
+right plan, engineer or file. That a file is compared with the saved region is only tested. Nor do they cover other ways
+to lose a customer's history: a site's form, a file's own years for the same engineer, Undo, Redo or replacing the whole
+region. They rest on Stet's experimental model of pages.
 
 ## What's checked as it runs
 

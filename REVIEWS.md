@@ -1,5 +1,8 @@
 # Reviews
 
+Both bugs below have since been fixed, and so have the two points on CSV imports and the swipe on a form's small map.
+The owner has decided that the other points stay as they are.
+
 ## 2027-01-08, at 4a64b90
 
 One bug, in the forms' field for machine types. None was found in Hand over or in the proved rules.
