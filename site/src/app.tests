@@ -1,5 +1,5 @@
 import test_tabs { css, open_tab, role }
-import ./pages { open_small, open_with, rows }
+import ./pages { open_small, open_with, rows, save_plan }
 import ./rules/fixtures { anna, bernd, border }
 import ./rules/region { Engineer, Region, Site }
 
@@ -52,8 +52,7 @@ test "every screen fits a phone, where the map stays in view above the sliders" 
   tab.click("About Dieter Hofmann")
   tab.click("Weight of familiarity")
   expect tab.bounding_box(css("#map")).y >= 0.0
-  tab.click("Save plan")
-  tab.click("Save")
+  save_plan(tab)
   for screen in Screen.all {
     tab.click(role(:tab, screen.title))
     expect not tab.overflows_horizontally(css("html"))
@@ -95,8 +94,7 @@ test "whatever there's no room for, the page says that it wasn't saved" {
   )
   tab = open_small()
   tab.type("Pull of Bernd Busch", "31")
-  tab.click("Save plan")
-  tab.click("Save")
+  save_plan(tab)
   expect not tab.screen().contains("couldn't be saved")
   tab.set_storage_full(true)
   for target in clicks { tab.click(target) }
@@ -107,8 +105,7 @@ test "whatever there's no room for, the page says that it wasn't saved" {
 test "the region and the plans are saved where a crash can't take them" {
   tab = open_small()
   tab.type("Pull of Bernd Busch", "13")
-  tab.click("Save plan")
-  tab.click("Save")
+  save_plan(tab)
   expect tab.stored_keys(:unsent) == ["plans", "region"]
   expect tab.stored_keys(:local).is_empty()
 }
@@ -125,8 +122,7 @@ test "no table cuts a name or a machine type short, on any screen" {
   placed = Site { ..site, id: 99, name: "{name} 2", placed_with: bernd.id }
   tab = open_with(Region(team, [site, placed]).with_pull(bernd.id, 13))
   tab.resize(each(1280, 800, 390), 800)
-  tab.click("Save plan")
-  tab.click("Save")
+  save_plan(tab)
   cells = css("tbody :is(td, th)")
   for screen in Screen.all {
     tab.click(role(:tab, screen.title))

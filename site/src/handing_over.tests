@@ -1,25 +1,24 @@
 // Handing an engineer's sites to a colleague, from the engineer's card.
 import test_tabs { BrowserTab, css, open_tab, role, wait }
 import ./pages {
-  edit_engineer, edit_site, loads, open_small, open_with, pin_box, placements, record_of, rows,
-  stored_region,
+  begin_engineer, edit_engineer, edit_site, loads, nobody_changes_hands, open_small, open_with,
+  pin_box, placements, record_of, rows, save_plan, stored_region,
 }
-import ./rules/fixtures { small_region }
+import ./rules/fixtures { at, small_region }
 import ./rules/region { Region }
 import ./rules/sample { sample_region }
 
 with test_tabs
 
 const choice = "Colleague to stand in"
-const nobody_changes_hands = "Every customer keeps the engineer they have today."
 
-fn choose(tab: BrowserTab, giver: Str, colleague: Str) {
+fn choose_colleague(tab: BrowserTab, giver: Str, colleague: Str) {
   tab.click("About {giver}")
   tab.type(choice, colleague)
 }
 
 fn hand_over(tab: BrowserTab, giver: Str, colleague: Str) {
-  choose(tab, giver, colleague)
+  choose_colleague(tab, giver, colleague)
   tab.click("Hand over")
 }
 
@@ -76,7 +75,7 @@ test "a site that's placed with the engineer is handed over too" {
   tab = open_tab("/")
   tab.click("Relieve")
   expect placements(tab).size == 3 and placements(tab).has("Nagel Walzen: Dieter Hofmann")
-  choose(tab, "Dieter Hofmann", "Emre Yılmaz")
+  choose_colleague(tab, "Dieter Hofmann", "Emre Yılmaz")
   expect load_shown(tab) == "189% in red"
   tab.click("Hand over")
   expect tab.is_visible("9 sites were placed with Emre Yılmaz.")
@@ -105,7 +104,7 @@ test "sites that were handed over are saved, released and brought back like any 
   set_time_limit(120s)
   tab = open_tab("/")
   hand_over(tab, "Dieter Hofmann", "Miriam Vogt")
-  for target in ["Save plan", "Save"] { tab.click(target) }
+  save_plan(tab)
   tab.reload()
   tab.click(role(:tab, "Map"))
   expect tab.is_visible("8 sites placed")
@@ -116,23 +115,17 @@ test "sites that were handed over are saved, released and brought back like any 
   expect tab.is_visible("8 sites placed") and count_placed_with(tab, "Miriam Vogt") == 8
 }
 
-fn add_engineer(tab: BrowserTab, name: Str) {
-  tab.click("Add engineer")
-  tab.type("Name", name)
-  tab.type("East, km", "100")
-  tab.type("North, km", "80")
-  tab.click("Save")
-}
-
 test "it takes a second engineer to offer Hand over, and a site to enable it" {
   set_time_limit(120s)
   tab = open_with(Region.empty())
-  add_engineer(tab, "Ada")
+  begin_engineer(tab, "Ada", at(100, 80))
+  tab.click("Save")
   tab.click("About Ada")
   expect tab.texts(css(".inspector h2")) == ["Ada"]
   expect not tab.is_visible(css(".inspector select")) and not tab.is_visible("Hand over")
-  add_engineer(tab, "Ben")
-  choose(tab, "Ada", "Ben")
+  begin_engineer(tab, "Ben", at(100, 80))
+  tab.click("Save")
+  choose_colleague(tab, "Ada", "Ben")
   expect offered(tab) == ["Ben"] and load_shown(tab) == "0%" and tab.is_disabled("Hand over")
 }
 
@@ -142,7 +135,7 @@ test "the card and the notice say how many sites can't go, and the load leaves t
   tab = open_small()
   edit_site(tab, "Near")
   for target in [pin_box, "Save"] { tab.click(target) }
-  choose(tab, "Anna Adler", "Bernd Busch")
+  choose_colleague(tab, "Anna Adler", "Bernd Busch")
   expect load_shown(tab) == "106% in red" and tab.texts(css(".hand-over .warning")) == [staying]
   tab.click("Hand over")
   expect tab.is_visible("2 sites were placed with Bernd Busch. {staying}")
@@ -163,7 +156,7 @@ test "if no site can go, Hand over says so and leaves nothing to undo" {
 test "the load that's shown is the one that results, even while the borders are gliding" {
   set_time_limit(120s)
   tab = open_tab("/")
-  choose(tab, "Jonas Weber", "Katrin Seidel")
+  choose_colleague(tab, "Jonas Weber", "Katrin Seidel")
   tab.click("Balance")
   (shown, loads_meanwhile) = (load_shown(tab), loads(tab))
   wait(2s)
@@ -178,7 +171,7 @@ test "the load that's shown is the one that results, even while the borders are 
 test "the choice follows another tab's changes, and lapses while the colleague is out of the team" {
   set_time_limit(120s)
   tab = open_tab("/")
-  choose(tab, "Dieter Hofmann", "Miriam Vogt")
+  choose_colleague(tab, "Dieter Hofmann", "Miriam Vogt")
   other = open_tab("/")
   hand_over(other, "Anke Brandt", "Dieter Hofmann")
   shown = load_shown(tab)
@@ -194,7 +187,7 @@ test "the choice follows another tab's changes, and lapses while the colleague i
 test "the keyboard can undo Hand over, though its button is disabled under the focus" {
   set_time_limit(120s)
   tab = open_tab("/")
-  choose(tab, "Dieter Hofmann", "Miriam Vogt")
+  choose_colleague(tab, "Dieter Hofmann", "Miriam Vogt")
   tab.press_in("Hand over", "enter")
   expect tab.is_visible("8 sites placed")
   tab.press("ctrl+z")

@@ -2,6 +2,7 @@
 import json
 import test_tabs { BrowserTab, css, open_blank_tab }
 import ./rules/fixtures { small_region }
+import ./rules/grid { Spot }
 import ./rules/handovers { current_engineer }
 import ./rules/names { site_named }
 import ./rules/region { Region }
@@ -42,9 +43,30 @@ pub fn record_of(tab: BrowserTab, name: Str) -> (Text, Int, Bool)? {
 }
 
 pub const pin_box = "Pin it to them, whatever the sliders say"
+pub const nobody_changes_hands = "Every customer keeps the engineer they have today."
+
+// The dialog that asks for a yes. It may open over a form, which is a dialog too.
+pub const question = "dialog.confirm"
 
 pub fn pick_site(tab: BrowserTab, name: Str) {
   tab.press_in(css("#map [aria-label^='{name}:']"), "enter")
+}
+
+// These two leave the form open, with a name and a spot in it.
+pub fn begin_site(tab: BrowserTab, name: Str, spot: Spot) {
+  tab.click("Add site")
+  type_name_and_spot(tab, name, spot)
+}
+
+pub fn begin_engineer(tab: BrowserTab, name: Str, spot: Spot) {
+  tab.click("Add engineer")
+  type_name_and_spot(tab, name, spot)
+}
+
+fn type_name_and_spot(tab: BrowserTab, name: Str, spot: Spot) {
+  tab.type("Name", name)
+  tab.type("East, km", "{spot.east}")
+  tab.type("North, km", "{spot.north}")
 }
 
 pub fn edit_site(tab: BrowserTab, name: Str) {
@@ -66,6 +88,18 @@ pub fn train(tab: BrowserTab, name: Str, machine: Str) {
 pub fn place(tab: BrowserTab, name: Str, engineer: Str) {
   pick_site(tab, name)
   tab.click("Place with {engineer}")
+}
+
+// With no name, the page makes one up.
+pub fn save_plan(tab: BrowserTab, name: Str? = none) {
+  tab.click("Save plan")
+  if name is some(typed) { tab.type("Name", typed) }
+  tab.click("Save")
+}
+
+pub fn carry_out_plan(tab: BrowserTab) {
+  tab.click("Carry out this plan")
+  tab.click("Carry it out")
 }
 
 // Each placed site and its chosen engineer, as they're stored.

@@ -1,8 +1,8 @@
 // Placing sites by hand, across the card, the forms and the rest of the page.
 import test_tabs { BrowserTab, css, open_tab, wait }
 import ./pages {
-  edit_engineer, edit_site, loads, open_small, open_with, pick_site, pin_box, place, placements,
-  record_of, rows, stored_region,
+  edit_engineer, edit_site, loads, nobody_changes_hands, open_small, open_with, pick_site, pin_box,
+  place, placements, record_of, rows, save_plan, stored_region,
 }
 import ./rules/fixtures { anna, bernd, border, near, small_region }
 import ./rules/sample { sample_region }
@@ -10,7 +10,6 @@ import ./rules/sample { sample_region }
 with test_tabs
 
 const kaiser = "Kaiser Bremsen"
-const nobody_changes_hands = "Every customer keeps the engineer they have today."
 
 fn open_with_kaiser_placed() -> BrowserTab {
   tab = open_tab("/")
@@ -151,7 +150,8 @@ test "the map, the card, the handovers and the list of sites mark just the place
 test "a saved plan marks its placed sites on paper, but not in its CSV file" {
   set_time_limit(120s)
   tab = open_with_marks()
-  for target in ["Save plan", "Save", "View", "Handovers as CSV"] { tab.click(target) }
+  save_plan(tab)
+  for target in ["View", "Handovers as CSV"] { tab.click(target) }
   expect tab.downloads()[0].text().lines()[1] == "Border;Anna Adler;Bernd Busch;1;300;17"
   tab.set_printing(true)
   expect rows(tab, ".handovers") == marked_handovers and tab.is_visible(css(".handovers .badge"))

@@ -1,9 +1,10 @@
 // The Relieve button, and what becomes of the placements that it makes.
 import test_tabs { BrowserTab, css, open_tab, role, wait }
 import ./pages {
-  edit_engineer, edit_site, loads, open_with, pin_box, place, placements, record_of, rows,
-  stored_region,
+  begin_engineer, begin_site, carry_out_plan, edit_engineer, edit_site, loads, nobody_changes_hands,
+  open_with, pin_box, place, placements, record_of, rows, save_plan, stored_region,
 }
+import ./rules/fixtures { at }
 import ./rules/region { Engineer, Region }
 import ./rules/sample { sample_region }
 
@@ -48,7 +49,7 @@ test "Relieve leaves a pinned site and a placed one where they are" {
   tab.click("Save")
   expect tab.count(css(".bids button")) == 0
   place(tab, "Nagel Walzen", "Emre Yılmaz")
-  expect tab.is_visible("Every customer keeps the engineer they have today.")
+  expect tab.is_visible(nobody_changes_hands)
   tab.click("Relieve")
   expect handed_over(tab) == [
     "Geiger Ventile: Katrin Seidel placed",
@@ -67,14 +68,13 @@ test "Relieve holds a site that a pull draws in, and its placements outlast carr
   tab.click("Relieve")
   expect tab.is_visible("Moved 3 sites, and held 1. Nobody is overloaded.")
   expect placements(tab) == (three_moves + ["Lang Fördertechnik: Jonas Weber"]).sorted()
-  tab.click("Carry out this plan")
-  tab.click("Carry it out")
+  carry_out_plan(tab)
   expect record_of(tab, "Kaiser Bremsen") == ("Anke Brandt", 0, false)
   expect record_of(tab, "Nagel Walzen") == ("Dieter Hofmann", 0, false)
   expect record_of(tab, "Zeller Uhrwerke") == ("Miriam Vogt", 0, false)
   expect record_of(tab, "Lang Fördertechnik") == ("Jonas Weber", 12, false)
   expect tab.is_visible("4 sites placed")
-  expect tab.is_visible("Every customer keeps the engineer they have today.")
+  expect tab.is_visible(nobody_changes_hands)
   tab.click("Release all")
   expect handed_over(tab) == [
     "Kaiser Bremsen: Jonas Weber",
@@ -88,7 +88,9 @@ test "a saved plan keeps Relieve's placements, and brings back those that can st
   set_time_limit(120s)
   as_saved = three_moves.map(it => "{it} placed")
   tab = open_tab("/")
-  for target in ["Relieve", "Save plan", "Save", "Release all", "Plans"] { tab.click(target) }
+  tab.click("Relieve")
+  save_plan(tab)
+  for target in ["Release all", "Plans"] { tab.click(target) }
   expect not tab.is_visible(css(".report .warning")) and handed_over(tab) == as_saved
   tab.click(role(:tab, "Map"))
   edit_engineer(tab, "Dieter Hofmann")
@@ -113,33 +115,25 @@ test "in a team that's short of hands, Relieve says how many are still overloade
   expect tab.is_visible("Moved 3 sites, and held 0. 2 engineers are still overloaded.")
 }
 
-fn save_at_the_same_spot(tab: BrowserTab) {
-  tab.type("East, km", "100")
-  tab.type("North, km", "80")
-  tab.click("Save")
-}
-
 test "a tie goes to the site and the engineer that were added first, if there's room" {
   set_time_limit(120s)
   (bens_hours, taker, expected) =
     each(("100", "Ben", "100% 100% 0%"), ("99", "Cem", "100% 0% 100%"))
   tab = open_with(Region.empty())
   for (name, hours) in [("Ada", "100"), ("Ben", bens_hours), ("Cem", "100")] {
-    tab.click("Add engineer")
-    tab.type("Name", name)
+    begin_engineer(tab, name, at(100, 80))
     tab.type("Hours a year", hours)
     tab.type("Trained on", "Mill,")
-    save_at_the_same_spot(tab)
+    tab.click("Save")
   }
 
   for name in ["Nord", "Ost"] {
-    tab.click("Add site")
-    tab.type("Name", name)
+    begin_site(tab, name, at(100, 80))
     tab.type("Visit hours a year", "100")
     tab.type("Machine types", "Mill,")
     tab.type("Engineer today", "Ada")
     tab.type("Years with them", "5")
-    save_at_the_same_spot(tab)
+    tab.click("Save")
   }
 
   tab.click("Relieve")

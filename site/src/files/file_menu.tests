@@ -1,26 +1,18 @@
 import test_tabs { BrowserTab, css, open_tab }
 import ../pages {
-  edit_site, loads, open_small, pin_box, place, placements, record_of, store_region, stored_region,
+  edit_site, loads, open_small, pin_box, place, placements, question, record_of, save_plan,
+  store_region, stored_region,
 }
 import ../rules/fixtures { anna, bernd, border, small_region }
 import ../rules/region { Site }
+import ./uploading { choose_from_menu, drop_in, five_headings, import_csv }
 
 with test_tabs
 
-fn choose(tab: BrowserTab, item: Str) {
-  tab.click("Files")
-  tab.click(item)
-}
-
-fn drop_in(tab: BrowserTab, name: Str, contents: [u8]) {
-  tab.add_file(name, "text/plain", contents)
-  tab.drop_files(css(".drop-zone"), [name])
-}
-
 test "a bad file changes nothing, and a good one is a single step to undo" {
-  good = "customer;east;north;machines;visit_hours\nNeu;150;80;press;30\nNear;40;110;Lathe;60\n"
+  good = "{five_headings}\nNeu;150;80;press;30\nNear;40;110;Lathe;60\n"
   tab = open_small()
-  choose(tab, "Import sites or a backup…")
+  choose_from_menu(tab, "Import sites or a backup…")
   drop_in(tab, "bad.csv", "{good}Far;999;0;Lathe;6")
   expect tab.has_text(css("dialog .alert"), "must be from 0 to 240")
   drop_in(tab, "latin.csv", [0x4d, 0xfc])
@@ -36,12 +28,11 @@ test "a bad file changes nothing, and a good one is a single step to undo" {
 test "a backup carries the region and its plans to another browser, and can be restored twice" {
   tab = open_small()
   tab.type("Pull of Bernd Busch", "13")
-  tab.click("Save plan")
-  tab.click("Save")
-  choose(tab, "Download a backup")
+  save_plan(tab)
+  choose_from_menu(tab, "Download a backup")
   other = open_tab("/", browser: "laptop")
   for name in ["first.json", "again.json"] {
-    choose(other, "Import sites or a backup…")
+    choose_from_menu(other, "Import sites or a backup…")
     drop_in(other, name, tab.downloads()[0].text())
   }
 
@@ -69,7 +60,7 @@ test "an edited backup that breaks a rule is refused whole, with the reason" {
     ),
   ]
   tab = open_tab("/")
-  choose(tab, "Import sites or a backup…")
+  choose_from_menu(tab, "Import sites or a backup…")
   for i, (was, edited, reason) in edits {
     drop_in(tab, "region{i}.json", backup_of(sound.replace(was, edited), sound))
     expect tab.texts(css("dialog .alert")) == ["Nothing was imported. {reason}"]
@@ -83,7 +74,7 @@ test "an edited backup that breaks a rule is refused whole, with the reason" {
 test "a backup with lathe beside Lathe leaves no site uncovered by it" {
   edited = json.encode(small_region()).replace(`"machines":["Lathe"]`, `"machines":["lathe"]`)
   tab = open_tab("/")
-  choose(tab, "Import sites or a backup…")
+  choose_from_menu(tab, "Import sites or a backup…")
   drop_in(tab, "edited.json", backup_of(edited, edited))
   expect tab.texts(css(".uncovered strong")) == ["Mixed"]
   tab.click("Plans")
@@ -93,10 +84,9 @@ test "a backup with lathe beside Lathe leaves no site uncovered by it" {
 test "the sites are exported as they are now, and a plan's handovers as they were saved" {
   tab = open_small()
   tab.type("Pull of Bernd Busch", "13")
-  tab.click("Save plan")
-  tab.click("Save")
+  save_plan(tab)
   tab.click("Undo")
-  choose(tab, "Export sites as CSV")
+  choose_from_menu(tab, "Export sites as CSV")
   tab.click("Plans")
   tab.click("Handovers as CSV")
   expect tab.downloads()[0].text().contains("Border;85;80;Lathe;300;Anna Adler;1;Anna Adler")
@@ -105,10 +95,10 @@ test "the sites are exported as they are now, and a plan's handovers as they wer
 
 test "clearing the grid asks first, and then every screen says what to do" {
   tab = open_small()
-  choose(tab, "Start with an empty grid")
+  choose_from_menu(tab, "Start with an empty grid")
   tab.click("Cancel")
   expect tab.count(css("#map .site")) == 6
-  choose(tab, "Start with an empty grid")
+  choose_from_menu(tab, "Start with an empty grid")
   tab.click("Replace")
   expect tab.is_visible("Add an engineer, and their territory appears on the grid.")
   expect tab.is_disabled("Balance")
@@ -121,7 +111,7 @@ test "clearing the grid asks first, and then every screen says what to do" {
 test "an old backup doesn't replace the manager's work without a yes" {
   earlier = json.encode(small_region().without_sites())
   tab = open_small()
-  choose(tab, "Import sites or a backup…")
+  choose_from_menu(tab, "Import sites or a backup…")
   drop_in(tab, "last year.json", backup_of(earlier, earlier))
   tab.reload()
   expect tab.count(css("#map .site")) == 6
@@ -129,9 +119,9 @@ test "an old backup doesn't replace the manager's work without a yes" {
 
 // The three ways to replace a region, each of which brings in a different one.
 fn ask_to_replace(tab: BrowserTab, next: Region, file_name: Str) {
-  if next == Region.empty() { return choose(tab, "Start with an empty grid") }
-  if next == sample_region() { return choose(tab, "Start with the sample") }
-  choose(tab, "Import sites or a backup…")
+  if next == Region.empty() { return choose_from_menu(tab, "Start with an empty grid") }
+  if next == sample_region() { return choose_from_menu(tab, "Start with the sample") }
+  choose_from_menu(tab, "Import sites or a backup…")
   drop_in(tab, file_name, backup_of(json.encode(next), json.encode(next)))
 }
 
@@ -161,7 +151,7 @@ test "a backup's plan isn't dropped for having the id of another" {
   area = json.encode(sample_region())
   tab = open_tab("/")
   for name in ["Spring", "Summer"] {
-    choose(tab, "Import sites or a backup…")
+    choose_from_menu(tab, "Import sites or a backup…")
     drop_in(tab, "{name}.json", backup_of(area, area).replace("Spring", name))
   }
 
@@ -172,9 +162,8 @@ test "a backup's plan isn't dropped for having the id of another" {
 test "restoring keeps every plan that differs in more than its id, once each" {
   set_time_limit(120s)
   tab = open_small()
-  tab.click("Save plan")
-  tab.click("Save")
-  choose(tab, "Download a backup")
+  save_plan(tab)
+  choose_from_menu(tab, "Download a backup")
   own = copy json.decode<Backup>(tab.downloads()[0].text()).plans[0]
   var plans = List<Plan>()
   for name in [own.name, "Summer"] {
@@ -186,7 +175,7 @@ test "restoring keeps every plan that differs in more than its id, once each" {
   }
 
   for file_name in ["first.json", "again.json"] {
-    choose(tab, "Import sites or a backup…")
+    choose_from_menu(tab, "Import sites or a backup…")
     drop_in(tab, file_name, json.encode(Backup { region: own.region, plans }))
     kept = json.decode<List<Plan>>(tab.stored(:unsent, "plans") else "")
     expect kept.map(it => Plan { ..it, id: own.id }) == plans
@@ -198,12 +187,11 @@ test "a backup carries the placements of the region and of its plans" {
   set_time_limit(120s)
   tab = open_small()
   place(tab, "Border", "Bernd Busch")
-  tab.click("Save plan")
-  tab.click("Save")
+  save_plan(tab)
   place(tab, "Loyal", "Anna Adler")
-  choose(tab, "Download a backup")
+  choose_from_menu(tab, "Download a backup")
   other = open_tab("/", browser: "laptop")
-  choose(other, "Import sites or a backup…")
+  choose_from_menu(other, "Import sites or a backup…")
   drop_in(other, "backup.json", tab.downloads()[0].text())
   expect placements(other) == ["Border: Bernd Busch", "Loyal: Anna Adler"]
   other.click("Plans")
@@ -214,19 +202,11 @@ test "a CSV import says which placements it has ended" {
   set_time_limit(120s)
   tab = open_small()
   for name in ["Near", "Border", "Loyal"] { place(tab, name, "Bernd Busch") }
-  choose(tab, "Import sites or a backup…")
+  choose_from_menu(tab, "Import sites or a backup…")
   lines = "Near;40;110;Laser;60\nBorder;85;80;Lathe;60\nLoyal;100;80;Laser;60"
-  drop_in(tab, "sites.csv", "customer;east;north;machines;visit_hours\n{lines}")
+  drop_in(tab, "sites.csv", "{five_headings}\n{lines}")
   expect tab.is_visible("2 placements have ended: Near, Loyal.")
   expect placements(tab) == ["Border: Bernd Busch"]
-}
-
-const five_headings = "customer;east;north;machines;visit_hours"
-const question = "dialog.confirm"
-
-fn import_csv(tab: BrowserTab, text: Str) {
-  choose(tab, "Import sites or a backup…")
-  drop_in(tab, "sites{Random.below(1 << 30)}.csv", text)
 }
 
 const to_katrin = """
@@ -271,7 +251,7 @@ test "a CSV import names the columns that it didn't read, except the export's ow
   )
 
   before = stored_region(tab)
-  choose(tab, "Export sites as CSV")
+  choose_from_menu(tab, "Export sites as CSV")
   import_csv(tab, tab.downloads()[0].text())
   expect tab.is_visible("Added 0 sites, and changed 0.") and stored_region(tab) == before
 }

@@ -2,6 +2,7 @@ import ../rules/fixtures { anna, bernd, border, near, small_region }
 import ../rules/names { machine_types, site_named }
 import ../rules/region { Engineer }
 import ../rules/sample { sample_region }
+import ./uploading { five_headings }
 
 const header = "customer,east,north,machines,visit_hours,engineer_today,years"
 
@@ -32,10 +33,8 @@ test "a known site is updated, and keeps its history and its pin" {
     relationship: Relationship { engineer_id: anna.id, years: 7, is_pinned: true },
   }
 
-  file = each(
-    "{header}\nBorder,85,80,lathe,12,anna adler,",
-    "customer;east;north;machines;visit_hours\nBorder;85;80;Lathe;12",
-  )
+  file =
+    each("{header}\nBorder,85,80,lathe,12,anna adler,", "{five_headings}\nBorder;85;80;Lathe;12")
   expect with_sites_from(Region([anna], [pinned]), file, 500).sites
     == [Site { ..pinned, visit_hours: 12 }]
 }
@@ -70,8 +69,8 @@ test "a bad row is refused, with the reason" {
 
 test "the years in a file aren't lost to a capital letter, or to a missing engineer's column" {
   file = each(
-    "customer;east;north;machines;visit_hours;engineer_today;Years\nBorder;85;80;Lathe;300;Anna Adler;26",
-    "customer;east;north;machines;visit_hours;years\nBorder;85;80;Lathe;300;26",
+    "{five_headings};engineer_today;Years\nBorder;85;80;Lathe;300;Anna Adler;26",
+    "{five_headings};years\nBorder;85;80;Lathe;300;26",
   )
   expect with_sites_from(small_region(), file, 500).site(border.id)?.relationship
     == Relationship { engineer_id: anna.id, years: 26 }
@@ -132,8 +131,6 @@ test "an import that gives a pin its effect ends the placement" {
   expect with_sites_from(Region([anna, bernd], [site]), "{header}\nBorder,85,80,Lathe,300,,", 500)
     == Region([anna, bernd], [Site { ..border, relationship: pin }])
 }
-
-const five_headings = "customer;east;north;machines;visit_hours"
 
 fn haas() -> Site {
   site_named(sample_region(), "Haas Wälzlager") else panic("it's in the sample")

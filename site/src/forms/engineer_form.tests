@@ -1,19 +1,17 @@
 import test_tabs { css, open_tab }
 import ../pages {
-  edit_engineer, open_with, edit_site, open_small, pin_box, record_of, rows, stored_region,
+  begin_engineer, edit_engineer, edit_site, open_small, open_with, pin_box, question, record_of,
+  rows, stored_region,
 }
-import ../rules/fixtures { anna, border }
+import ../rules/fixtures { anna, at, border }
 import ../rules/region { Region, Relationship, Site }
 
 with test_tabs
 
 test "a new engineer needs a name of their own, and gets a new color and the sites near home" {
   tab = open_small()
-  tab.click("Add engineer")
-  tab.type("Name", "anna adler")
+  begin_engineer(tab, "anna adler", at(85, 86))
   tab.type("Trained on", "Lathe,")
-  tab.type("East, km", "85")
-  tab.type("North, km", "86")
   tab.click("Save")
   expect tab.is_visible("There's already an engineer called Anna Adler.")
   tab.type("Name", "Özlem van Dyk")
@@ -47,9 +45,6 @@ test "a removed engineer's sites go to whoever is trained, and the rest are flag
   expect tab.is_visible("Loyal: Anna Adler")
 }
 
-// The question opens over the form, which is a dialog too.
-const question = "dialog:not(.editor)"
-
 test "removing an engineer who has customers asks first, and says what would be lost" {
   set_time_limit(120s)
   tab = open_tab("/")
@@ -79,11 +74,8 @@ test "removing an engineer who has customers asks first, and says what would be 
 test "an engineer who has sites only in the plan is removed without a question" {
   set_time_limit(120s)
   tab = open_tab("/")
-  tab.click("Add engineer")
-  tab.type("Name", "Nele Neu")
+  begin_engineer(tab, "Nele Neu", at(116, 98))
   tab.type("Trained on", "Mill,")
-  tab.type("East, km", "116")
-  tab.type("North, km", "98")
   tab.click("Save")
   tab.type("Pull of Nele Neu", "100")
   expect tab.is_visible("Sauer Zylinder: Nele Neu")

@@ -1,5 +1,6 @@
 import test_tabs { BrowserTab, css, open_blank_tab, role, wait }
-import ../pages { edit_engineer, loads, open_with, store_region, stored_region }
+import ../pages { begin_engineer, edit_engineer, loads, open_with, store_region, stored_region }
+import ../rules/fixtures { at }
 import ../rules/names { engineer_named }
 import ../rules/region { Region, Site }
 import ../rules/sample { sample_region }
@@ -14,11 +15,9 @@ fn chips(tab: BrowserTab) -> List<Text> {
   tab.texts(css(".chip")).map(chip => chip.replace(" ×", ""))
 }
 
-fn add_engineer(tab: BrowserTab, typed: Str) {
-  tab.click("Add engineer")
-  tab.type("Name", "Ada")
-  tab.type("East, km", "20")
-  tab.type("North, km", "20")
+// Her training is ended by Enter, which is what these tests are about.
+fn add_ada(tab: BrowserTab, typed: Str) {
+  begin_engineer(tab, "Ada", at(20, 20))
   tab.type("Trained on", typed)
   tab.press("enter")
   tab.click("Save")
@@ -41,14 +40,14 @@ test "Enter adds no machine type if none was typed" {
   tab.press_in("Name", "enter")
   expect training_of(tab, "Jonas Weber") == ["Lathe", "Mill", "Laser", "Press"]
   expect loads(tab) == "76% 126% 63% 111% 77% 72%" and tab.is_visible("Zorn Leichtbau: uncovered")
-  add_engineer(tab, "Lathe, Mill,")
+  add_ada(tab, "Lathe, Mill,")
   expect training_of(tab, "Ada") == ["Lathe", "Mill"]
 }
 
 test "an engineer who's entered with lathe isn't trained on CNC Lathe" {
   set_time_limit(120s)
   tab = open_with(with_cnc_lathe())
-  add_engineer(tab, "lathe")
+  add_ada(tab, "lathe")
   expect training_of(tab, "Ada") == ["Lathe"] and tab.is_visible("Neu: uncovered")
 }
 

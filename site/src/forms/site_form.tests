@@ -1,6 +1,9 @@
 import test_tabs { BrowserTab, css, open_tab, role, wait }
-import ../pages { edit_site, open_small, open_with, pick_site, pin_box, record_of, rows, train }
-import ../rules/fixtures { anna, bernd, border }
+import ../pages {
+  begin_site, carry_out_plan, edit_site, nobody_changes_hands, open_small, open_with, pick_site,
+  pin_box, record_of, rows, train,
+}
+import ../rules/fixtures { anna, at, bernd, border }
 import ../rules/region { Engineer, Region, Relationship, Site }
 
 with test_tabs
@@ -8,12 +11,9 @@ with test_tabs
 // The new site is 30 minutes from Bernd.
 fn fill_in_new_site() -> BrowserTab {
   tab = open_small()
-  tab.click("Add site")
-  tab.type("Name", " Neu GmbH ")
+  begin_site(tab, " Neu GmbH ", at(140, 110))
   tab.type("Visit hours a year", "60")
   tab.type("Machine types", "press,")
-  tab.type("East, km", "140")
-  tab.type("North, km", "110")
   tab
 }
 
@@ -107,11 +107,10 @@ test "a form that was left open doesn't take back a handover that another tab ca
   tab.click("Edit")
   other = open_tab("/")
   other.type("Pull of Bernd Busch", "13")
-  other.click("Carry out this plan")
-  other.click("Carry it out")
+  carry_out_plan(other)
   tab.type("Visit hours a year", "77")
   tab.click("Save")
-  expect other.is_visible("Every customer keeps the engineer they have today.")
+  expect other.is_visible(nobody_changes_hands)
 }
 
 fn years_and_pin(tab: BrowserTab) -> (Text, Bool) {

@@ -1,5 +1,5 @@
 import test_tabs { css, open_tab }
-import ../pages { edit_engineer, open_small, open_with, pick_site }
+import ../pages { edit_engineer, open_small, open_with, pick_site, save_plan }
 import ../rules/fixtures { anna, bernd, small_region }
 import ../rules/grid { Spot }
 import ../rules/region { Engineer, Region }
@@ -79,8 +79,7 @@ test "the map and a site's card skip titles, and give namesakes their whole name
       + "JONAS Winter (Grinder), Dieter (Laser, Press)",
   ]
 
-  tab.click("Save plan")
-  tab.click("Save")
+  save_plan(tab)
   tab.click("Plans")
   expect tab.texts(css(".report .home .label")) == labels
 }

@@ -1,18 +1,12 @@
-import test_tabs { BrowserTab, css, open_tab, wait }
-import ../pages { edit_engineer, open_small, place, placements, rows }
+import test_tabs { css, open_tab, wait }
+import ../pages { edit_engineer, open_small, place, placements, rows, save_plan }
 
 with test_tabs
 
-fn save_plan(tab: BrowserTab, name: Str, pull: Str) {
-  tab.type("Pull of Bernd Busch", pull)
-  tab.click("Save plan")
-  tab.type("Name", name)
-  tab.click("Save")
-}
-
 test "a saved plan lists its driving, workloads and handovers, whatever is edited later" {
   tab = open_small()
-  save_plan(tab, "Spring", "13")
+  tab.type("Pull of Bernd Busch", "13")
+  save_plan(tab, name: "Spring")
   tab.click("Border: Bernd Busch")
   tab.click("Edit")
   tab.click("Remove")
@@ -31,8 +25,10 @@ test "a saved plan lists its driving, workloads and handovers, whatever is edite
 
 test "plans are compared side by side, and one's sliders can be brought back" {
   tab = open_small()
-  save_plan(tab, "Spring", "13")
-  save_plan(tab, " ", "31")
+  tab.type("Pull of Bernd Busch", "13")
+  save_plan(tab, name: "Spring")
+  tab.type("Pull of Bernd Busch", "31")
+  save_plan(tab, name: " ")
   tab.click("View")
   expect tab.texts(css(".report h2")) == ["Plan 2"]
   expect tab.texts(css(".plan-card b")) == ["88–90%", "315 h", "1", "74–106%", "302 h", "2"]
@@ -47,7 +43,8 @@ test "plans are compared side by side, and one's sliders can be brought back" {
 
 test "a plan is deleted only once that's confirmed" {
   tab = open_small()
-  save_plan(tab, "Spring", "13")
+  tab.type("Pull of Bernd Busch", "13")
+  save_plan(tab, name: "Spring")
   tab.click("Plans")
   tab.click("Delete")
   tab.click("Cancel")
@@ -59,7 +56,9 @@ test "a plan is deleted only once that's confirmed" {
 test "plans that two tabs save are both kept" {
   first = open_small()
   first.click("Save plan")
-  save_plan(open_tab("/"), "Theirs", "13")
+  second = open_tab("/")
+  second.type("Pull of Bernd Busch", "13")
+  save_plan(second, name: "Theirs")
   first.click("Save")
   first.click("Plans")
   expect first.texts(css(".plan-card strong")) == ["Theirs", "Plan 2"]
@@ -79,7 +78,8 @@ test "a plan that there's no room for isn't called saved, and can be tried again
 
 test "the dialog says so when there's no room for another plan" {
   tab = open_small()
-  save_plan(tab, "Spring", "13")
+  tab.type("Pull of Bernd Busch", "13")
+  save_plan(tab, name: "Spring")
   tab.click("Save plan")
   tab.set_storage_full(true)
   tab.click("Save")
@@ -91,7 +91,8 @@ test "using a plan replaces the placements in one step, and says if it leaves an
   notice = "1 of the plan's placements can no longer be made."
   tab = open_small()
   for name in ["Border", "Stamping"] { place(tab, name, "Bernd Busch") }
-  save_plan(tab, "Spring", "5")
+  tab.type("Pull of Bernd Busch", "5")
+  save_plan(tab, name: "Spring")
   tab.click("Release all")
   place(tab, "Loyal", "Anna Adler")
   tab.click("Plans")

@@ -1,6 +1,6 @@
 // A long table draws only the rows in view, so these check that none is out of reach.
 import test_tabs { BrowserTab, css }
-import ../pages { open_with, rows }
+import ../pages { open_with, rows, save_plan }
 import ../rules/fixtures { anna, bernd, border }
 import ../rules/region { Engineer, Region, Site }
 
@@ -25,8 +25,7 @@ fn open_long_plan(site_count: Size, team_size: Size = 2) -> BrowserTab {
 
   sites = List.filled_by(site_count, i => Site { ..border, id: i, name: customer(i) })
   tab = open_with(Region([anna, Engineer { ..bernd, pull: 13 }] + trainees, sites))
-  tab.click("Save plan")
-  tab.click("Save")
+  save_plan(tab)
   tab.click("View")
   tab
 }

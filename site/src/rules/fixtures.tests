@@ -1,7 +1,7 @@
 // Regions that the other tests share: one that is small enough to work out by hand, and random
 // ones.
 import random
-import ./grid { Spot }
+import ./grid { East, North, Spot }
 import ./region { Engineer, Machine, Points, Region, Relationship, Site, Weights }
 
 pub const anna = Engineer {
@@ -83,6 +83,15 @@ pub const mixed = Site {
 
 pub fn small_region() -> Region {
   Region([anna, bernd], [near, border, loyal, optics, stamping, mixed])
+}
+
+pub fn at(east: East, north: North) -> Spot { Spot { east, north } }
+
+pub fn pinned_to(engineer: Engineer, site: Site) -> Site {
+  Site {
+    ..site,
+    relationship: Relationship { engineer_id: engineer.id, years: 4, is_pinned: true },
+  }
 }
 
 fn random_spot(edit rng: random.Rng) -> Spot {

@@ -1,29 +1,25 @@
 import json
 import ./balancing { balanced }
 import ./draft { Draft }
-import ./fixtures { anna, bernd, border, loyal, near, optics, small_region }
+import ./fixtures { anna, bernd, border, loyal, near, optics, pinned_to, small_region }
 import ./handovers { carried_out, handovers, planned_engineer }
 import ./region { Region, Relationship }
 import ./tipping { border_of }
 
-fn owner_of(area: Region, site: Site) -> Id? { planned_engineer(area, try area.site(site.id))?.id }
+// Who has the region's own copy of this site.
+fn planned_id_of(area: Region, site: Site) -> Id? {
+  planned_engineer(area, try area.site(site.id))?.id
+}
 
 fn placed_names(area: Region) -> Text {
   area.sites.filter(it => it.placed_with is not none).map(it => it.name).join(" ")
-}
-
-fn pinned_to(engineer: Engineer, site: Site) -> Site {
-  Site {
-    ..site,
-    relationship: Relationship { engineer_id: engineer.id, years: 4, is_pinned: true },
-  }
 }
 
 test "a placed site goes to its engineer against any pull, until it's released" {
   (chosen, other) = each((anna, bernd), (bernd, anna))
   free = small_region().with_pull(chosen.id, -100).with_pull(other.id, 100)
   area = free.with_placement(border.id, chosen.id)
-  expect (owner_of(free, border), owner_of(area, border)) == (other.id, chosen.id)
+  expect (planned_id_of(free, border), planned_id_of(area, border)) == (other.id, chosen.id)
   expect area.site(border.id) == Site { ..border, placed_with: chosen.id }
   expect area.with_placement(border.id, none) == free and area.without_placements() == free
 }
@@ -61,7 +57,7 @@ test "a placement ends when a pin takes effect, by training or by a change of ma
     area.put_site(Site { ..site, machines: ["Lathe"] })
   }
 
-  expect placed_names(area) == "" and owner_of(area, site) == bernd.id
+  expect placed_names(area) == "" and planned_id_of(area, site) == bernd.id
 }
 
 test "a draft with a placement that can't be made is refused, with the reason" {

@@ -1,9 +1,9 @@
 import random
 import ./division { Territory }
 import ./fixtures {
-  anna, bernd, border, loyal, near, optics, random_region, small_region, stamping,
+  anna, bernd, border, loyal, near, optics, pinned_to, random_region, small_region, stamping,
 }
-import ./region { Engineer, Relationship }
+import ./region { Engineer }
 
 const clara = Engineer { ..anna, id: 3, name: "Clara Cramer" }
 
@@ -14,13 +14,6 @@ fn shares(area: Region) -> List<Text> {
 
 fn counts(transfer: Transfer) -> (Int, Int, Int) {
   (transfer.placed, transfer.untrained, transfer.pinned)
-}
-
-fn pinned_to(engineer: Engineer, site: Site) -> Site {
-  Site {
-    ..site,
-    relationship: Relationship { engineer_id: engineer.id, years: 4, is_pinned: true },
-  }
 }
 
 test "the sites that the plan gives the engineer are placed, however they came there" {

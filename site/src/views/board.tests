@@ -1,5 +1,8 @@
 import test_tabs { BrowserTab, css, open_tab, wait }
-import ../pages { edit_site, open_small, pin_box, record_of, rows, stored_region, train }
+import ../pages {
+  carry_out_plan, edit_site, nobody_changes_hands, open_small, pin_box, record_of, rows,
+  stored_region, train,
+}
 import ../rules/fixtures { loyal }
 
 with test_tabs
@@ -107,8 +110,7 @@ test "a plan that's carried out becomes what later plans are compared with" {
   tab = open_small()
   expect tab.is_disabled("Carry out this plan")
   tab.type("Pull of Bernd Busch", "13")
-  tab.click("Carry out this plan")
-  tab.click("Carry it out")
+  carry_out_plan(tab)
   expect tab.texts(css(".figure")) == ["88–90%", "0 of 2", "315 h", "0 of 6", "1"]
   expect tab.texts(css(".figures .note"))[..3] == ["today 88–90%", "today 0", "same as today"]
 }
@@ -129,11 +131,6 @@ test "a yes doesn't carry out a plan that another tab has made since the questio
   open_tab("/").type("Pull of Bernd Busch", "100")
   tab.click("Carry it out")
   expect stored_region(tab)?.site(loyal.id) == loyal
-}
-
-fn carry_out_plan(tab: BrowserTab) {
-  tab.click("Carry out this plan")
-  tab.click("Carry it out")
 }
 
 // In the sample, Beck & Söhne have had Miriam Vogt for 19 years, and nobody knows a Welder.
@@ -169,7 +166,7 @@ test "an uncovered customer stays with their engineer, once they and a nearer on
   tab.reload()
   for name in ["Miriam Vogt", "Jonas Weber"] { train(tab, name, "Welder") }
   expect tab.is_visible("Beck & Söhne: Miriam Vogt")
-  expect tab.is_visible("Every customer keeps the engineer they have today.")
+  expect tab.is_visible(nobody_changes_hands)
   expect tab.texts(css(".uncovered strong")) == ["Zorn Leichtbau"]
 }
 

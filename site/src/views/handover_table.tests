@@ -1,5 +1,5 @@
 import test_tabs { css }
-import ../pages { open_small, open_with, rows }
+import ../pages { nobody_changes_hands, open_small, open_with, rows }
 import ../rules/fixtures { anna, bernd, border, small_region }
 import ../rules/region { Engineer, Site }
 
@@ -7,7 +7,7 @@ with test_tabs
 
 test "the customers who would change hands are listed, with the longest-standing first" {
   tab = open_small()
-  expect tab.is_visible("Every customer keeps the engineer they have today.")
+  expect tab.is_visible(nobody_changes_hands)
   tab.type("Pull of Bernd Busch", "31")
   expect rows(tab, ".handovers") == [
     "Loyal | Anna Adler | Bernd Busch | 25 | 120 h | −13 h",
