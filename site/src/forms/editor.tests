@@ -1,20 +1,11 @@
 // What has to hold for both forms.
-import test_tabs { BrowserTab, css, role }
+import test_tabs { css }
 import ../pages { open_small, store_region, stored_region }
 import ../rules/fixtures { anna, bernd, border, near, small_region }
 import ../rules/region { Engineer, Region, Relationship, Site }
+import ./either_form { Form, open_form }
 
 with test_tabs
-
-table Form | screen: Str | button: Str {
-  site     | "Sites"     | "Edit Border"
-  engineer | "Engineers" | "Edit Anna Adler"
-}
-
-fn open_form(tab: BrowserTab, form: Form) {
-  tab.click(role(:tab, form.screen))
-  tab.click(form.button)
-}
 
 test "whichever number can't be read, nothing is saved and the form says so" {
   set_time_limit(120s)
@@ -25,7 +16,7 @@ test "whichever number can't be read, nothing is saved and the form says so" {
   tab = open_small()
   for field in fields {
     for typed in ["", " ", "many", "-1", "1.5", "9999"] {
-      open_form(tab, form)
+      open_form(tab, form, form.in_small)
       tab.type(field, typed)
       tab.click("Save")
       expect stored_region(tab) == small_region()
@@ -81,7 +72,7 @@ test "whatever another tab does to a form's subject, Save leaves that alone and 
   tab = open_small()
   for theirs in changes_under(form) {
     store_region(tab, small_region())
-    open_form(tab, form)
+    open_form(tab, form, form.in_small)
     store_region(tab, theirs)
     tab.click("Save")
     expect stored_region(tab) == theirs
@@ -97,7 +88,7 @@ test "a form is saved along with another tab's changes to what it doesn't show" 
     (Form.engineer, "Hours a year", with_engineer(Engineer { ..anna, capacity: 77 })),
   )
   tab = open_small()
-  open_form(tab, form)
+  open_form(tab, form, form.in_small)
   store_region(tab, small_region().with_pulls([5, 9]).with_site_at(near.id, bernd.home))
   tab.type(field, "77")
   tab.click("Save")

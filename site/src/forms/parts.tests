@@ -1,9 +1,12 @@
 import test_tabs { BrowserTab, css, open_blank_tab, role, wait }
-import ../pages { begin_engineer, edit_engineer, loads, open_with, store_region, stored_region }
+import ../pages {
+  begin_engineer, edit_engineer, edit_site, loads, open_with, store_region, stored_region,
+}
 import ../rules/fixtures { at }
 import ../rules/names { engineer_named }
 import ../rules/region { Region, Site }
 import ../rules/sample { sample_region }
+import ./either_form { Form, open_form }
 
 with test_tabs
 
@@ -71,20 +74,10 @@ test "a site takes a suggested type only by a click, or by an arrow key and Ente
   }
 }
 
-table Form | button: Str                       | field: Str {
-  site     | "Albrecht Drehteile: Jonas Weber" | "Machine types"
-  engineer | "About Dieter Hofmann"            | "Trained on"
-}
-
-fn open_form(tab: BrowserTab, form: Form) {
-  tab.press_in(form.button, "enter")
-  tab.click("Edit")
-}
-
 fn stored_types(tab: BrowserTab, form: Form) -> List<Machine>? {
   match form {
     :site => stored_region(tab)?.sites[0].machines
-    :engineer => training_of(tab, "Dieter Hofmann")
+    :engineer => training_of(tab, form.in_sample)
   }
 }
 
@@ -128,16 +121,16 @@ test "however an entry is ended, a form gains just the type that was typed or ch
   tab = open_with(with_cnc_lathe())
   for round in 0..Ending.all.size {
     store_region(tab, with_cnc_lathe())
-    open_form(tab, form)
+    open_form(tab, form, form.in_sample)
     var expected = stored_types(tab, form) else []
     for i, (typed, meant) in words {
-      tab.click(form.field)
-      tab.type(form.field, typed)
+      tab.click(form.machines_field)
+      tab.type(form.machines_field, typed)
       gained = end_entry(tab, Ending.all[(round + i) % Ending.all.size]) else meant
       if gained is some(machine) and not expected.has(machine) { expected.push(machine) }
 
       // With nothing typed and the list closed, Enter saves the form.
-      if meant is none and tab.count(css("dialog")) == 0 { open_form(tab, form) }
+      if meant is none and tab.count(css("dialog")) == 0 { open_form(tab, form, form.in_sample) }
       expect chips(tab) == expected
     }
 
@@ -148,7 +141,7 @@ test "however an entry is ended, a form gains just the type that was typed or ch
 
 test "a type that's being corrected becomes what's typed, though its old name is suggested" {
   tab = open_with(sample_region())
-  open_form(tab, :engineer)
+  edit_engineer(tab, "Dieter Hofmann")
   tab.click("Grinder")
   tab.press("backspace")
   expect suggestions(tab) == ["Grinder"]
@@ -158,7 +151,7 @@ test "a type that's being corrected becomes what's typed, though its old name is
 
 test "no empty list is shown when the only match is already chosen" {
   tab = open_with(sample_region())
-  open_form(tab, :engineer)
+  edit_engineer(tab, "Dieter Hofmann")
   for (typed, is_listed) in [("Las", true), ("Lat", false)] {
     tab.type("Trained on", typed)
     expect tab.is_visible(css(".machines .floating-panel")) == is_listed
@@ -180,7 +173,7 @@ fn shown_spot(tab: BrowserTab) -> Text { "{tab.value("East, km")}, {tab.value("N
 test "a swipe up from the small map scrolls the form, and only a tap sets the spot" {
   set_time_limit(120s)
   tab = open_phone()
-  open_form(tab, :site)
+  edit_site(tab, "Albrecht Drehteile")
   before = tab.bounding_box(css(picker))
   tab.finger_down(css(picker), 120.0, 80.0)
   tab.finger_move(css(picker), 120.0, 80.0 - 150.0 * 174.0 / before.height)
@@ -188,7 +181,7 @@ test "a swipe up from the small map scrolls the form, and only a tap sets the sp
   expect shown_spot(tab) == "127, 118" and tab.bounding_box(css(picker)).y < before.y
   tab.click("Save")
   expect stored_region(tab)?.site(101)?.spot == Spot { east: 127, north: 118 }
-  open_form(tab, :site)
+  edit_site(tab, "Albrecht Drehteile")
   tab.tap(css(picker))
   expect shown_spot(tab) == "120, 80"
 }
@@ -217,7 +210,8 @@ test "in either form, no touch but a tap sets the spot, and a tap or a click set
   set_time_limit(240s)
   tab = open_phone()
   tab.resize(390, each(400, 900))
-  open_form(tab, each(Form.site, Form.engineer))
+  form = each(Form.site, Form.engineer)
+  open_form(tab, form, form.in_sample)
   for i, touch in Touch.all {
     (east, north) = (13 + 31 * i, 47 + 13 * i)
     (x, y) = (F64(east), F64(grid.height - north))
