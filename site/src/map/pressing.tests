@@ -2,37 +2,21 @@
 import random
 import test_tabs { BrowserTab, css, wait }
 import ../pages { open_with, stored_region }
-import ../rules/fixtures { anna, bernd, border, draw_region, near, with_random_placements }
+import ../rules/fixtures { anna, at, bernd, border, draw_region, near, with_random_placements }
 import ../rules/grid { Spot }
 import ../rules/handovers { handover, planned_engineer }
 import ../rules/region { Engineer, Region, Site }
 import ../rules/sample { sample_region }
 import ../selection { Subject }
+import ./pointer { click_at, drag_between, finger_down_at, point_at }
 
 with test_tabs
-
-fn point_at(tab: BrowserTab, spot: Spot) {
-  tab.point_at(css("#map"), F64(spot.east), F64(grid.height - spot.north))
-}
 
 // The title of the card that's open, which this then closes.
 fn picked(tab: BrowserTab) -> Text? {
   title = copy tab.texts(css(".inspector h2")).first()
   tab.press("escape")
   title
-}
-
-fn click_at(tab: BrowserTab, spot: Spot) {
-  point_at(tab, spot)
-  tab.pointer_down()
-  tab.pointer_up()
-}
-
-fn drag(tab: BrowserTab, from: Spot, to: Spot) {
-  point_at(tab, from)
-  tab.pointer_down()
-  point_at(tab, to)
-  tab.pointer_up()
 }
 
 fn zoom_in_fully(tab: BrowserTab) {
@@ -42,9 +26,9 @@ fn zoom_in_fully(tab: BrowserTab) {
   }
 }
 
-const lenz = Spot { east: 108, north: 109 }
-const neu = Spot { east: 112, north: 109 }
-const ost = Spot { east: 211, north: 58 }
+const lenz = at(108, 109)
+const neu = at(112, 109)
+const ost = at(211, 58)
 
 fn with_neighbors() -> Region {
   var area = sample_region()
@@ -59,7 +43,7 @@ test "a click on a dot opens its own card, and not its neighbor's" {
   tab.type("Machine type to show", each("All machine types", "Laser only"))
   if each(false, true) {
     zoom_in_fully(tab)
-    drag(tab, Spot { east: 120, north: 88 }, Spot { east: 120, north: 64 })
+    drag_between(tab, at(120, 88), at(120, 64))
     wait(1s)
   }
 
@@ -70,15 +54,14 @@ test "a click on a dot opens its own card, and not its neighbor's" {
 }
 
 test "a drag from a dot moves that site alone, even beside a house" {
-  (id, from, to) =
-    each((132, lenz, Spot { east: 60, north: 130 }), (2, ost, Spot { east: 180, north: 90 }))
+  (id, from, to) = each((132, lenz, at(60, 130)), (2, ost, at(180, 90)))
   tab = open_with(with_neighbors())
-  drag(tab, from, to)
+  drag_between(tab, from, to)
   expect stored_region(tab) == with_neighbors().with_site_at(id, to)
 }
 
 test "a near miss on open ground still names a site, picks it, and lets the keys or a drag move it" {
-  beside = Spot { east: 220, north: 101 }
+  beside = at(220, 101)
   tab = open_with(with_neighbors())
   point_at(tab, beside)
   wait(1s)
@@ -86,9 +69,9 @@ test "a near miss on open ground still names a site, picks it, and lets the keys
   click_at(tab, beside)
   tab.press("up")
   expect picked(tab) == "Fink Medizintechnik"
-  expect stored_region(tab)?.site(115)?.spot == Spot { east: 217, north: 102 }
-  drag(tab, beside, Spot { east: 230, north: 120 })
-  expect stored_region(tab) == with_neighbors().with_site_at(115, Spot { east: 230, north: 120 })
+  expect stored_region(tab)?.site(115)?.spot == at(217, 102)
+  drag_between(tab, beside, at(230, 120))
+  expect stored_region(tab) == with_neighbors().with_site_at(115, at(230, 120))
 }
 
 // This part of the grid stays in view at the largest zoom.
@@ -155,14 +138,14 @@ test "in a crowd, the pointer takes whichever mark is on top, at any zoom and wi
         expect picked(tab) == mark.name
       }
       :tap => {
-        tab.finger_down(css("#map"), F64(mark.spot.east), F64(grid.height - mark.spot.north))
+        finger_down_at(tab, mark.spot)
         tab.finger_up()
         expect picked(tab) == mark.name
         wait(1s)  // A second tap that came sooner would zoom.
       }
       :drag => {
-        to = Spot { east: 120, north: 97 }
-        drag(tab, mark.spot, to)
+        to = at(120, 97)
+        drag_between(tab, mark.spot, to)
         expect stored_region(tab) == match mark.subject {
           :site(id) => area.with_site_at(id, to)
           :engineer(id) => area.with_home_at(id, to)
@@ -189,7 +172,7 @@ test "a dot can be clicked through a neighbor's square, or through its ring whil
 test "a near miss at the window's edge doesn't scroll the map from under the pointer" {
   tab = open_with(sample_region())
   tab.resize(1280, 440)
-  point_at(tab, Spot { east: 187, north: 15 })
+  point_at(tab, at(187, 15))
   before = tab.bounding_box(css("#map"))
   tab.pointer_down()
   tab.pointer_up()
