@@ -15,7 +15,10 @@ with test_tabs
 // The title of the card that's open, which this then closes.
 fn picked(tab: BrowserTab) -> Text? {
   title = copy tab.texts(css(".inspector h2")).first()
-  tab.press("escape")
+
+  // On a busy machine a tooltip may be showing by now, and that takes the first Escape.
+  for _ in 0..2 { tab.press("escape") }
+  expect not tab.is_visible(css(".inspector"))
   title
 }
 
