@@ -1,8 +1,8 @@
 // Handing an engineer's sites to a colleague, from the engineer's card.
 import test_tabs { BrowserTab, css, open_tab, role, wait }
 import ./pages {
-  begin_engineer, edit_engineer, edit_site, loads, nobody_changes_hands, open_small, open_with,
-  pin_box, placements, record_of, rows, save_plan, stored_region,
+  begin_engineer, edit_engineer, edit_site, loads, nobody_changes_hands, notices, open_small,
+  open_with, pin_box, placements, record_of, rows, save_plan, stored_region,
 }
 import ./rules/fixtures { at, small_region }
 import ./rules/region { Region }
@@ -194,4 +194,26 @@ test "the keyboard can undo Hand over, though its button is disabled under the f
   expect tab.is_visible("0 sites placed") and not tab.is_disabled("Hand over")
   tab.type(choice, "Choose…")
   expect load_shown(tab) == "" and tab.is_disabled("Hand over")
+}
+
+test "a pin to an untrained engineer holds nothing back, and stays on record with its years" {
+  set_time_limit(120s)
+  tab = open_tab("/")
+  edit_site(tab, "Lenz Optik")
+  tab.type("Engineer today", "Dieter Hofmann")
+  tab.type("Years with them", "30")
+  for target in [pin_box, "Save"] { tab.click(target) }
+  expect loads(tab) == "76% 126% 63% 111% 77% 72%"
+  expect tab.texts(css(".inspector .warning"))
+    == ["The pin has no effect, since Dieter Hofmann isn't trained on Laser."]
+  expect tab.texts(css(".bids .person, .bids .total"))[..2] == ["Jonas Weber", "−14.0 points"]
+  expect tab.texts(css(".bids button")) == List.filled(4, "Place")
+  hand_over(tab, "Jonas Weber", "Miriam Vogt")
+  expect notices(tab) == [
+    "13 sites were placed with Miriam Vogt. "
+      + "2 sites that Miriam Vogt isn't trained for can't be handed over.",
+  ]
+  expect loads(tab) == "76% 13% 202% 111% 77% 72%"
+    and placements(tab).has("Lenz Optik: Miriam Vogt")
+  expect record_of(tab, "Lenz Optik") == ("Dieter Hofmann", 30, true)
 }

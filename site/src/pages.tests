@@ -108,5 +108,10 @@ pub fn placements(tab: BrowserTab) -> List<Text> {
   region.sites.filter_map(it => "{it.name}: {try region.engineer(try it.placed_with)?.name}")
 }
 
+// The notices that are showing, without their buttons.
+pub fn notices(tab: BrowserTab) -> List<Text> {
+  tab.texts(css(".toast")).map(it => it.replace(" ×", ""))
+}
+
 // The workloads beside the map, in the engineers' order.
 pub fn loads(tab: BrowserTab) -> Text { tab.texts(css(".pull-row .load")).join(" ") }

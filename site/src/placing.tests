@@ -1,8 +1,8 @@
 // Placing sites by hand, across the card, the forms and the rest of the page.
 import test_tabs { BrowserTab, css, open_tab, wait }
 import ./pages {
-  edit_engineer, edit_site, loads, nobody_changes_hands, open_small, open_with, pick_site, pin_box,
-  place, placements, record_of, rows, save_plan, stored_region,
+  edit_engineer, edit_site, loads, nobody_changes_hands, notices, open_small, open_with, pick_site,
+  pin_box, place, placements, record_of, rows, save_plan, stored_region,
 }
 import ./rules/fixtures { anna, bernd, border, near, small_region }
 import ./rules/sample { sample_region }
@@ -206,4 +206,15 @@ test "removing an engineer ends their placements" {
   tab.click("Remove engineer")
   expect says_ended(tab, "the chosen engineer isn't in the team")
   expect tab.is_visible("0 sites placed") and tab.is_visible("{kaiser}: Jonas Weber")
+}
+
+test "removing a placed site says only that it was removed, and Undo brings its placement back" {
+  set_time_limit(120s)
+  tab = open_with_kaiser_placed()
+  tab.click("Edit")
+  tab.click("Remove")
+  expect notices(tab) == ["Removed {kaiser}. Undo brings it back."]
+  expect tab.is_visible("0 sites placed") and loads(tab) == "76% 110% 63% 111% 77% 72%"
+  tab.click("Undo")
+  expect tab.is_visible("1 site placed") and loads(tab) == "94% 110% 63% 111% 77% 72%"
 }

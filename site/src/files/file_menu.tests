@@ -1,6 +1,6 @@
 import test_tabs { BrowserTab, css, open_tab }
 import ../pages {
-  edit_site, loads, open_small, pin_box, place, placements, question, record_of, save_plan,
+  edit_site, loads, notices, open_small, pin_box, place, placements, question, record_of, save_plan,
   store_region, stored_region,
 }
 import ../rules/fixtures { anna, bernd, border, small_region }
@@ -271,7 +271,7 @@ test "whichever columns a file has, the notice names just those that were skippe
   for (headings, cells, remark) in cases {
     store_region(tab, small_region())
     import_csv(tab, "\u{feff}{five_headings};{headings}\nNeu;1;1;Lathe;6;{cells}")
-    expect tab.texts(css(".toast")) == ["Added 1 site, and changed 0.{remark} ×"]
+    expect notices(tab) == ["Added 1 site, and changed 0.{remark}"]
     tab.reload()
   }
 }
@@ -330,4 +330,46 @@ test "a long heading doesn't push the notice off a phone's screen" {
   import_csv(tab, "{five_headings};{"W".repeat(60)}\nNeu;1;1;Lathe;6;x")
   expect tab.has_text(css(".toast"), "wasn't read")
     and not tab.overflows_horizontally(css(".toast"))
+}
+
+test "a CSV file's columns may come in any order, but a row that's short of one refuses it" {
+  set_time_limit(120s)
+  file = """
+    Notes,visit hours,Machines,North,East,Customer
+    "gate 2; ring",60,mill;LATHE,100,100,Neu Werk
+    """
+  tab = open_tab("/")
+  import_csv(tab, "{file}\nx,60,Mill,100,100")
+  expect tab.has_text(css("dialog .alert"), "line 3") and stored_region(tab) is none
+  drop_in(tab, "whole.csv", file)
+  expect notices(tab) == ["Added 1 site, and changed 0. This column wasn't read: “Notes”."]
+  expect stored_region(tab)?.sites.last()?.machines == ["Mill", "Lathe"]
+  expect tab.is_visible("Neu Werk: Jonas Weber") and loads(tab) == "76% 130% 63% 111% 77% 72%"
+}
+
+test "a CSV file that's refused asks nothing about the years that it would have ended" {
+  tab = open_tab("/")
+  lines = "Haas Wälzlager;210;40;Lathe, Mill;72;Katrin Seidel\nNeu;100;100;Mill;60;Zoe"
+  import_csv(tab, "{five_headings};engineer_today\n{lines}")
+  expect tab.count(css(question)) == 0 and stored_region(tab) is none
+  expect tab.texts(css("dialog .alert"))
+    == ["Nothing was imported. There's no engineer called Zoe. Add them first."]
+}
+
+test "a backup is told from a CSV file by what's in it, and not by its name" {
+  set_time_limit(120s)
+  tab = open_tab("/")
+  place(tab, "Kaiser Bremsen", "Anke Brandt")
+  choose_from_menu(tab, "Download a backup")
+  tab.click("Undo")
+  text = "\n  {tab.downloads()[0].text()}"
+  choose_from_menu(tab, "Import sites or a backup…")
+  drop_in(tab, "cut short.csv", text.bytes[..text.size - 20])
+  expect tab.texts(css("dialog .alert"))
+    == ["Nothing was imported. That isn't a backup from this page, or it's damaged."]
+  drop_in(tab, "notes.csv", text)
+  expect notices(tab) == ["Restored the backup."] and loads(tab) == "94% 110% 63% 111% 77% 72%"
+  choose_from_menu(tab, "Import sites or a backup…")
+  drop_in(tab, "sites.json", "{five_headings}\nNeu;100;100;Mill;60")
+  expect tab.is_visible("Added 1 site, and changed 0.")
 }

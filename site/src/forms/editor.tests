@@ -94,3 +94,21 @@ test "a form is saved along with another tab's changes to what it doesn't show" 
   tab.click("Save")
   expect stored_region(tab) == expected.with_pulls([5, 9]).with_site_at(near.id, bernd.home)
 }
+
+test "another tab's change is reported before a missing name, and that before a missing number" {
+  set_time_limit(120s)
+  (form, no_name) =
+    each((Form.site, "Give the site a name."), (Form.engineer, "Give the engineer a name."))
+  tab = open_small()
+  open_form(tab, form, form.in_small)
+  for field in ["Name", "East, km"] { tab.type(field, " ") }
+  tab.click("Save")
+  expect tab.texts(css("dialog .alert")) == [no_name]
+  store_region(tab, changes_under(form)[0])
+  tab.click("Save")
+  expect tab.texts(css("dialog .alert"))
+    == ["Another tab has changed this since you opened it. Cancel, and open it again."]
+  tab.click("Cancel")
+  tab.click("Edit")
+  expect tab.count(css("dialog .alert")) == 0
+}

@@ -1,7 +1,8 @@
 import test_tabs { css, open_tab }
+import ../map/pointer { point_at }
 import ../pages {
-  begin_engineer, edit_engineer, edit_site, open_small, open_with, pin_box, question, record_of,
-  rows, stored_region,
+  begin_engineer, edit_engineer, edit_site, loads, notices, open_small, open_with, pin_box,
+  question, record_of, rows, stored_region,
 }
 import ../rules/fixtures { anna, at, border }
 import ../rules/region { Region, Relationship, Site }
@@ -108,4 +109,23 @@ test "the question has the saved name, and any kind of no leaves what was typed"
   expect tab.count(css(question)) == 0 and tab.value("Name") == "Anna Amsel"
   tab.click("Cancel")
   expect tab.is_disabled("Undo") and tab.texts(css(".inspector h2")) == ["Anna Adler"]
+}
+
+test "an engineer who's added from the map needs a name but no training, and is removed unasked" {
+  set_time_limit(120s)
+  tab = open_tab("/")
+  point_at(tab, at(30, 110))
+  tab.right_click(css("#map"))
+  tab.click("Add an engineer here")
+  expect ["East, km", "North, km", "Hours a year"].map(field => tab.value(field))
+    == ["30", "110", "1500"]
+  tab.click("Save")
+  expect tab.texts(css("dialog .alert")) == ["Give the engineer a name."]
+  tab.type("Name", "Ada")
+  tab.click("Save")
+  expect tab.texts(css(".inspector header small")) == ["No training · 1,500 h a year"]
+  expect loads(tab) == "76% 126% 63% 111% 77% 72% 0%"
+  tab.click("Edit")
+  tab.click("Remove")
+  expect tab.count(css("dialog")) == 0 and notices(tab) == ["Removed Ada. Undo brings them back."]
 }

@@ -1,7 +1,7 @@
 import test_tabs { BrowserTab, css, open_tab, role, wait }
 import ../pages {
-  begin_site, carry_out_plan, edit_site, nobody_changes_hands, open_small, open_with, pick_site,
-  pin_box, record_of, rows, train,
+  begin_site, carry_out_plan, edit_site, loads, nobody_changes_hands, open_small, open_with,
+  pick_site, pin_box, record_of, rows, train,
 }
 import ../rules/fixtures { anna, at, bernd, border }
 import ../rules/region { Engineer, Region, Relationship, Site }
@@ -259,4 +259,26 @@ test "a warning that appears as Save is pressed doesn't make the press miss" {
   wait(100ms)
   tab.pointer_up()
   expect tab.is_visible("Border: uncovered")
+}
+
+test "a new site's problems are given one at a time: its name, its machines, then its numbers" {
+  set_time_limit(120s)
+  tab = open_tab("/")
+  begin_site(tab, " ", at(100, 100))
+  for (field, typed, problem) in [
+    ("Visit hours a year", " ", "Give the site a name."),
+    ("Name", "lenz optik", "There's already a site called Lenz Optik."),
+    ("Name", "Neu", "Add at least one machine type."),
+    ("Machine types", "Mill,", "Fill in every number."),
+  ] {
+    tab.type(field, typed)
+    tab.click("Save")
+    expect tab.texts(css("dialog .alert")) == [problem]
+  }
+
+  tab.type("Visit hours a year", "60")
+  tab.click("Save")
+  expect tab.texts(css(".inspector h2, .verdict"))
+    == ["Neu", "Has no engineer today. Goes to Jonas Weber, at 5 h of driving a year."]
+  expect loads(tab) == "76% 130% 63% 111% 77% 72%"
 }

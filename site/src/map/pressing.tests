@@ -1,7 +1,7 @@
 // Which site or home the pointer takes, where they stand close together.
 import random
 import test_tabs { BrowserTab, css, wait }
-import ../pages { open_with, stored_region }
+import ../pages { begin_site, open_with, stored_region }
 import ../rules/fixtures { anna, at, bernd, border, draw_region, near, with_random_placements }
 import ../rules/grid { Spot }
 import ../rules/handovers { handover, planned_engineer }
@@ -75,6 +75,34 @@ test "a near miss on open ground still names a site, picks it, and lets the keys
   expect stored_region(tab)?.site(115)?.spot == at(217, 102)
   drag_between(tab, beside, at(230, 120))
   expect stored_region(tab) == with_neighbors().with_site_at(115, at(230, 120))
+}
+
+test "a near miss takes a home too, and between two sites it takes the one that's drawn later" {
+  set_time_limit(120s)
+  tab = open_with(sample_region())
+  point_at(tab, at(210, 60))
+  wait(1s)
+  expect tab.texts(css("[role=tooltip]")) == ["Home of Dieter Hofmann"]
+  click_at(tab, at(210, 60))
+  tab.press("up")
+  expect picked(tab) == "Dieter Hofmann" and stored_region(tab)?.engineer(6)?.home == at(204, 59)
+
+  begin_site(tab, "Neu", at(224, 101))
+  tab.type("Visit hours a year", "36")
+  tab.type("Machine types", "Mill,")
+  tab.click("Save")
+  tab.click("Close")
+
+  // Fink's dot is at 217, 101.
+  cases: List<(Spot, Text?)> = [
+    (at(220, 101), "Neu"),
+    (at(214, 101), "Fink Medizintechnik"),
+    (at(217, 108), none),
+  ]
+  for (spot, name) in cases {
+    click_at(tab, spot)
+    expect picked(tab) == name
+  }
 }
 
 // This part of the grid stays in view at the largest zoom.
