@@ -1,26 +1,17 @@
 // Getting a region in and out of the browser, and starting afresh.
 import browser
 import icons { Icon }
-import json { Json }
 import uploads
 import widgets/dialog
 import widgets/menus { MenuItem }
 import widgets/toasts
 import ../plans/shelf
-import ../rules/draft { Draft }
-import ../rules/plan { Plan }
 import ../rules/region { Region, Relationship }
 import ../rules/sample { sample_region }
 import ../workspace
-import ./spreadsheet { Import, Unreadable }
-
-data Backup { region: Region, plans: List<Plan> }
-Backup is Json { is_saved = true }
-
-// A backup just as it's written. Reading it as a Backup would mend its flaws without a word.
-data DraftBackup { region: Draft, plans: List<DraftPlan> }
-data DraftPlan { name: Text, region: Draft }
-DraftBackup is Json
+import ./backup { Backup, looks_like_backup, read_backup, write_backup }
+import ./spreadsheet { Import }
+import ./unreadable { Unreadable }
 
 pub view FileMenu() {
   var is_importing = false
@@ -42,8 +33,7 @@ fn export_sites() {
 }
 
 fn download_backup() {
-  backup = Backup { region: workspace.saved, plans: shelf.plans }
-  Files.download(File([json.encode(backup)], "territories.json"))
+  Files.download(File([write_backup(workspace.saved, shelf.plans)], "territories.json"))
 }
 
 action start_over(region: Region) {
@@ -116,7 +106,7 @@ view ImportDialog(on.close) {
 fn import_file(file: File) -> Text {
   text = await Files.read_text(file)
     else fail Unreadable { reason: "Save the file as “CSV UTF-8”, and try again." }
-  if text.trim().starts_with("\{") { return await restore(text) }
+  if looks_like_backup(text) { return await restore(text) }
   pending = Import(workspace.saved, text, workspace.new_id())
   losses = pending.losses()
   if not losses.is_empty()
@@ -151,26 +141,13 @@ fn describe_losses(losses: [Relationship]) -> Text {
 }
 
 fn restore(text: Str) -> Text {
-  backup = read_backup(text)
-  if not await replace_region(backup.region) { return "Nothing was imported." }
-  for plan in backup.plans {
+  Backup { region, plans } = read_backup(text)
+  if not await replace_region(region) { return "Nothing was imported." }
+  for plan in plans {
     if not shelf.add(plan) {
       return "Restored the sites and engineers, but there wasn't room for every plan."
     }
   }
 
   "Restored the backup."
-}
-
-fn read_backup(text: Str) -> Backup {
-  damaged = Unreadable { reason: "That isn't a backup from this page, or it's damaged." }
-  written = json.try_decode<DraftBackup>(text) else fail damaged
-  _ = Region.from_draft(written.region) catch flaw { fail Unreadable { reason: flaw.reason } }
-  for plan in written.plans {
-    _ = Region.from_draft(plan.region) catch flaw {
-      fail Unreadable { reason: "In “{plan.name}”: {flaw.reason}" }
-    }
-  }
-
-  json.try_decode<Backup>(text) else fail damaged
 }

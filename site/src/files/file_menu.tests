@@ -1,9 +1,11 @@
+import json
 import test_tabs { BrowserTab, css, open_tab }
 import ../pages {
   edit_site, loads, notices, open_small, pin_box, place, placements, question, record_of, save_plan,
   store_region, stored_region,
 }
 import ../rules/fixtures { anna, bernd, border, small_region }
+import ../rules/plan { Plan }
 import ../rules/region { Site }
 import ./uploading { choose_from_menu, drop_in, five_headings, import_csv }
 

@@ -7,12 +7,11 @@ import ../rules/history { ended_histories, ends_no_history }
 import ../rules/names { machine_types_of, tidy_machines }
 import ../rules/region { Id, Machine, Region, Relationship, Site, YearlyHours, Years, put_among }
 import ./known_names { KnownNames, spaced_like }
+import ./unreadable { Unreadable }
 
 // Excel in Germany expects semicolons, and needs this mark to show umlauts.
 const separator = ';'
 const byte_order_mark = "\u{feff}"
-
-pub data Unreadable { reason: Text }
 
 data SiteLine {
   customer: Text,
