@@ -5,8 +5,8 @@ import widgets/shortcuts { Command }
 import widgets/tabs
 import widgets/toasts
 import widgets/tooltips
+import ./files/csv_import { Import }
 import ./files/file_menu { FileMenu }
-import ./files/spreadsheet { Import }
 import ./forms/editor { Editor }
 import ./map/moving
 import ./plans/gallery { Gallery }

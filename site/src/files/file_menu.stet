@@ -10,7 +10,8 @@ import ../rules/region { Region, Relationship }
 import ../rules/sample { sample_region }
 import ../workspace
 import ./backup { Backup, looks_like_backup, read_backup, write_backup }
-import ./spreadsheet { Import }
+import ./csv_export { write_sites }
+import ./csv_import { Import }
 import ./unreadable { Unreadable }
 
 pub view FileMenu() {
@@ -29,7 +30,7 @@ pub view FileMenu() {
 }
 
 fn export_sites() {
-  Files.download(File([spreadsheet.write_sites(workspace.saved)], "sites.csv"))
+  Files.download(File([write_sites(workspace.saved)], "sites.csv"))
 }
 
 fn download_backup() {

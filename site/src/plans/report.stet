@@ -4,7 +4,7 @@ import icons { Icon }
 import locale
 import widgets/dialog
 import widgets/toasts
-import ../files/spreadsheet { write_handovers }
+import ../files/csv_export { write_handovers }
 import ../map/picture { Picture }
 import ../rules/division { planned }
 import ../rules/plan { Plan }

@@ -1,23 +1,15 @@
 import ../rules/fixtures { anna, bernd, border, near, small_region }
+import ../rules/handovers { current_engineer }
 import ../rules/names { machine_types, site_named }
-import ../rules/region { Engineer }
+import ../rules/region { Engineer, Years }
 import ../rules/sample { sample_region }
+import ./csv_export { write_sites }
 import ./uploading { five_headings }
 
 const header = "customer,east,north,machines,visit_hours,engineer_today,years"
 
-test "sites are written with today's engineer and the plan's" {
-  lines = write_sites(small_region().with_pull(bernd.id, 13)).lines()
-  expect write_sites(small_region()).starts_with("\u{feff}")
-  expect lines[0] == "{header.replace(",", ";")};engineer_planned"
-  expect lines[2] == "Border;85;80;Lathe;300;Anna Adler;1;Bernd Busch"
-  expect lines[6] == `"Mixed";"200";"130";"Laser, Press";"70";"";"";"UNCOVERED"`
-}
-
-test "handovers are written with what they cost" {
-  rows = csv.rows(write_handovers(small_region().with_pull(bernd.id, 31)), ';')
-  expect rows[1..].map(cells => cells.join(";"))
-    == ["Border;Anna Adler;Bernd Busch;1;300;17", "Loyal;Anna Adler;Bernd Busch;25;120;-13"]
+fn with_sites_from(area: Region, file: Str, first_id: Id) -> Region {
+  Import(area, file, first_id).accepted()
 }
 
 test "exported sites read back, even with awkward names" {
