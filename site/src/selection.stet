@@ -29,6 +29,9 @@ pub live machine: Machine? = machine_types(workspace.saved).first_where(it => it
 
 pub fn show_machine(shown: Machine?) { @chosen_machine = shown }
 
+// This is true of any list while all types are shown.
+pub fn has_shown_machine(machines: [Machine]) -> Bool { machines.has(@machine else return true) }
+
 pub fn pick(picked: Subject) { @subject = picked }
 
 pub fn clear() { @subject = none }

@@ -8,14 +8,12 @@ text { dominant-baseline: central; }
   stroke-linejoin: round;
 }
 
-.ground, .grid, .routes, .label, .halo, .placed, .initials { pointer-events: none; }
-.reach { pointer-events: fill; }
+.ground, .grid, .routes, .label, .placed, .initials { pointer-events: none; }
 .grid line { stroke: var(--foreground); stroke-opacity: 0.09; stroke-width: 0.2; }
 .grid text { fill: var(--muted-foreground); font-size: 2.5px; text-anchor: middle; }
 .routes line { stroke: var(--tint); stroke-opacity: 0.45; stroke-width: 0.28; }
 .routes.bold line { stroke-opacity: 0.9; stroke-width: 0.6; }
 
-.halo { fill: none; stroke: var(--halo, none); stroke-width: 0.4; }
 .dot { fill: var(--tint); stroke: var(--paper); stroke-width: 0.4; transition: fill 0.25s; }
 .ring { fill: var(--paper); stroke: var(--tint); stroke-width: 0.8; }
 .placed { fill: none; stroke: var(--foreground); stroke-width: 0.4; }

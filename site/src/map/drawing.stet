@@ -25,7 +25,7 @@ pub view Sheet(children: view(), ...svg) {
   </svg>
 }
 
-fn y(spot: Spot) -> Int { grid.height - spot.north }
+pub fn y(spot: Spot) -> Int { grid.height - spot.north }
 
 // The spot that's nearest to the pointer, for an event that a Sheet heard.
 pub fn spot_at(event: PointerEvent) -> Spot {
@@ -75,15 +75,7 @@ pub view Routes(territory: Territory, is_bold: Bool = false) {
   </g>
 }
 
-fn dot_radius(site: Site) -> F64 { (F64(site.visit_hours).sqrt() / 5.0).clamp(1.2, 5.0) }
-
-// How far from its spot a near miss still picks a site or a home.
-pub fn site_reach(site: Site) -> F64 { max(dot_radius(site) + 2.6, 4.8) }
-pub const home_reach = 7.5
-
-pub view Reach(spot: Spot, radius: F64) {
-  <circle class="halo reach" cx={spot.east} cy={y(spot)} r={radius}/>
-}
+pub fn dot_radius(site: Site) -> F64 { (F64(site.visit_hours).sqrt() / 5.0).clamp(1.2, 5.0) }
 
 // A dot whose area grows with the site's hours. If the site would change hands, it has a ring in
 // the color of the engineer that it would leave. If it's placed, it stands in a square.
@@ -91,7 +83,6 @@ pub view SiteMark(site: Site, engineer: read Engineer?, leaves: read Engineer?) 
   radius = dot_radius(site)
 
   <g class="site" transform="translate({site.spot.east} {y(site.spot)})">
-    <circle class="halo" r={site_reach(site)}/>
     if site.placed_with is not none {
       reach = radius + if leaves is none { 0.9 } else { 2.0 }
       <rect class="placed" x={-reach} y={-reach} width={2.0 * reach} height={2.0 * reach}/>
@@ -127,7 +118,6 @@ pub view HomeMark(territory: Territory, name: Str) {
     class="home tint-{tint(engineer)}"
     transform="translate({engineer.home.east} {y(engineer.home)})"
   >
-    <circle class="halo" r={home_reach}/>
     <path class="house" d="M0,-5.4 L4.6,-1.8 V4 H-4.6 V-1.8 Z"/>
     <text class="initials" y="0.6">{initials(engineer)}</text>
     <text
