@@ -18,14 +18,16 @@ fn merged(region: Region, lines: [SiteLine], first_id: Id) -> Region {
     }
 
     known: read Site? = region.sites.get(position)
-    put_among(edit sites, Site {
+    site = Site {
       id: known?.id else first_id + index,
       name: name_from(line, known),
       spot: Spot { east: line.east, north: line.north },
       machines: machines_from(line, edit types),
       visit_hours: line.visit_hours,
       relationship: relationship_from(line, region, team, known?.relationship),
-    })
+    }
+
+    put_among(edit sites, site, it => it.id)
   }
 
   checked = Region(region.engineers, sites) catch flaw { fail Unreadable { reason: flaw.reason } }

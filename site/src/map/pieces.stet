@@ -101,8 +101,8 @@ view PieceButton(piece: Piece, children: view()) {
   </Draggable>
 }
 
-// What a piece has in either layer. The empty handler makes this hold on to the pointer, whose moves
-// then bubble to the Sheet.
+// What a piece has in either layer. The empty handler makes this hold on to the pointer, whose
+// moves then bubble to the Sheet.
 view Draggable(piece: Piece, children: view(), ...g) {
   <g
     class="piece"

@@ -27,10 +27,9 @@ pub fn Bid.total(self) -> Points { @pull + @familiarity - @distance }
 pub fn bid(engineer: Engineer, site: Site, weights: Weights) -> Bid {
   minutes = minutes_between(engineer.home, site.spot)
   is_current = site.is_customer_of(engineer.id)
-  years = if is_current { site.relationship?.years else 0 } else { 0 }
   Bid {
     pull: Points.units(engineer.pull * 10),
-    familiarity: weights.familiarity * years,
+    familiarity: weights.familiarity * site.years_with(engineer.id),
     distance: weights.distance * minutes,
     minutes,
     is_current,

@@ -1,7 +1,7 @@
 // The customers who would change hands if a plan were carried out.
-import ./bidding { is_trained, winner }
+import ./bidding { winner }
 import ./division { Division, planned, today }
-import ./placement { has_pin_in_effect }
+import ./placement { has_pin_in_effect, is_pin_ignored }
 import ./region { Engineer, Region, Relationship, Site, Years }
 import ./workload { driving_hours }
 
@@ -24,11 +24,6 @@ pub fn current_engineer(region: Region, site: Site) -> read Engineer? {
   region.engineer(try site.relationship?.engineer_id)
 }
 
-pub fn is_pin_ignored(region: Region, site: Site) -> Bool {
-  engineer = current_engineer(region, site) else return false
-  site.relationship?.is_pinned == true and not is_trained(engineer, site)
-}
-
 // A pin is said to have no effect exactly when the plan takes the site from its engineer anyway.
 // Any other pin rules out a placement.
 pub proof fn every_pin_holds_or_is_flagged(region: Region, position: Size, site: Site) {
@@ -36,7 +31,8 @@ pub proof fn every_pin_holds_or_is_flagged(region: Region, position: Size, site:
   require site.is_customer_of(region.engineers[position].id)
 
   spec stays = planned(region).territories[position].sites.has(site)
-  claim is_pin_ignored(region, site) == (site.relationship?.is_pinned == true and not stays)
+  claim is_pin_ignored(region.engineers, site)
+    == (site.relationship?.is_pinned == true and not stays)
   claim has_pin_in_effect(region.engineers, site)
     == (site.relationship?.is_pinned == true and stays)
 }

@@ -16,6 +16,10 @@ pub fn has_pin_in_effect(engineers: [Engineer], site: Site) -> Bool {
     and engineers.any(it => site.is_customer_of(it.id) and is_trained(it, site))
 }
 
+pub fn is_pin_ignored(engineers: [Engineer], site: Site) -> Bool {
+  site.relationship?.is_pinned == true and not has_pin_in_effect(engineers, site)
+}
+
 pub spec fn may_place(engineers: [Engineer], site: Site, engineer_id: Id) -> Bool {
   (any engineer in engineers { engineer.id == engineer_id and is_trained(engineer, site) })
     and not has_pin_in_effect(engineers, site)

@@ -2,7 +2,7 @@
 // and then only adds pulls to it.
 import ./bidding { bid, is_trained }
 import ./region { Pull, Region, Site, nearest_pull }
-import ./workload { driving_hours }
+import ./workload { hours_for }
 
 const nudge_rounds = 150
 const step_sizes = [34, 21, 13, 8, 5, 3, 2, 1]
@@ -59,7 +59,7 @@ fn offers_for(region: Region, site: Site) -> List<Offer> {
     offer = Offer {
       engineer: position,
       tenths: (parts.familiarity - parts.distance).units,
-      hours: site.visit_hours + driving_hours(engineer, site),
+      hours: hours_for(engineer, site),
     }
 
     if parts.is_pinned or parts.is_placed { return [offer] }

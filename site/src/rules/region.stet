@@ -58,6 +58,11 @@ pub fn Site.is_customer_of(self, engineer_id: Id) -> Bool {
   @relationship?.engineer_id == engineer_id
 }
 
+// Years count only for today's engineer.
+pub fn Site.years_with(self, engineer_id: Id) -> Years {
+  if @is_customer_of(engineer_id) { @relationship?.years else 0 } else { 0 }
+}
+
 pub type Region {
   pub readonly engineers: List<Engineer> = [],
   pub readonly sites: List<Site> = [],
@@ -125,11 +130,7 @@ pub fn Region.put_engineer(edit self, entered: Engineer) {
 
   engineer = Engineer { ..entered, training: tidy_machines(entered.training, machine_types(self)) }
   var engineers = @engineers
-  match engineers.find_where(other => other.id == engineer.id) {
-    some(position) => engineers[position] = engineer
-    none => engineers.push(engineer)
-  }
-
+  put_among(edit engineers, engineer, it => it.id)
   sites = @sites.map(site => rechecked(engineers, site))
   inspect(engineers, sites)
   @engineers = engineers
@@ -147,15 +148,17 @@ pub fn Region.put_site(edit self, entered: Site) {
 
   site = Site { ..entered, machines: tidy_machines(entered.machines, machine_types(self)) }
   var sites = @sites
-  put_among(edit sites, rechecked(@engineers, site))
+  put_among(edit sites, rechecked(@engineers, site), it => it.id)
   inspect(@engineers, sites)
   @sites = sites
 }
 
-pub fn put_among(edit sites: List<Site>, site: Site) {
-  match sites.find_where(other => other.id == site.id) {
-    some(position) => sites[position] = site
-    none => sites.push(site)
+// Replaces the item that has the same id, or else adds this one at the end.
+pub fn put_among<T>(edit items: List<T>, take item: T, id_of: fn(T) -> Id) {
+  id = id_of(item)
+  match items.find_where(other => id_of(other) == id) {
+    some(position) => items[position] = item
+    none => items.push(item)
   }
 }
 
@@ -248,8 +251,11 @@ pub fn Region.with_placements_of(self, other: Region) -> Region {
     result.sites[i] == placed(@engineers, site, other.site(site.id)?.placed_with)
   }
 
-  chosen = other.sites.filter(site => site.placed_with is not none)
-  @with_placements(@sites.map(site => chosen.first_where(it => it.id == site.id)?.placed_with))
+  // Most sites aren't placed, and leaving those out keeps the search below short.
+  placed_sites = other.sites.filter(site => site.placed_with is not none)
+  @with_placements(
+    @sites.map(site => placed_sites.first_where(it => it.id == site.id)?.placed_with)
+  )
 }
 
 pub fn Region.without_placements(self) -> Region {

@@ -5,7 +5,7 @@ import ./division { planned }
 import ./grid { minutes_between }
 import ./placement { has_pin_in_effect }
 import ./region { Engineer, Id, Points, Region, Site }
-import ./workload { driving_hours, workloads }
+import ./workload { driving_hours, hours_for, workloads }
 
 part proofs/relief
 
@@ -166,10 +166,6 @@ fn after_moves(region: Region, starts: [Size?]) -> List<Size?> {
   owners
 }
 
-fn hours_for(engineer: Engineer, site: Site) -> Int {
-  site.visit_hours + driving_hours(engineer, site)
-}
-
 // An engineer's hours over capacity, which are negative while they have room.
 fn excess_of(region: Region, owners: [Size?], position: Size) -> Int {
   claim result == excess_in(region, owners, position)
@@ -218,7 +214,7 @@ fn possible_moves(region: Region, starts: [Size?]) -> List<Move> {
 }
 
 fn cost_of(region: Region, site: Site, giver: Engineer, taker: Engineer) -> Points {
-  years = if site.is_customer_of(giver.id) { site.relationship?.years else 0 } else { 0 }
+  years = site.years_with(giver.id)
   farther = minutes_between(taker.home, site.spot) - minutes_between(giver.home, site.spot)
   base_cost + region.weights.familiarity * years + region.weights.distance * max(0, farther)
 }

@@ -19,6 +19,11 @@ pub fn driving_hours(engineer: Engineer, site: Site) -> Int {
   (minutes + 30) / 60
 }
 
+// What the site takes of the engineer's year.
+pub fn hours_for(engineer: Engineer, site: Site) -> Int {
+  site.visit_hours + driving_hours(engineer, site)
+}
+
 pub data Workload { site_count: Int, visit_hours: Int, driving_hours: Int, capacity: YearlyHours }
 
 pub fn Workload.of(territory: Territory) -> Workload {

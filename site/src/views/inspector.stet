@@ -3,8 +3,8 @@ import icons { Icon }
 import ../forms/editor
 import ../rules/bidding { bid, missing_training }
 import ../rules/grid { Spot }
-import ../rules/handovers { current_engineer, is_pin_ignored, planned_engineer }
-import ../rules/placement { has_pin_in_effect }
+import ../rules/handovers { current_engineer, planned_engineer }
+import ../rules/placement { has_pin_in_effect, is_pin_ignored }
 import ../rules/region { Engineer, Id, Site }
 import ../rules/tipping { TippingPoint }
 import ../rules/workload { Workload, driving_hours }
@@ -49,7 +49,7 @@ view SiteCard(site: Site) {
     spot={site.spot}
   >
     <p class="verdict">"{history_of(site)} {outcome_for(site)}"</p>
-    if is_pin_ignored(workspace.current, site)
+    if is_pin_ignored(workspace.current.engineers, site)
         and current_engineer(workspace.current, site) is some(engineer) {
       missing = missing_training(engineer, site.machines).join(", ")
       <p class="alert warning">

@@ -2,7 +2,8 @@
 import fields
 import extra/data_table { DataTable, column }
 import ../forms/editor
-import ../rules/handovers { current_engineer, is_pin_ignored, planned_engineer }
+import ../rules/handovers { current_engineer, planned_engineer }
+import ../rules/placement { is_pin_ignored }
 import ../rules/region { Id, Region, Site }
 import ../rules/workload { driving_hours }
 import ./numbers { hours }
@@ -33,7 +34,7 @@ fn SiteRow.of(region: Region, site: Site) -> SiteRow {
     today: current_engineer(region, site).map(it => Label.of(it)),
     years: site.relationship?.years,
     is_pinned: site.relationship?.is_pinned else false,
-    is_pin_ignored: is_pin_ignored(region, site),
+    is_pin_ignored: is_pin_ignored(region.engineers, site),
     planned: engineer.map(it => Label.of(it)),
     is_placed: site.placed_with is not none,
     visit_hours: site.visit_hours,
