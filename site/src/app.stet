@@ -11,7 +11,7 @@ import ./forms/editor { Editor }
 import ./map/moving
 import ./plans/gallery { Gallery }
 import ./plans/shelf
-import ./rules/handovers { carried_out }
+import ./rules/reassignments { carried_out }
 import ./rules/region { Region }
 import ./screens { Screen }
 import ./selection

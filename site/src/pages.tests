@@ -3,7 +3,7 @@ import json
 import test_tabs { BrowserTab, css, open_blank_tab }
 import ./rules/fixtures { small_region }
 import ./rules/grid { Spot }
-import ./rules/handovers { current_engineer }
+import ./rules/reassignments { current_engineer }
 import ./rules/names { site_named }
 import ./rules/region { Region }
 

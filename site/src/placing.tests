@@ -122,15 +122,15 @@ fn open_with_marks() -> BrowserTab {
   open_with(area.with_placement(border.id, bernd.id).with_placement(near.id, anna.id))
 }
 
-const marked_handovers: List<Text> = [
+const marked_reassignments: List<Text> = [
   "Loyal | Anna Adler | Bernd Busch | 25 | 120 h | −13 h",
   "Border | Anna Adler | Bernd Busch placed | 1 | 300 h | +17 h",
 ]
 
-test "the map, the card, the handovers and the list of sites mark just the placed sites" {
+test "the map, the card, the reassignments and the list of sites mark just the placed sites" {
   set_time_limit(120s)
   tab = open_with_marks()
-  expect tab.count(css("#map .placed")) == 2 and rows(tab, ".handovers") == marked_handovers
+  expect tab.count(css("#map .placed")) == 2 and rows(tab, ".handovers") == marked_reassignments
   for label in ["Border: Bernd Busch, placed", "Near: Anna Adler, placed"] {
     expect tab.count(css("[aria-label='{label}'] .placed")) == 1
   }
@@ -154,7 +154,8 @@ test "a saved plan marks its placed sites on paper, but not in its CSV file" {
   for target in ["View", "Handovers as CSV"] { tab.click(target) }
   expect tab.downloads()[0].text().lines()[1] == "Border;Anna Adler;Bernd Busch;1;300;17"
   tab.set_printing(true)
-  expect rows(tab, ".handovers") == marked_handovers and tab.is_visible(css(".handovers .badge"))
+  expect rows(tab, ".handovers") == marked_reassignments
+    and tab.is_visible(css(".handovers .badge"))
   expect tab.count(css(".report .site .placed")) == 2
 }
 

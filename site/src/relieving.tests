@@ -17,7 +17,7 @@ const three_moves: List<Text> = [
 ]
 
 // Each customer who would change hands, and who to.
-fn handed_over(tab: BrowserTab) -> List<Text> {
+fn reassigned(tab: BrowserTab) -> List<Text> {
   rows(tab, ".handovers")
     .map(row => {
       cells = row.split_text(" | ").list()
@@ -51,7 +51,7 @@ test "Relieve leaves a pinned site and a placed one where they are" {
   place(tab, "Nagel Walzen", "Emre Yılmaz")
   expect tab.is_visible(nobody_changes_hands)
   tab.click("Relieve")
-  expect handed_over(tab) == [
+  expect reassigned(tab) == [
     "Geiger Ventile: Katrin Seidel placed",
     "Lang Fördertechnik: Anke Brandt placed",
     "Voss Dichtungen: Anke Brandt placed",
@@ -64,7 +64,7 @@ test "Relieve holds a site that a pull draws in, and its placements outlast carr
   set_time_limit(120s)
   tab = open_tab("/")
   tab.type("Pull of Anke Brandt", "5")
-  expect handed_over(tab) == ["Lang Fördertechnik: Anke Brandt"]
+  expect reassigned(tab) == ["Lang Fördertechnik: Anke Brandt"]
   tab.click("Relieve")
   expect tab.is_visible("Moved 3 sites, and held 1. Nobody is overloaded.")
   expect placements(tab) == (three_moves + ["Lang Fördertechnik: Jonas Weber"]).sorted()
@@ -76,7 +76,7 @@ test "Relieve holds a site that a pull draws in, and its placements outlast carr
   expect tab.is_visible("4 sites placed")
   expect tab.is_visible(nobody_changes_hands)
   tab.click("Release all")
-  expect handed_over(tab) == [
+  expect reassigned(tab) == [
     "Kaiser Bremsen: Jonas Weber",
     "Lang Fördertechnik: Anke Brandt",
     "Nagel Walzen: Emre Yılmaz",
@@ -91,7 +91,7 @@ test "a saved plan keeps Relieve's placements, and brings back those that can st
   tab.click("Relieve")
   save_plan(tab)
   for target in ["Release all", "Plans"] { tab.click(target) }
-  expect not tab.is_visible(css(".report .warning")) and handed_over(tab) == as_saved
+  expect not tab.is_visible(css(".report .warning")) and reassigned(tab) == as_saved
   tab.click(role(:tab, "Map"))
   edit_engineer(tab, "Dieter Hofmann")
   for target in ["Remove: Grinder", "Save", "Plans", "Use this plan"] { tab.click(target) }
@@ -99,7 +99,7 @@ test "a saved plan keeps Relieve's placements, and brings back those that can st
   expect placements(tab) == [three_moves[0], three_moves[2]]
   expect tab.is_visible("Nagel Walzen: Emre Yılmaz") and loads(tab) == "94% 99% 92% 111% 77% 53%"
   tab.click("Plans")
-  expect tab.is_visible(css(".report .warning")) and handed_over(tab) == as_saved
+  expect tab.is_visible(css(".report .warning")) and reassigned(tab) == as_saved
 }
 
 test "in a team that's short of hands, Relieve says how many are still overloaded" {

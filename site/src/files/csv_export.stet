@@ -1,6 +1,6 @@
-// Sites and handovers as CSV, for a manager who keeps them in a spreadsheet.
+// Sites and reassignments as CSV, for a manager who keeps them in a spreadsheet.
 import csv
-import ../rules/handovers { current_engineer, handovers, planned_engineer }
+import ../rules/reassignments { current_engineer, reassignments, planned_engineer }
 import ../rules/region { Region }
 import ./site_sheet { exported_columns }
 
@@ -32,11 +32,11 @@ pub fn write_sites(region: Region) -> Text {
   as_csv(rows)
 }
 
-pub fn write_handovers(region: Region) -> Text {
+pub fn write_reassignments(region: Region) -> Text {
   var rows: List<List<Text>> = [
     ["customer", "from", "to", "years", "visit_hours", "extra_driving_hours"],
   ]
-  for it in handovers(region) {
+  for it in reassignments(region) {
     rows.push([
       "{it.site.name}",
       "{it.from?.name else ""}",

@@ -9,8 +9,8 @@ test "sites are written with today's engineer and the plan's" {
   expect lines[6] == `"Mixed";"200";"130";"Laser, Press";"70";"";"";"UNCOVERED"`
 }
 
-test "handovers are written with what they cost" {
-  rows = csv.rows(write_handovers(small_region().with_pull(bernd.id, 31)), ';')
+test "reassignments are written with what they cost" {
+  rows = csv.rows(write_reassignments(small_region().with_pull(bernd.id, 31)), ';')
   expect rows[1..].map(cells => cells.join(";"))
     == ["Border;Anna Adler;Bernd Busch;1;300;17", "Loyal;Anna Adler;Bernd Busch;25;120;-13"]
 }

@@ -1,5 +1,5 @@
 import ../rules/fixtures { anna, bernd, border, near, small_region }
-import ../rules/handovers { current_engineer }
+import ../rules/reassignments { current_engineer }
 import ../rules/names { machine_types, site_named }
 import ../rules/region { Engineer, Years }
 import ../rules/sample { sample_region }

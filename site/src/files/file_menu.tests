@@ -83,7 +83,7 @@ test "a backup with lathe beside Lathe leaves no site uncovered by it" {
   expect tab.texts(css(".report .uncovered strong")) == ["Mixed"]
 }
 
-test "the sites are exported as they are now, and a plan's handovers as they were saved" {
+test "the sites are exported as they are now, and a plan's reassignments as they were saved" {
   tab = open_small()
   tab.type("Pull of Bernd Busch", "13")
   save_plan(tab)

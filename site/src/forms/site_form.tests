@@ -100,7 +100,7 @@ test "a space in place of the years doesn't end the relationship" {
   expect tab.is_visible("Loyal: Anna Adler")
 }
 
-test "a form that was left open doesn't take back a handover that another tab carried out" {
+test "a form that was left open doesn't take back a reassignment that another tab carried out" {
   set_time_limit(120s)
   tab = open_small()
   tab.click("Border: Anna Adler")

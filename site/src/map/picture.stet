@@ -1,5 +1,5 @@
 import ../rules/division
-import ../rules/handovers { handover, planned_engineer }
+import ../rules/reassignments { reassignment, planned_engineer }
 import ../rules/names { short_names }
 import ../rules/region { Region }
 import ./drawing { GridLines, Ground, HomeMark, Routes, Sheet, SiteMark }
@@ -17,7 +17,7 @@ pub view Picture(region: Region, label: Str) {
       <SiteMark
         site={site}
         engineer={planned_engineer(region, site)}
-        leaves={handover(region, site)?.from}
+        leaves={reassignment(region, site)?.from}
       />
     }
     for position, territory in @territories key territory.engineer.id {

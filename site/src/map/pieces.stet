@@ -1,7 +1,7 @@
 // The sites and homes on the map, as things to point at, pick and move.
 import browser
 import ../rules/grid { Spot }
-import ../rules/handovers { handover, planned_engineer }
+import ../rules/reassignments { reassignment, planned_engineer }
 import ../rules/region { Engineer, Region, Site }
 import ../selection { Subject, has_shown_machine }
 import ../workspace
@@ -52,7 +52,7 @@ pub view Pieces() {
       <SiteMark
         site={site}
         engineer={planned_engineer(workspace.current, site)}
-        leaves={handover(workspace.current, site)?.from}
+        leaves={reassignment(workspace.current, site)?.from}
       />
     </PieceButton>
   }

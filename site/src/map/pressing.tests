@@ -4,7 +4,7 @@ import test_tabs { BrowserTab, css, wait }
 import ../pages { begin_site, open_with, stored_region }
 import ../rules/fixtures { anna, at, bernd, border, draw_region, near, with_random_placements }
 import ../rules/grid { Spot }
-import ../rules/handovers { handover, planned_engineer }
+import ../rules/reassignments { reassignment, planned_engineer }
 import ../rules/region { Engineer, Region, Site }
 import ../rules/sample { sample_region }
 import ../selection { Subject }
@@ -126,7 +126,7 @@ data Mark { subject: Subject, name: Text, spot: Spot, extent: F64 }
 fn marks_of(area: Region) -> List<Mark> {
   sites = area.sites.map(site => {
     dot = max(F64(site.visit_hours).sqrt() / 5.0, 1.2)
-    ring = if handover(area, site) is none { 0.3 } else { 1.7 }
+    ring = if reassignment(area, site) is none { 0.3 } else { 1.7 }
     extent = max(dot + ring, if planned_engineer(area, site) is none { 4.5 } else { 0.0 })
     Mark { subject: :site(site.id), name: site.name, spot: site.spot, extent }
   })

@@ -1,7 +1,7 @@
 // The saved plans side by side, with the report of the one that's open.
 import ../map/picture { Picture }
 import ../rules/division { planned }
-import ../rules/handovers { handovers }
+import ../rules/reassignments { reassignments }
 import ../rules/plan { Plan }
 import ../rules/workload { Summary }
 import ../screens
@@ -42,6 +42,6 @@ view PlanCard(plan: Plan, is_open: Bool) {
     <strong>{plan.name}</strong>
     <span>"Workloads" <b class.alarm={@summary.overloaded > 0}>{load_range(@summary)}</b></span>
     <span>"Driving" <b>{hours(@summary.driving_hours)}</b></span>
-    <span>"Changing hands" <b>"{handovers(plan.region).size}"</b></span>
+    <span>"Changing hands" <b>"{reassignments(plan.region).size}"</b></span>
   </button>
 }

@@ -3,7 +3,7 @@ import ../pages { edit_engineer, open_small, place, placements, rows, save_plan 
 
 with test_tabs
 
-test "a saved plan lists its driving, workloads and handovers, whatever is edited later" {
+test "a saved plan lists its driving, workloads and reassignments, whatever is edited later" {
   tab = open_small()
   tab.type("Pull of Bernd Busch", "13")
   save_plan(tab, name: "Spring")

@@ -4,13 +4,13 @@ import icons { Icon }
 import locale
 import widgets/dialog
 import widgets/toasts
-import ../files/csv_export { write_handovers }
+import ../files/csv_export { write_reassignments }
 import ../map/picture { Picture }
 import ../rules/division { planned }
 import ../rules/plan { Plan }
 import ../screens
 import ../views/figures { Figures }
-import ../views/handover_table { HandoverTable, UncoveredList }
+import ../views/reassignment_table { ReassignmentTable, UncoveredList }
 import ../views/workload_table { WorkloadTable }
 import ../workspace
 import ./shelf
@@ -41,7 +41,7 @@ pub view Report(plan: Plan) {
     <h3>"Workloads and driving"</h3>
     <WorkloadTable region={plan.region}/>
     <h3>"Customers who would change hands"</h3>
-    <HandoverTable region={plan.region}/>
+    <ReassignmentTable region={plan.region}/>
   </article>
 }
 
@@ -58,7 +58,7 @@ view Buttons(plan: Plan) {
   }
 
   fn download() {
-    Files.download(File([write_handovers(plan.region)], "{plan.name}.csv"))
+    Files.download(File([write_reassignments(plan.region)], "{plan.name}.csv"))
   }
 
   <div class="row buttons">

@@ -42,7 +42,7 @@ fn is_cut_off(tab: BrowserTab, table: Str) -> Bool {
   })
 }
 
-test "scrolling through a long plan shows every handover" {
+test "scrolling through a long plan shows every reassignment" {
   set_time_limit(120s)
   tab = open_long_plan(400)
   var seen = List<Text>()
@@ -61,7 +61,7 @@ test "scrolling through a long plan shows every handover" {
   expect 0.0 <= last.y and last.y + last.height <= window_height
 }
 
-test "a long plan is printed with every handover and workload, and no column is cut off" {
+test "a long plan is printed with every reassignment and workload, and no column is cut off" {
   set_time_limit(120s)
   site_count = each(100, 400)
   tab = open_long_plan(site_count, team_size: 60)
@@ -74,7 +74,7 @@ test "a long plan is printed with every handover and workload, and no column is 
   expect not is_cut_off(tab, ".handovers") and not is_cut_off(tab, ".workloads")
 }
 
-test "a long plan's CSV file has every handover" {
+test "a long plan's CSV file has every reassignment" {
   set_time_limit(120s)
   tab = open_long_plan(400)
   tab.click("Handovers as CSV")

@@ -1,12 +1,12 @@
 import random
 import ./fixtures { anna, draw_region, near, random_region, small_region }
-import ./handovers { handovers }
+import ./reassignments { reassignments }
 import ./sample { sample_region }
 import ./workload { workloads }
 
 test "it moves just the border customer, with no more pull than that takes" {
   after = balanced(small_region())
-  expect handovers(after).map(it => it.site.name) == ["Border"]
+  expect reassignments(after).map(it => it.site.name) == ["Border"]
   expect workloads(planned(after)).map(it => it.load()) == [90, 88]
   expect after.pulls().sum(pull => pull.abs()) == 13
 }

@@ -2,7 +2,7 @@ import json
 import ./balancing { balanced }
 import ./draft { Draft }
 import ./fixtures { anna, bernd, border, loyal, near, optics, pinned_to, small_region }
-import ./handovers { carried_out, handovers, planned_engineer }
+import ./reassignments { carried_out, reassignments, planned_engineer }
 import ./region { Region, Relationship }
 import ./tipping { border_of }
 
@@ -83,14 +83,14 @@ test "a region with no placements is saved just as it was before there were any"
 
 test "Balance works round a placed site" {
   after = balanced(small_region().with_placement(border.id, anna.id))
-  expect handovers(after).map(it => it.site.name) == ["Loyal"]
+  expect reassignments(after).map(it => it.site.name) == ["Loyal"]
   expect placed_names(after) == "Border"
 }
 
 test "a placement outlasts carrying the plan out" {
   after = carried_out(small_region().with_placement(loyal.id, bernd.id))
   expect after.site(loyal.id)?.relationship == Relationship { engineer_id: bernd.id, years: 0 }
-  expect placed_names(after) == "Loyal" and handovers(after).is_empty()
+  expect placed_names(after) == "Loyal" and reassignments(after).is_empty()
 }
 
 test "a placed site neither joins nor leaves at any pull" {

@@ -9,7 +9,7 @@ import ./workload { driving_hours, hours_for, workloads }
 
 part proofs/relief
 
-// Any handover is some trouble, even with no years lost and no extra driving.
+// Any reassignment is some trouble, even with no years lost and no extra driving.
 const base_cost: Points = 20.0
 
 // `moved` and `held` count the sites that have been newly placed.

@@ -2,7 +2,7 @@ import random
 import ./division { Territory, planned }
 import ./fixtures { anna, bernd, border, draw_region, with_random_placements }
 import ./grid { Spot }
-import ./handovers { current_engineer, planned_engineer }
+import ./reassignments { current_engineer, planned_engineer }
 import ./region { Relationship, Weights }
 import ./sample { sample_region }
 import ./workload { Workload, workloads }

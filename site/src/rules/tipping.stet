@@ -1,5 +1,5 @@
 // The pulls at which sites would join or leave one engineer, while everything else stays as it is.
-import ./handovers { planned_engineer }
+import ./reassignments { planned_engineer }
 import ./region { Engineer, Pull, Region, Site, max_pull }
 
 pub data TippingPoint { site: Site, pull: Pull }

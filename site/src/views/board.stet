@@ -6,12 +6,12 @@ import ../map/territory_map { TerritoryMap }
 import ../plans/save_button { SaveButton }
 import ../rules/balancing { balanced }
 import ../rules/division { planned }
-import ../rules/handovers { carried_out, has_changes_to_carry_out }
+import ../rules/reassignments { carried_out, has_changes_to_carry_out }
 import ../rules/relief { relieve }
 import ../rules/workload { Summary }
 import ../workspace
 import ./figures { Figures, load_range }
-import ./handover_table { HandoverTable, UncoveredList }
+import ./reassignment_table { ReassignmentTable, UncoveredList }
 import ./inspector { Inspector }
 import ./sliders { Pulls, WeightSliders }
 
@@ -42,7 +42,7 @@ pub view Board() {
           "Carry out this plan"
         </button>
       </header>
-      <HandoverTable region={workspace.current}/>
+      <ReassignmentTable region={workspace.current}/>
     </section>
   </div>
 }

@@ -1,6 +1,6 @@
 // What a plan gains and costs, next to how things are today.
 import ../rules/division
-import ../rules/handovers { handovers }
+import ../rules/reassignments { reassignments }
 import ../rules/region { Region }
 import ../rules/workload { Summary }
 import ./numbers { hours, signed }
@@ -8,7 +8,7 @@ import ./numbers { hours, signed }
 pub view Figures(region: Region) {
   plan = Summary.of(division.planned(region))
   today = Summary.of(division.today(region))
-  moves = handovers(region)
+  moves = reassignments(region)
   extra_driving = plan.driving_hours - today.driving_hours
 
   <dl class="figures">

@@ -1,12 +1,12 @@
 // The part of an engineer's card that hands their sites to a colleague.
 import widgets/toasts
 import ../rules/region { Id }
-import ../rules/transfer { Transfer, hand_over }
+import ../rules/hand_over { HandOver, hand_over }
 import ../workspace
 
 // This works from the saved region, and not from the one that's shown while the borders glide, so
 // that the load is the one that the button brings about.
-pub view HandOver(giver_id: Id) {
+pub view HandOverControls(giver_id: Id) {
   var chosen_id: Id? = none
   live team = workspace.saved.engineers
   live colleague = @team.first_where(it => it.id == @chosen_id)
@@ -48,14 +48,14 @@ pub view HandOver(giver_id: Id) {
 }
 
 // This is none until a colleague is chosen, and again if they leave the team.
-fn outcome_of(giver_id: Id, colleague_id: Id?) -> Transfer? {
+fn outcome_of(giver_id: Id, colleague_id: Id?) -> HandOver? {
   giver = try workspace.saved.engineers.find_where(it => it.id == giver_id)
   colleague = try workspace.saved.engineers.find_where(it => it.id == colleague_id)
   hand_over(workspace.saved, giver, colleague)
 }
 
 // This is none if all the sites can go.
-fn why_sites_stay(outcome: Transfer, colleague: Str) -> Text? {
+fn why_sites_stay(outcome: HandOver, colleague: Str) -> Text? {
   var reasons = List<Text>()
   if outcome.untrained > 0 {
     reasons.push("{outcome.untrained.with_noun("site")} that {colleague} isn't trained for")

@@ -3,14 +3,14 @@ import icons { Icon }
 import ../forms/editor
 import ../rules/bidding { bid, missing_training }
 import ../rules/grid { Spot }
-import ../rules/handovers { current_engineer, planned_engineer }
+import ../rules/reassignments { current_engineer, planned_engineer }
 import ../rules/placement { has_pin_in_effect, is_pin_ignored }
 import ../rules/region { Engineer, Id, Site }
 import ../rules/tipping { TippingPoint }
 import ../rules/workload { Workload, driving_hours }
 import ../selection
 import ../workspace
-import ./hand_over { HandOver }
+import ./hand_over { HandOverControls }
 import ./numbers { hours, points, signed }
 import ./people { Label, Person }
 
@@ -152,7 +152,7 @@ view EngineerCard(engineer: Engineer) {
     spot={engineer.home}
   >
     // The key has each engineer's card open with no colleague chosen.
-    <HandOver key={engineer.id} giver_id={engineer.id}/>
+    <HandOverControls key={engineer.id} giver_id={engineer.id}/>
     <TippingList
       class="joining"
       title="More pull draws in"

@@ -2,7 +2,7 @@
 import fields
 import extra/data_table { DataTable, column }
 import ../forms/editor
-import ../rules/handovers { current_engineer, planned_engineer }
+import ../rules/reassignments { current_engineer, planned_engineer }
 import ../rules/placement { is_pin_ignored }
 import ../rules/region { Id, Region, Site }
 import ../rules/workload { driving_hours }

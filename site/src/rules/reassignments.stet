@@ -1,4 +1,5 @@
-// The customers who would change hands if a plan were carried out.
+// The customers who would change hands if a plan were carried out. The page labels their list
+// "Handovers", but in the code, "hand over" only means the button on an engineer's card.
 import ./bidding { winner }
 import ./division { Division, planned, today }
 import ./placement { has_pin_in_effect, is_pin_ignored }
@@ -7,10 +8,10 @@ import ./workload { driving_hours }
 
 // `years` is the length of the relationship that would end. `from` is none if the site has nobody
 // today, as when its engineer has left, and `to` is none if it would be left uncovered.
-pub data Handover { site: Site, years: Years, from: Engineer?, to: Engineer? }
+pub data Reassignment { site: Site, years: Years, from: Engineer?, to: Engineer? }
 
 // How many more hours a year would be driven for this site. It's negative for a saving.
-pub fn Handover.extra_driving(self) -> Int {
+pub fn Reassignment.extra_driving(self) -> Int {
   before = @from.map(engineer => driving_hours(engineer, @site)) else 0
   after = @to.map(engineer => driving_hours(engineer, @site)) else 0
   after - before
@@ -37,23 +38,23 @@ pub proof fn every_pin_holds_or_is_flagged(region: Region, position: Size, site:
     == (site.relationship?.is_pinned == true and stays)
 }
 
-pub fn handover(region: Region, site: Site) -> Handover? {
+pub fn reassignment(region: Region, site: Site) -> Reassignment? {
   from = current_engineer(region, site)
   to = planned_engineer(region, site)
   if to?.id == from?.id { return none }
-  Handover { site, years: site.relationship?.years else 0, from, to }
+  Reassignment { site, years: site.relationship?.years else 0, from, to }
 }
 
-pub fn handovers(region: Region) -> List<Handover> {
-  region.sites.filter_map(site => handover(region, site))
+pub fn reassignments(region: Region) -> List<Reassignment> {
+  region.sites.filter_map(site => reassignment(region, site))
 }
 
 // A customer is on the list exactly when the plan takes them out of their engineer's territory.
-pub proof fn no_handover_goes_unlisted(region: Region, position: Size, site: Site) {
+pub proof fn no_reassignment_goes_unlisted(region: Region, position: Size, site: Site) {
   require position < region.engineers.size and region.sites.has(site)
   require site.is_customer_of(region.engineers[position].id)
 
-  spec is_listed = any listed in handovers(region) { listed.site == site }
+  spec is_listed = any listed in reassignments(region) { listed.site == site }
   claim is_listed != planned(region).territories[position].sites.has(site)
 }
 
@@ -62,19 +63,19 @@ pub proof fn no_newcomer_goes_unlisted(region: Region, position: Size, site: Sit
   require position < region.engineers.size
     and not site.is_customer_of(region.engineers[position].id)
   claim if planned(region).territories[position].sites.has(site) {
-    any listed in handovers(region) { listed.site == site }
+    any listed in reassignments(region) { listed.site == site }
   }
 }
 
 // No customer is listed twice, and nobody is listed who isn't a customer.
-pub proof fn each_handover_is_listed_once(region: Region) {
-  claim handovers(region).all_distinct(listed => listed.site.id)
-  claim every listed in handovers(region) { region.sites.has(listed.site) }
+pub proof fn each_reassignment_is_listed_once(region: Region) {
+  claim reassignments(region).all_distinct(listed => listed.site.id)
+  claim every listed in reassignments(region) { region.sites.has(listed.site) }
 }
 
 // "From" has the site today, "to" has it in the plan, and the years are those on its record.
-pub proof fn each_handover_is_true(region: Region, listed: Handover) {
-  require handovers(region).has(listed)
+pub proof fn each_reassignment_is_true(region: Region, listed: Reassignment) {
+  require reassignments(region).has(listed)
 
   spec before = today(region)
   spec after = planned(region)
@@ -83,7 +84,7 @@ pub proof fn each_handover_is_true(region: Region, listed: Handover) {
   claim listed.from != listed.to
   claim listed.years == if listed.site.relationship is some(it) { it.years } else { 0 }
 
-  prove region.sites.has(listed.site) and handover(region, listed.site) == listed
+  prove region.sites.has(listed.site) and reassignment(region, listed.site) == listed
 }
 
 // Whether the division gives the site to this engineer, or to nobody if that's none.
@@ -133,7 +134,7 @@ fn relationship_after(region: Region, site: Site) -> Relationship? {
   Relationship { engineer_id: engineer.id, years: 0 }
 }
 
-// A site that would go to nobody is a handover, but leaves nothing to carry out.
+// A site that would go to nobody is a reassignment, but leaves nothing to carry out.
 pub fn has_changes_to_carry_out(region: Region) -> Bool {
   region.sites.any(site => relationship_after(region, site) != site.relationship)
 }

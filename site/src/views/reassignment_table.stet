@@ -1,12 +1,12 @@
 // Every customer who would change hands, and those whom nobody can serve.
 import fields
 import extra/data_table { column }
-import ../rules/handovers { Handover, handovers }
+import ../rules/reassignments { Reassignment, reassignments }
 import ../rules/region { Id, Region, Site }
 import ./numbers { hours, signed }
 import ./people { Assignee, Label, Person }
 
-data HandoverRow {
+data ReassignmentRow {
   id: Id,
   customer: Text,
   from: Label?,
@@ -17,18 +17,18 @@ data HandoverRow {
   extra_driving: Int,
 }
 
-pub HandoverRow is fields.Fields
+pub ReassignmentRow is fields.Fields
 
-fn HandoverRow.of(handover: Handover) -> HandoverRow {
-  HandoverRow {
-    id: handover.site.id,
-    customer: handover.site.name,
-    from: handover.from.map(it => Label.of(it)),
-    to: handover.to.map(it => Label.of(it)),
-    is_placed: handover.site.placed_with is not none,
-    years: handover.years,
-    visit_hours: handover.site.visit_hours,
-    extra_driving: handover.extra_driving(),
+fn ReassignmentRow.of(reassignment: Reassignment) -> ReassignmentRow {
+  ReassignmentRow {
+    id: reassignment.site.id,
+    customer: reassignment.site.name,
+    from: reassignment.from.map(it => Label.of(it)),
+    to: reassignment.to.map(it => Label.of(it)),
+    is_placed: reassignment.site.placed_with is not none,
+    years: reassignment.years,
+    visit_hours: reassignment.site.visit_hours,
+    extra_driving: reassignment.extra_driving(),
   }
 }
 
@@ -41,8 +41,8 @@ const columns = [
   column("extra_driving", "Extra driving", width: 130),
 ]
 
-pub view HandoverTable(region: Region) {
-  live rows = handovers(region).map(it => HandoverRow.of(it))
+pub view ReassignmentTable(region: Region) {
+  live rows = reassignments(region).map(it => ReassignmentRow.of(it))
   live table =
     data_table.table(@rows, row => "{row.id}", columns, default_sort: "-years", is_paged: false)
 

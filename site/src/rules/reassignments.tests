@@ -1,10 +1,10 @@
 import ./fixtures { anna, bernd, border, loyal, mixed, near, optics, random_region, small_region }
 
-test "each handover names both engineers and what it costs" {
-  listed = handovers(small_region().with_pull(bernd.id, 31))
+test "each reassignment names both engineers and what it costs" {
+  listed = reassignments(small_region().with_pull(bernd.id, 31))
   expect listed == [
-    Handover { site: border, years: 1, from: anna, to: Engineer { ..bernd, pull: 31 } },
-    Handover { site: loyal, years: 25, from: anna, to: Engineer { ..bernd, pull: 31 } },
+    Reassignment { site: border, years: 1, from: anna, to: Engineer { ..bernd, pull: 31 } },
+    Reassignment { site: loyal, years: 25, from: anna, to: Engineer { ..bernd, pull: 31 } },
   ]
   expect listed.map(it => it.extra_driving()) == [92 - 75, 27 - 40]
 }
@@ -12,19 +12,22 @@ test "each handover names both engineers and what it costs" {
 test "a customer who would be left uncovered is listed" {
   var region = small_region()
   region.put_engineer(Engineer { ..anna, training: ["Lathe"] })
-  expect handovers(region).map(it => (it.site, it.to, it.extra_driving())) == [(optics, none, -16)]
+  expect reassignments(region).map(it => (it.site, it.to, it.extra_driving()))
+    == [(optics, none, -16)]
 }
 
 test "the customers of an engineer who has left are listed" {
   var region = Region([anna, bernd], [near])
   region.remove_engineer(anna.id)
-  expect handovers(region).map(it => (it.from, it.to, it.extra_driving())) == [(none, bernd, 347)]
+  expect reassignments(region).map(it => (it.from, it.to, it.extra_driving()))
+    == [(none, bernd, 347)]
 }
 
-test "the handovers account for all the change in driving" (seed: u64) {
+test "the reassignments account for all the change in driving" (seed: u64) {
   area = random_region(seed)
   (plan, today) = (workload.Summary.of(planned(area)), workload.Summary.of(division.today(area)))
-  expect handovers(area).sum(it => it.extra_driving()) == plan.driving_hours - today.driving_hours
+  expect reassignments(area).sum(it => it.extra_driving())
+    == plan.driving_hours - today.driving_hours
 }
 
 test "carrying a plan out restarts only the relationships that changed" {
@@ -46,7 +49,7 @@ test "a plan that's been carried out is today's division, but for its uncovered 
   before = random_region(seed)
   after = carried_out(before)
   expect not has_changes_to_carry_out(after)
-  expect handovers(after) == handovers(before).filter(it => it.to is none)
+  expect reassignments(after) == reassignments(before).filter(it => it.to is none)
   uncovered = planned(before).uncovered
   covered = Region(after.engineers, after.sites.filter(it => not uncovered.has(it)))
   expect division.today(covered).territories == planned(after).territories

@@ -12,8 +12,8 @@ fn shares(area: Region) -> List<Text> {
   planned(area).territories.map(it => it.sites.map(site => site.name).join(" "))
 }
 
-fn counts(transfer: Transfer) -> (Int, Int, Int) {
-  (transfer.placed, transfer.untrained, transfer.pinned)
+fn counts(outcome: HandOver) -> (Int, Int, Int) {
+  (outcome.placed, outcome.untrained, outcome.pinned)
 }
 
 test "the sites that the plan gives the engineer are placed, however they came there" {
@@ -21,25 +21,25 @@ test "the sites that the plan gives the engineer are placed, however they came t
     .with_pull(bernd.id, 13)
     .with_placement(near.id, bernd.id)
   expect shares(area) == ["Loyal", "Near Border", ""]
-  transfer = hand_over(area, 1, 2)
-  expect transfer.region
+  outcome = hand_over(area, 1, 2)
+  expect outcome.region
     == area.with_placement(near.id, clara.id).with_placement(border.id, clara.id)
-  expect counts(transfer) == (2, 0, 0)
-  expect (transfer.work.visit_hours, transfer.work.driving_hours) == (900, 175)
+  expect counts(outcome) == (2, 0, 0)
+  expect (outcome.work.visit_hours, outcome.work.driving_hours) == (900, 175)
 }
 
 test "a site stays if it's pinned, or if the colleague isn't trained for it" {
   area =
     Region([anna, bernd], [pinned_to(anna, near), border, each(optics, pinned_to(anna, optics))])
-  transfer = hand_over(area, 0, 1)
-  expect transfer.region == area.with_placement(border.id, bernd.id)
-  expect counts(transfer) == (1, 1, 1) and transfer.work.hours() == 392
+  outcome = hand_over(area, 0, 1)
+  expect outcome.region == area.with_placement(border.id, bernd.id)
+  expect counts(outcome) == (1, 1, 1) and outcome.work.hours() == 392
 }
 
 test "a site that has to stay keeps its placement, so that it doesn't fall to a third engineer" {
   area = Region([anna, bernd, clara], [optics]).with_placement(optics.id, clara.id)
-  transfer = hand_over(area, 2, 1)
-  expect transfer.region == area and counts(transfer) == (0, 1, 0)
+  outcome = hand_over(area, 2, 1)
+  expect outcome.region == area and counts(outcome) == (0, 1, 0)
 }
 
 test "a pin that has no effect doesn't keep a site" {
@@ -49,8 +49,8 @@ test "a pin that has no effect doesn't keep a site" {
 
 test "an engineer with no sites hands nothing over" {
   area = Region([anna, bernd], [stamping])
-  transfer = hand_over(area, 0, 1)
-  expect transfer.region == area and counts(transfer) == (0, 0, 0)
+  outcome = hand_over(area, 0, 1)
+  expect outcome.region == area and counts(outcome) == (0, 0, 0)
 }
 
 test "handing over is the same as placing each site that may be placed, one by one" (seed: u64) {
@@ -72,7 +72,7 @@ test "handing over is the same as placing each site that may be placed, one by o
     }
   }
 
-  transfer = hand_over(area, giver, colleague)
-  expect transfer.region == expected and counts(transfer) == (placed, untrained, pinned)
-  expect transfer.work == workload.workloads(planned(expected))[colleague]
+  outcome = hand_over(area, giver, colleague)
+  expect outcome.region == expected and counts(outcome) == (placed, untrained, pinned)
+  expect outcome.work == workload.workloads(planned(expected))[colleague]
 }

@@ -1,12 +1,12 @@
 // Handing an engineer's sites to a colleague, from the engineer's card.
 import test_tabs { BrowserTab, css, open_tab, role, wait }
-import ./pages {
+import ../pages {
   begin_engineer, edit_engineer, edit_site, loads, nobody_changes_hands, notices, open_small,
   open_with, pin_box, placements, record_of, rows, save_plan, stored_region,
 }
-import ./rules/fixtures { at, small_region }
-import ./rules/region { Region }
-import ./rules/sample { sample_region }
+import ../rules/fixtures { at, small_region }
+import ../rules/region { Region }
+import ../rules/sample { sample_region }
 
 with test_tabs
 
@@ -17,7 +17,7 @@ fn choose_colleague(tab: BrowserTab, giver: Str, colleague: Str) {
   tab.type(choice, colleague)
 }
 
-fn hand_over(tab: BrowserTab, giver: Str, colleague: Str) {
+fn press_hand_over(tab: BrowserTab, giver: Str, colleague: Str) {
   choose_colleague(tab, giver, colleague)
   tab.click("Hand over")
 }
@@ -63,7 +63,7 @@ test "a site that a pull drew in is handed over too, and the pull stays" {
   set_time_limit(120s)
   tab = open_tab("/")
   tab.type("Pull of Anke Brandt", "5")
-  hand_over(tab, "Anke Brandt", "Miriam Vogt")
+  press_hand_over(tab, "Anke Brandt", "Miriam Vogt")
   expect tab.is_visible("8 sites placed") and loads(tab) == "0% 109% 197% 111% 77% 72%"
   expect rows(tab, ".handovers")
     .any(it => it.starts_with("Lang Fördertechnik | Jonas Weber | Miriam Vogt placed |"))
@@ -80,15 +80,15 @@ test "a site that's placed with the engineer is handed over too" {
   tab.click("Hand over")
   expect tab.is_visible("9 sites were placed with Emre Yılmaz.")
   expect tab.is_visible("11 sites placed") and placements(tab).has("Nagel Walzen: Emre Yılmaz")
-  handed = rows(tab, ".handovers")
-  expect handed.size == 10 and not handed.any(it => it.starts_with("Nagel Walzen"))
+  listed = rows(tab, ".handovers")
+  expect listed.size == 10 and not listed.any(it => it.starts_with("Nagel Walzen"))
   expect loads(tab) == "94% 99% 75% 189% 77% 0%" and tab.is_visible("38 years at stake")
 }
 
 test "another card opens with no colleague chosen, and sites can be handed back" {
   set_time_limit(120s)
   tab = open_tab("/")
-  hand_over(tab, "Jonas Weber", "Katrin Seidel")
+  press_hand_over(tab, "Jonas Weber", "Katrin Seidel")
   expect tab.is_visible("15 sites placed") and loads(tab) == "76% 0% 63% 111% 231% 72%"
   tab.click("About Katrin Seidel")
   expect tab.value(choice) == "" and load_shown(tab) == "" and tab.is_disabled("Hand over")
@@ -103,7 +103,7 @@ test "another card opens with no colleague chosen, and sites can be handed back"
 test "sites that were handed over are saved, released and brought back like any placed ones" {
   set_time_limit(120s)
   tab = open_tab("/")
-  hand_over(tab, "Dieter Hofmann", "Miriam Vogt")
+  press_hand_over(tab, "Dieter Hofmann", "Miriam Vogt")
   save_plan(tab)
   tab.reload()
   tab.click(role(:tab, "Map"))
@@ -146,7 +146,7 @@ test "the card and the notice say how many sites can't go, and the load leaves t
 test "if no site can go, Hand over says so and leaves nothing to undo" {
   set_time_limit(120s)
   tab = open_small()
-  hand_over(tab, "Bernd Busch", "Anna Adler")
+  press_hand_over(tab, "Bernd Busch", "Anna Adler")
   expect tab.is_visible(
     "0 sites were placed with Anna Adler. 1 site that Anna Adler isn't trained for can't be handed over."
   )
@@ -173,7 +173,7 @@ test "the choice follows another tab's changes, and lapses while the colleague i
   tab = open_tab("/")
   choose_colleague(tab, "Dieter Hofmann", "Miriam Vogt")
   other = open_tab("/")
-  hand_over(other, "Anke Brandt", "Dieter Hofmann")
+  press_hand_over(other, "Anke Brandt", "Dieter Hofmann")
   shown = load_shown(tab)
   tab.click("Hand over")
   expect shown != "129% in red" and shown == "{loads(other).words().list()[2]} in red"
@@ -208,7 +208,7 @@ test "a pin to an untrained engineer holds nothing back, and stays on record wit
     == ["The pin has no effect, since Dieter Hofmann isn't trained on Laser."]
   expect tab.texts(css(".bids .person, .bids .total"))[..2] == ["Jonas Weber", "−14.0 points"]
   expect tab.texts(css(".bids button")) == List.filled(4, "Place")
-  hand_over(tab, "Jonas Weber", "Miriam Vogt")
+  press_hand_over(tab, "Jonas Weber", "Miriam Vogt")
   expect notices(tab) == [
     "13 sites were placed with Miriam Vogt. "
       + "2 sites that Miriam Vogt isn't trained for can't be handed over.",

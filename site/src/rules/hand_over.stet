@@ -7,12 +7,12 @@ import ./workload { Workload, workloads }
 
 // The counts divide the giver's sites into those that have been placed, and those that had to stay
 // for either reason. `work` is the colleague's, afterward.
-pub data Transfer { region: Region, placed: Int, untrained: Int, pinned: Int, work: Workload }
+pub data HandOver { region: Region, placed: Int, untrained: Int, pinned: Int, work: Workload }
 
-pub fn Transfer.has_sites(self) -> Bool { @placed + @untrained + @pinned > 0 }
+pub fn HandOver.has_sites(self) -> Bool { @placed + @untrained + @pinned > 0 }
 
 // The giver and the colleague are positions in the team.
-pub fn hand_over(region: Region, giver: Size, colleague: Size) -> Transfer {
+pub fn hand_over(region: Region, giver: Size, colleague: Size) -> HandOver {
   require giver < region.engineers.size and colleague < region.engineers.size
   require giver != colleague
 
@@ -50,7 +50,7 @@ pub fn hand_over(region: Region, giver: Size, colleague: Size) -> Transfer {
     region.with_placements(region.sites.map(site => placement_for(region, site, giver, taker_id)))
   sites = planned(region).territories[giver].sites
   proof each_is_counted_once(region, sites, colleague)
-  Transfer {
+  HandOver {
     region: after,
     placed: sites.count(site => obstacle(region.engineers, site, taker_id) is none),
     untrained: sites.count(site => obstacle(region.engineers, site, taker_id) == :untrained),
