@@ -14,7 +14,7 @@ const glide_milliseconds = 900.0
 
 type Gesture = pull(Id) | weights | nudge
 
-var history = undo.History<Region>.new(max_steps: 200)
+var undo_steps = undo.History<Region>.new(max_steps: 200)
 
 // One drag of a slider, or one held key, makes many changes, and they're undone together.
 var gesture: Gesture? = none
@@ -23,21 +23,21 @@ var area = lasting.area_for("region")
 
 // After another tab has saved, an Undo here would erase its work.
 live store =
-  storage.slot("region", sample_region(), area: @area, on.outside_change: forget_history())
+  storage.slot("region", sample_region(), area: @area, on.outside_change: forget_undo_steps())
 
 // What's shown in place of the saved region while something is moving.
 var preview: Region? = none
 
 pub live saved = @store.value
 pub live current = @preview else @saved
-pub live plan = division.planned(@current)
+pub live planned_division = division.planned(@current)
 pub live short_names = names.short_names(@current)
 pub live is_unreadable = @store.is_unreadable
-pub live can_undo = @history.can_undo()
-pub live can_redo = @history.can_redo()
+pub live can_undo = @undo_steps.can_undo()
+pub live can_redo = @undo_steps.can_redo()
 
-fn forget_history() {
-  @history.clear()
+fn forget_undo_steps() {
+  @undo_steps.clear()
   settle()
 }
 
@@ -54,7 +54,7 @@ pub fn show_preview(shown: Region) {
 
 // Makes a change that's one step to undo.
 pub fn change_to(next: Region) {
-  if next != @saved { @history.record(@saved) }
+  if next != @saved { @undo_steps.record(@saved) }
   announce_endings(next)
   save(next)
 }
@@ -120,7 +120,7 @@ pub fn set_weights(weights: Weights) { change_during(:weights, @saved.with_weigh
 pub fn nudge_to(next: Region) { change_during(:nudge, next) }
 
 fn change_during(ongoing: Gesture, next: Region) {
-  if @gesture != ongoing { @history.record(@saved) }
+  if @gesture != ongoing { @undo_steps.record(@saved) }
   save(next)
   @gesture = ongoing
 }
@@ -129,12 +129,12 @@ pub fn end_gesture() { @gesture = none }
 
 pub fn step_back() {
   var restored = copy @saved
-  if @history.undo(edit restored) { save(restored) }
+  if @undo_steps.undo(edit restored) { save(restored) }
 }
 
 pub fn step_forward() {
   var restored = copy @saved
-  if not @history.redo(edit restored) { return }
+  if not @undo_steps.redo(edit restored) { return }
   announce_endings(restored)
   save(restored)
 }

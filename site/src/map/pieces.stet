@@ -56,7 +56,7 @@ pub view Pieces() {
       />
     </PieceButton>
   }
-  for i, territory in workspace.plan.territories key territory.engineer.id {
+  for i, territory in workspace.planned_division.territories key territory.engineer.id {
     <PieceButton piece={@homes[i]}>
       <HomeMark territory={territory} name={workspace.short_names[i]}/>
     </PieceButton>

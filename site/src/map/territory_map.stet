@@ -46,7 +46,7 @@ view Territories(...Sheet) {
   >
     <Ground engineers={trained} weights={workspace.current.weights}/>
     <GridLines/>
-    for territory in workspace.plan.territories key territory.engineer.id {
+    for territory in workspace.planned_division.territories key territory.engineer.id {
       sites = territory.sites.filter(site => has_shown_machine(site.machines))
       <Routes
         territory={Territory { ..territory, sites }}

@@ -7,9 +7,15 @@ import ./workload { Workload, workloads }
 
 // The counts divide the giver's sites into those that have been placed, and those that had to stay
 // for either reason. `work` is the colleague's, afterward.
-pub data HandOver { region: Region, placed: Int, untrained: Int, pinned: Int, work: Workload }
+pub data HandOver {
+  region: Region,
+  placed_count: Int,
+  untrained_count: Int,
+  pinned_count: Int,
+  work: Workload,
+}
 
-pub fn HandOver.has_sites(self) -> Bool { @placed + @untrained + @pinned > 0 }
+pub fn HandOver.has_sites(self) -> Bool { @placed_count + @untrained_count + @pinned_count > 0 }
 
 // The giver and the colleague are positions in the team.
 pub fn hand_over(region: Region, giver: Size, colleague: Size) -> HandOver {
@@ -40,9 +46,9 @@ pub fn hand_over(region: Region, giver: Size, colleague: Size) -> HandOver {
 
   // Each of the giver's sites is counted once, under what became of it.
   spec given = planned(region).territories[giver].sites
-  claim result.placed == given.count(site => may_place(region.engineers, site, taker.id))
-  claim result.untrained == given.count(site => not is_trained(taker, site))
-  claim result.placed + result.untrained + result.pinned == given.size
+  claim result.placed_count == given.count(site => may_place(region.engineers, site, taker.id))
+  claim result.untrained_count == given.count(site => not is_trained(taker, site))
+  claim result.placed_count + result.untrained_count + result.pinned_count == given.size
   claim result.has_sites() == not given.is_empty()
 
   taker_id = region.engineers[colleague].id
@@ -52,9 +58,9 @@ pub fn hand_over(region: Region, giver: Size, colleague: Size) -> HandOver {
   proof each_is_counted_once(region, sites, colleague)
   HandOver {
     region: after,
-    placed: sites.count(site => obstacle(region.engineers, site, taker_id) is none),
-    untrained: sites.count(site => obstacle(region.engineers, site, taker_id) == :untrained),
-    pinned: sites.count(site => obstacle(region.engineers, site, taker_id) == :pinned),
+    placed_count: sites.count(site => obstacle(region.engineers, site, taker_id) is none),
+    untrained_count: sites.count(site => obstacle(region.engineers, site, taker_id) == :untrained),
+    pinned_count: sites.count(site => obstacle(region.engineers, site, taker_id) == :pinned),
     work: Workload.of(planned(after).territories[colleague]),
   }
 }
@@ -98,12 +104,13 @@ proof fn each_is_counted_once(region: Region, sites: [Site], colleague: Size) {
   require colleague < region.engineers.size
 
   spec taker = region.engineers[colleague]
-  spec placed = sites.count(site => obstacle(region.engineers, site, taker.id) is none)
-  spec untrained = sites.count(site => obstacle(region.engineers, site, taker.id) == :untrained)
-  spec pinned = sites.count(site => obstacle(region.engineers, site, taker.id) == :pinned)
-  claim placed == sites.count(site => may_place(region.engineers, site, taker.id))
-  claim untrained == sites.count(site => not is_trained(taker, site))
-  claim placed + untrained + pinned == sites.size
+  spec placed_count = sites.count(site => obstacle(region.engineers, site, taker.id) is none)
+  spec untrained_count =
+    sites.count(site => obstacle(region.engineers, site, taker.id) == :untrained)
+  spec pinned_count = sites.count(site => obstacle(region.engineers, site, taker.id) == :pinned)
+  claim placed_count == sites.count(site => may_place(region.engineers, site, taker.id))
+  claim untrained_count == sites.count(site => not is_trained(taker, site))
+  claim placed_count + untrained_count + pinned_count == sites.size
 
   if sites.size > 0 {
     each_is_counted_once(region, sites[..sites.size - 1], colleague)

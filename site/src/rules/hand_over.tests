@@ -13,7 +13,7 @@ fn shares(area: Region) -> List<Text> {
 }
 
 fn counts(outcome: HandOver) -> (Int, Int, Int) {
-  (outcome.placed, outcome.untrained, outcome.pinned)
+  (outcome.placed_count, outcome.untrained_count, outcome.pinned_count)
 }
 
 test "the sites that the plan gives the engineer are placed, however they came there" {
@@ -60,19 +60,20 @@ test "handing over is the same as placing each site that may be placed, one by o
   giver = rng.below(area.engineers.size)
   colleague = (giver + 1 + rng.below(area.engineers.size - 1)) % area.engineers.size
   (from, to) = (area.engineers[giver], area.engineers[colleague])
-  var expected = area, placed = 0, untrained = 0, pinned = 0
+  var expected = area, placed_count = 0, untrained_count = 0, pinned_count = 0
   for site in planned(area).territories[giver].sites {
     if site.machines.any(machine => not to.training.has(machine)) {
-      untrained += 1
+      untrained_count += 1
     } else if site.relationship is some(it) and it.is_pinned and it.engineer_id == from.id {
-      pinned += 1
+      pinned_count += 1
     } else {
-      placed += 1
+      placed_count += 1
       expected = expected.with_placement(site.id, to.id)
     }
   }
 
   outcome = hand_over(area, giver, colleague)
-  expect outcome.region == expected and counts(outcome) == (placed, untrained, pinned)
+  expect outcome.region == expected
+    and counts(outcome) == (placed_count, untrained_count, pinned_count)
   expect outcome.work == workload.workloads(planned(expected))[colleague]
 }

@@ -35,7 +35,7 @@ pub fn obstacle(engineers: [Engineer], site: Site, engineer_id: Id) -> Obstacle?
 }
 
 // The site with the placement that's wanted if that can be made, and otherwise with none.
-pub fn placed(engineers: [Engineer], site: Site, wanted: Id?) -> Site {
+pub fn placed_or_released(engineers: [Engineer], site: Site, wanted: Id?) -> Site {
   claim result == Site { ..site, placed_with: result.placed_with }
   claim result.placed_with
     == if wanted is some(id) and may_place(engineers, site, id) { wanted } else { none }
@@ -46,5 +46,5 @@ pub fn placed(engineers: [Engineer], site: Site, wanted: Id?) -> Site {
 
 // Ends the site's placement if it could no longer be made.
 pub fn rechecked(engineers: [Engineer], site: Site) -> Site {
-  placed(engineers, site, site.placed_with)
+  placed_or_released(engineers, site, site.placed_with)
 }

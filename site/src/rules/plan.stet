@@ -1,5 +1,5 @@
 import json { Json }
-import ./placement { placed }
+import ./placement { placed_or_released }
 import ./region { Engineer, Id, Pull, Region }
 
 // A saved plan has its own copy of the whole region, so later edits never change what it lists.
@@ -16,7 +16,8 @@ pub fn Plan.is_copy_of(self, other: Plan) -> Bool {
 pub fn Plan.applied_to(self, region: Region) -> Region {
   claim result.sites.size == region.sites.size and result.weights == @region.weights
   claim every i, site in region.sites {
-    result.sites[i] == placed(region.engineers, site, @region.site(site.id)?.placed_with)
+    result.sites[i]
+      == placed_or_released(region.engineers, site, @region.site(site.id)?.placed_with)
   }
 
   claim result.engineers.size == region.engineers.size

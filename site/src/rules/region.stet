@@ -7,7 +7,7 @@ import ./draft {
 import ./grid { Spot }
 import ./mending { mended }
 import ./names { machine_types, tidy_machines }
-import ./placement { placed, rechecked }
+import ./placement { placed_or_released, rechecked }
 
 pub const max_pull = 100
 
@@ -226,9 +226,11 @@ pub fn Region.with_placements(self, wanted: [Id?]) -> Region {
   require wanted.size == @sites.size
   claim result.engineers == @engineers and result.weights == @weights
   claim result.sites.size == @sites.size
-  claim every i, site in @sites { result.sites[i] == placed(@engineers, site, wanted[i]) }
+  claim every i, site in @sites {
+    result.sites[i] == placed_or_released(@engineers, site, wanted[i])
+  }
 
-  sites = List.filled_by(@sites.size, i => placed(@engineers, @sites[i], wanted[i]))
+  sites = List.filled_by(@sites.size, i => placed_or_released(@engineers, @sites[i], wanted[i]))
   Region { ..self, sites }
 }
 
@@ -237,7 +239,8 @@ pub fn Region.with_placement(self, id: Id, engineer_id: Id?) -> Region {
   claim result.engineers == @engineers and result.weights == @weights
   claim result.sites.size == @sites.size
   claim every i, site in @sites {
-    result.sites[i] == if site.id == id { placed(@engineers, site, engineer_id) } else { site }
+    result.sites[i]
+      == if site.id == id { placed_or_released(@engineers, site, engineer_id) } else { site }
   }
 
   @with_placements(@sites.map(site => if site.id == id { engineer_id } else { site.placed_with }))
@@ -248,7 +251,7 @@ pub fn Region.with_placements_of(self, other: Region) -> Region {
   claim result.engineers == @engineers and result.weights == @weights
   claim result.sites.size == @sites.size
   claim every i, site in @sites {
-    result.sites[i] == placed(@engineers, site, other.site(site.id)?.placed_with)
+    result.sites[i] == placed_or_released(@engineers, site, other.site(site.id)?.placed_with)
   }
 
   // Most sites aren't placed, and leaving those out keeps the search below short.

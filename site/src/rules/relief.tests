@@ -58,7 +58,7 @@ test "with nobody to give or to take, nothing is placed" {
   expect relieve(area) == Relief { region: area, moved: 0, held: 0 }
 }
 
-// The ticket's five steps, which work every workload out afresh.
+// README.md's five steps of Relieve, with every workload worked out afresh.
 fn slow_relief(area: Region) -> Relief {
   starts: List<Id?> = area.sites.map(site => {
     if site.placed_with is some(id) { return id }
@@ -132,10 +132,7 @@ fn strained_region(seed: u64, engineer_count: Size, site_count: Size, has_ties: 
   if rng.below(2) == 0 { area } else { with_random_placements(edit rng, area) }
 }
 
-test "it does what the ticket's steps do, and a second time does nothing" (
-  seed: u64,
-  has_ties: Bool,
-) {
+test "it does what the five steps do, and a second time does nothing" (seed: u64, has_ties: Bool) {
   set_time_limit(120s)
   (engineer_count, site_count) = each((2, 6), (4, 20), (8, 80))
   area = strained_region(seed, engineer_count, site_count, has_ties)

@@ -31,7 +31,7 @@ pub view Board() {
       <Legend/>
     </div>
     <section class="consequences">
-      <UncoveredList sites={workspace.plan.uncovered}/>
+      <UncoveredList sites={workspace.planned_division.uncovered}/>
       <header class="row">
         <h2>"Customers who would change hands"</h2>
         <button

@@ -15,7 +15,7 @@ pub view HandOverControls(giver_id: Id) {
   fn go_ahead() {
     done = copy @outcome else return
     name = @colleague?.name else return
-    notice = "{done.placed.with_noun("site was", "sites were")} placed with {name}."
+    notice = "{done.placed_count.with_noun("site was", "sites were")} placed with {name}."
     match why_sites_stay(done, name) {
       some(why) => toasts.show("{notice} {why}", kind: :warning, duration: 10s)
       none => toasts.show(notice)
@@ -57,11 +57,11 @@ fn outcome_of(giver_id: Id, colleague_id: Id?) -> HandOver? {
 // This is none if all the sites can go.
 fn why_sites_stay(outcome: HandOver, colleague: Str) -> Text? {
   var reasons = List<Text>()
-  if outcome.untrained > 0 {
-    reasons.push("{outcome.untrained.with_noun("site")} that {colleague} isn't trained for")
+  if outcome.untrained_count > 0 {
+    reasons.push("{outcome.untrained_count.with_noun("site")} that {colleague} isn't trained for")
   }
 
-  if outcome.pinned > 0 { reasons.push(outcome.pinned.with_noun("pinned site")) }
+  if outcome.pinned_count > 0 { reasons.push(outcome.pinned_count.with_noun("pinned site")) }
   if reasons.is_empty() { return none }
   "{reasons.join(" and ")} can't be handed over."
 }

@@ -102,8 +102,9 @@ fn untrained_for(site: Site) -> List<Text> {
 
 view BidRow(engineer: Engineer, site: Site, can_place: Bool) {
   offer = bid(engineer, site, workspace.current.weights)
-  territory = workspace.plan.territories.first_where(it => it.engineer.id == engineer.id)
-    else panic("every engineer has a territory")
+  territory = workspace.planned_division.territories.first_where(
+    it => it.engineer.id == engineer.id
+  ) else panic("every engineer has a territory")
   work = Workload.with_site(territory, site)
 
   <li>

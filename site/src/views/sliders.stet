@@ -11,13 +11,13 @@ import ./people { Label, Person, tint }
 pub view Pulls() {
   <section aria-label="Pulls">
     <header><h2>"Workload and pull"</h2><LoadKey/></header>
-    if workspace.plan.territories.is_empty() {
+    if workspace.planned_division.territories.is_empty() {
       <p class="empty">"Add an engineer, and their territory appears on the grid."</p>
     } else {
       <small>"Raise someone's pull to draw in border customers."</small>
     }
     <ul>
-      for territory in workspace.plan.territories key territory.engineer.id {
+      for territory in workspace.planned_division.territories key territory.engineer.id {
         <PullRow territory={territory}/>
       }
     </ul>
