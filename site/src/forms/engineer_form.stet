@@ -6,7 +6,9 @@ import ../rules/region { Engineer, Id, Machine, Site, YearlyHours }
 import ../selection
 import ../views/people { rarest_color }
 import ../workspace
-import ./parts { Buttons, MachinesField, SpotField }
+import ./machines_field { MachinesField }
+import ./parts { Buttons }
+import ./spot_field { SpotField }
 
 const usual_capacity = 1500
 

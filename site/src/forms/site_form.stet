@@ -6,7 +6,9 @@ import ../rules/names { machine_types, site_named, tidy_machines }
 import ../rules/region { Id, Machine, Relationship, Site, YearlyHours, Years }
 import ../selection
 import ../workspace
-import ./parts { Buttons, MachinesField, SpotField }
+import ./machines_field { MachinesField }
+import ./parts { Buttons }
+import ./spot_field { SpotField }
 
 // The form doesn't show the placement, and saves whichever is the latest.
 fn without_placement(site: read Site?) -> Site? { site.map(it => Site { ..it, placed_with: none }) }
