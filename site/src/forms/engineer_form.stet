@@ -1,14 +1,13 @@
 import unicode
 import widgets/toasts
 import ../rules/grid { East, North, Spot }
-import ../rules/names { engineer_named }
 import ../rules/region { Engineer, Id, Machine, Site, YearlyHours }
-import ../selection
 import ../views/people { rarest_color }
 import ../workspace
+import ./buttons { Buttons }
 import ./machines_field { MachinesField }
-import ./parts { Buttons }
 import ./spot_field { SpotField }
+import ./submission { Entry, Submission }
 
 const usual_capacity = 1500
 
@@ -26,24 +25,20 @@ fn describe_loss(customers: [Site]) -> Text {
 }
 
 // `engineer` is none while one is being added.
-pub view EngineerForm(id: Id, engineer: read Engineer?, spot: Spot?, on.close) {
+pub view EngineerForm(
+  id: Id,
+  engineer: read Engineer?,
+  spot: Spot?,
+  problem: Text?,
+  on.save: Submission,
+  on.close,
+) {
   var name: Text = engineer?.name else ""
   var training: List<Machine> = engineer?.training else []
   var capacity: YearlyHours? = engineer?.capacity else usual_capacity
   var east: East? = engineer?.home.east else spot?.east
   var north: North? = engineer?.home.north else spot?.north
-  var problem: Text? = none
   var as_opened = without_pull(engineer)
-
-  fn find_problem() -> Text? {
-    if without_pull(engineer) != @as_opened { return parts.changed_elsewhere }
-    if unicode.trim(@name).is_empty() { return "Give the engineer a name." }
-    if engineer_named(workspace.saved, @name) is some(other) and other.id != id {
-      return "There's already an engineer called {other.name}."
-    }
-
-    none
-  }
 
   // This is none if a number is missing.
   fn entered() -> Engineer? {
@@ -58,21 +53,13 @@ pub view EngineerForm(id: Id, engineer: read Engineer?, spot: Spot?, on.close) {
     }
   }
 
-  fn save() {
-    @problem = find_problem()
-    if @problem is not none { return }
-    changed = entered() else {
-      @problem = parts.missing_number
-      return
-    }
-
-    workspace.change(region => region.put_engineer(changed)) catch flaw {
-      @problem = flaw.reason
-      return
-    }
-
-    selection.pick(:engineer(id))
-    on.close()
+  fn submit() {
+    on.save(Submission {
+      subject: :engineer(id),
+      name: @name,
+      is_changed_elsewhere: without_pull(engineer) != @as_opened,
+      entry: entered().map(it => Entry.engineer(it)),
+    })
   }
 
   action remove() {
@@ -97,7 +84,7 @@ pub view EngineerForm(id: Id, engineer: read Engineer?, spot: Spot?, on.close) {
     await on.close()
   }
 
-  <form on.submit={save()}>
+  <form on.submit={submit()}>
     <h2 id="editor-title">
       if engineer is none { "New engineer" } else { "Edit engineer" }
     </h2>
@@ -111,7 +98,7 @@ pub view EngineerForm(id: Id, engineer: read Engineer?, spot: Spot?, on.close) {
       "The spot is their home. Their hours are for visits and driving together."
     </small>
     <Buttons
-      problem={@problem}
+      problem={problem}
       can_remove={engineer is not none}
       on.remove={remove()}
       on.cancel={on.close()}

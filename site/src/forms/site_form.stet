@@ -2,19 +2,26 @@ import unicode
 import widgets/toasts
 import ../rules/bidding { missing_training }
 import ../rules/grid { East, North, Spot }
-import ../rules/names { machine_types, site_named, tidy_machines }
+import ../rules/names { machine_types, tidy_machines }
 import ../rules/region { Id, Machine, Relationship, Site, YearlyHours, Years }
-import ../selection
 import ../workspace
+import ./buttons { Buttons }
 import ./machines_field { MachinesField }
-import ./parts { Buttons }
 import ./spot_field { SpotField }
+import ./submission { Entry, Submission }
 
 // The form doesn't show the placement, and saves whichever is the latest.
 fn without_placement(site: read Site?) -> Site? { site.map(it => Site { ..it, placed_with: none }) }
 
 // `site` is none while one is being added.
-pub view SiteForm(id: Id, site: read Site?, spot: Spot?, on.close) {
+pub view SiteForm(
+  id: Id,
+  site: read Site?,
+  spot: Spot?,
+  problem: Text?,
+  on.save: Submission,
+  on.close,
+) {
   var name: Text = site?.name else ""
   var machines: List<Machine> = site?.machines else []
   var hours: YearlyHours? = site?.visit_hours
@@ -23,7 +30,6 @@ pub view SiteForm(id: Id, site: read Site?, spot: Spot?, on.close) {
   var engineer_id: Id? = site?.relationship?.engineer_id
   var years: Years? = site?.relationship?.years else 0
   var is_pinned = site?.relationship?.is_pinned else false
-  var problem: Text? = none
   var as_opened = without_placement(site)
 
   // The years and the pin belong to the engineer that the form opened with.
@@ -32,17 +38,6 @@ pub view SiteForm(id: Id, site: read Site?, spot: Spot?, on.close) {
       some(it) if it.engineer_id == @engineer_id => (it.years, it.is_pinned)
       else => (0, false)
     }
-  }
-
-  fn find_problem() -> Text? {
-    if without_placement(site) != @as_opened { return parts.changed_elsewhere }
-    if unicode.trim(@name).is_empty() { return "Give the site a name." }
-    if site_named(workspace.saved, @name) is some(other) and other.id != id {
-      return "There's already a site called {other.name}."
-    }
-
-    if @machines.is_empty() { return "Add at least one machine type." }
-    none
   }
 
   // This is none if a number is missing.
@@ -63,21 +58,14 @@ pub view SiteForm(id: Id, site: read Site?, spot: Spot?, on.close) {
     }
   }
 
-  fn save() {
-    @problem = find_problem()
-    if @problem is not none { return }
-    changed = entered() else {
-      @problem = parts.missing_number
-      return
-    }
-
-    workspace.change(region => region.put_site(changed)) catch flaw {
-      @problem = flaw.reason
-      return
-    }
-
-    selection.pick(:site(id))
-    on.close()
+  fn submit() {
+    on.save(Submission {
+      subject: :site(id),
+      name: @name,
+      is_changed_elsewhere: without_placement(site) != @as_opened,
+      lacks_machines: @machines.is_empty(),
+      entry: entered().map(it => Entry.site(it)),
+    })
   }
 
   fn remove() {
@@ -86,7 +74,7 @@ pub view SiteForm(id: Id, site: read Site?, spot: Spot?, on.close) {
     on.close()
   }
 
-  <form on.submit={save()}>
+  <form on.submit={submit()}>
     <h2 id="editor-title">
       if site is none { "New site" } else { "Edit site" }
     </h2>
@@ -119,7 +107,7 @@ pub view SiteForm(id: Id, site: read Site?, spot: Spot?, on.close) {
       <TrainingWarning engineer_id={chosen} machines={@machines}/>
     }
     <Buttons
-      problem={@problem}
+      problem={problem}
       can_remove={site is not none}
       on.remove={remove()}
       on.cancel={on.close()}
