@@ -1,5 +1,5 @@
-import test_tabs { css, open_tab, role }
-import ./pages { open_small, open_with, rows, save_plan }
+import test_tabs { css, open_tab, role, wait }
+import ./pages { loads, open_small, open_with, rows, save_plan }
 import ./rules/fixtures { anna, bernd, border }
 import ./rules/region { Engineer, Region, Site }
 
@@ -128,4 +128,32 @@ test "no table cuts a name or a machine type short, on any screen" {
     tab.click(role(:tab, screen.title))
     expect tab.count(cells) > 0 and not tab.overflows_horizontally(cells)
   }
+}
+
+test "README.md's example runs as shown" {
+  set_time_limit(120s)
+  tab = open_tab("/")
+  expect loads(tab) == "76% 126% 63% 111% 77% 72%"
+  tab.click("About Anke Brandt")
+  expect tab.texts(css(".joining li"))[0] == "Lang Fördertechnik at +4"
+  tab.click(css(".joining button", text: "at +4"))
+  wait(2s)
+  expect tab.is_visible("Lang Fördertechnik: Anke Brandt") and loads(tab).starts_with("91% 109% ")
+  tab.click("Balance")
+  wait(2s)
+  expect loads(tab) == "91% 93% 81% 94% 77% 98%"
+  for figure in ["0 of 6", "+21 h on today", "4 of 59", "20 years at stake"] {
+    expect tab.is_visible(figure)
+  }
+
+  save_plan(tab, name: "Spring")
+  tab.click("Plans")
+  expect tab.texts(css(".report h2")) == ["Spring"] and tab.texts(css(".figure"))[2] == "1,339 h"
+  expect rows(tab, ".handovers") == [
+    "Lang Fördertechnik | Jonas Weber | Anke Brandt | 12 | 192 h | −22 h",
+    "Zeller Uhrwerke | Jonas Weber | Miriam Vogt | 4 | 132 h | +8 h",
+    "Nagel Walzen | Emre Yılmaz | Dieter Hofmann | 3 | 192 h | +32 h",
+    "Heller Beschläge | Jonas Weber | Miriam Vogt | 1 | 72 h | +3 h",
+  ]
+  expect tab.texts(css(".uncovered strong")) == ["Zorn Leichtbau"]
 }
