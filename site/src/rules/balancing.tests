@@ -94,3 +94,14 @@ test "in a large team, it leaves no pull that a point more or less would improve
 test "it doesn't overload one of two engineers who have room for all the work" {
   expect highest_load(balanced(balanceable_region(1, 2, 40))) == 100
 }
+
+// Other pulls might do as well, but a search that's only been made faster has to find these.
+test "in a large team, it sets the pulls that it always has" {
+  set_time_limit(120s)
+  (seed, pulls): (Size, List<region.Pull>) = each(
+    (0, [4, 7, 4, 3, 0, 9, -9, 5, 1, 11, -1, 3, 19, -14, 14, -18, 18, 19, -11, 8]),
+    (1, [40, 48, 27, 17, 31, 21, 35, 18, 31, 35, 27, 34, 24, 45, 49, 23, 22, 32, 29, 0]),
+    (2, [2, -12, 0, 12, -4, -9, 7, 3, -16, 18, -7, 0, 2, -6, 17, -1, 18, -1, -12, -13]),
+  )
+  expect balanced(balanceable_region(seed, 20, 500)).pulls() == pulls
+}

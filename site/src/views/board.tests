@@ -1,7 +1,7 @@
 import test_tabs { BrowserTab, css, open_tab, wait }
 import ../pages {
-  carry_out_plan, edit_site, nobody_changes_hands, open_small, pin_box, record_of, rows,
-  stored_region, train,
+  carry_out_plan, edit_site, loads, nobody_changes_hands, open_small, pin_box, place, record_of,
+  rows, stored_region, train,
 }
 import ../rules/fixtures { loyal }
 
@@ -85,6 +85,41 @@ test "Balance evens the workloads in one step, and says so when it can do no mor
   expect tab.is_visible("No better pulls were found with these weights.")
   tab.click("Undo")
   expect tab.texts(css(".pull-row .reading")) == ["0", "0"] and tab.is_disabled("Undo")
+}
+
+fn pulls(tab: BrowserTab) -> Text { tab.texts(css(".pull-row .reading")).join(" ") }
+
+fn balance_and_wait(tab: BrowserTab) {
+  tab.click("Balance")
+  wait(2s)
+}
+
+test "Balance sets the sample's pulls, and a second press leaves them, with nothing more to undo" {
+  set_time_limit(120s)
+  tab = open_tab("/")
+  balance_and_wait(tab)
+  expect (pulls(tab), loads(tab)) == ("−12 −15 +23 −24 +17 +13", "86% 92% 90% 85% 87% 98%")
+  balance_and_wait(tab)
+  expect tab.is_visible("No better pulls were found with these weights.")
+  expect pulls(tab) == "−12 −15 +23 −24 +17 +13"
+  tab.click("Undo")
+  expect loads(tab) == "76% 126% 63% 111% 77% 72%"
+}
+
+test "Balance reaches the same loads by other pulls when a site of the sample is placed" {
+  set_time_limit(120s)
+  tab = open_tab("/")
+  place(tab, "Lang Fördertechnik", "Jonas Weber")
+  balance_and_wait(tab)
+  expect (pulls(tab), loads(tab)) == ("−2 −20 +18 −20 +12 +17", "86% 92% 90% 85% 87% 98%")
+}
+
+test "Balance follows the weights" {
+  set_time_limit(120s)
+  tab = open_tab("/")
+  tab.type("Weight of familiarity", "0")
+  balance_and_wait(tab)
+  expect (pulls(tab), loads(tab)) == ("−14 −5 +22 −21 +13 +11", "91% 88% 81% 90% 94% 88%")
 }
 
 test "an Undo while the borders are still moving isn't overwritten" {
