@@ -69,11 +69,27 @@ fn offers_for(region: Region, site: Site) -> List<Offer> {
   ranked.sorted_by(it => (it.0, it.1)).map(it => it.2)
 }
 
+fn best_offer(offers: [Offer], pulls: [Pull]) -> read Offer? {
+  offers.min_by(offer => -(offer.tenths + 10 * pulls[offer.engineer]))
+}
+
+// While only one engineer's pull changes, a site can only go to them or to the best of the rest.
+fn contenders(offers: [Offer], pulls: [Pull], engineer: Size) -> List<Offer> {
+  rival = best_offer(offers.filter(it => it.engineer != engineer), pulls)?.engineer
+  offers.filter(it => it.engineer == engineer or it.engineer == rival)
+}
+
+// A market that's much quicker to try, and is right for any pulls that differ from these in just
+// this engineer's.
+fn Market.narrowed(self, pulls: [Pull], engineer: Size) -> Market {
+  Market { ..self, offers_by_site: @offers_by_site.map(it => contenders(it, pulls, engineer)) }
+}
+
 // Each engineer's yearly hours under these pulls.
 fn Market.hours(self, pulls: [Pull]) -> List<Int> {
   var hours = List.filled(pulls.size, 0)
   for offers in @offers_by_site {
-    best = offers.min_by(offer => -(offer.tenths + 10 * pulls[offer.engineer])) else continue
+    best = best_offer(offers, pulls) else continue
     hours[best.engineer] += best.hours
   }
 
@@ -129,11 +145,12 @@ fn Market.refine(self, take start: Trial, aim: Aim) -> Trial {
 }
 
 fn Market.refine_one(self, edit best: Trial, engineer: Size, aim: Aim) {
+  narrowed = @narrowed(best.pulls, engineer)
   for size in step_sizes {
     for step in [size, -size] {
       var pulls = copy best.pulls
       pulls[engineer] = Pull.of(pulls[engineer] + step) else continue
-      trial = @trial(pulls)
+      trial = narrowed.trial(pulls)
       if trial.beats(best, aim) { best = trial }
     }
   }
