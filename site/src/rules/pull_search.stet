@@ -15,7 +15,13 @@ data Offer { engineer: Size, tenths: Int, hours: Int }
 data Market { offers_by_site: List<List<Offer>>, capacities: List<Int>, ceiling: Int = 0 }
 
 // `overload` adds up the squares of how far each load is over 100%.
-data Trial { pulls: List<Pull>, is_over_ceiling: Bool, overload: F64, strain: F64 }
+data Trial {
+  pulls: List<Pull>,
+  hours: List<Int>,
+  is_over_ceiling: Bool,
+  overload: F64,
+  strain: F64,
+}
 
 // Strain alone would overload one engineer to spare another some driving. But a search that never
 // passes through an overload can end with uneven loads, so it takes both aims.
@@ -111,24 +117,24 @@ fn Market.trial(self, take pulls: List<Pull>) -> Trial {
     strain += F64(capacity) * load * load * load * load
   }
 
-  Trial { pulls, is_over_ceiling: @highest_load(hours) > @ceiling, overload, strain }
+  Trial { pulls, hours, is_over_ceiling: @highest_load(hours) > @ceiling, overload, strain }
 }
 
 // Moves every pull at once toward the average load, by less each round, and returns the best that
 // it passed through. That can hand work along a chain of neighbors, as no single pull could.
 fn Market.nudge_all(self) -> Trial {
   var levels = List.filled(@capacities.size, 0.0)
-  var best = @trial(levels.map(nearest_pull))
+  var latest = @trial(levels.map(nearest_pull))
+  var best = latest
   for round in 0..nudge_rounds {
-    hours = @hours(levels.map(nearest_pull))
     force = 30.0 * F64(nudge_rounds - round) / F64(nudge_rounds)
     for i, capacity in @capacities {
-      average = F64(hours.sum()) / F64(@capacities.sum())
-      levels[i] += force * (average - F64(hours[i]) / F64(capacity)).clamp(-1.0, 1.0)
+      average = F64(latest.hours.sum()) / F64(@capacities.sum())
+      levels[i] += force * (average - F64(latest.hours[i]) / F64(capacity)).clamp(-1.0, 1.0)
     }
 
-    trial = @trial(levels.map(nearest_pull))
-    if trial.beats(best, :less_overload) { best = trial }
+    latest = @trial(levels.map(nearest_pull))
+    if latest.beats(best, :less_overload) { best = latest }
   }
 
   best
