@@ -85,6 +85,22 @@ fn contenders(offers: [Offer], pulls: [Pull], engineer: Size) -> List<Offer> {
   offers.filter(it => it.engineer == engineer or it.engineer == rival)
 }
 
+// So narrowing changes no site's winner, even in a tie.
+pub proof fn the_winner_is_a_contender(
+  offers: [Offer],
+  pulls: [Pull],
+  engineer: Size,
+  moved: [Pull],
+) {
+  require moved.size == pulls.size and every offer in offers { offer.engineer < pulls.size }
+  require every other in 0..pulls.size { other == engineer or moved[other] == pulls[other] }
+  claim if contenders(offers, pulls, engineer) returns few
+      and best_offer(few, moved) returns quick
+      and best_offer(offers, moved) returns winner {
+    quick == winner
+  }
+}
+
 // A market that's much quicker to try, and is right for any pulls that differ from these in just
 // this engineer's.
 fn Market.narrowed(self, pulls: [Pull], engineer: Size) -> Market {
