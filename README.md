@@ -59,6 +59,7 @@ page shows and saves the results. It isn't proved that a calculation always fini
 | The list of customers who would change hands has everyone whom the plan takes from their engineer or gives to a new one, and nobody else. Each is listed once, with the right engineers and years. | reassignments.stet |
 | No two engineers have the same name on the map, even ignoring case. | names.stet |
 | Balance changes nothing but pulls. | balancing.stet |
+| While Balance tries one engineer's pulls, it compares them with only each site's best rival. That picks the same winner as comparing everyone, even in a tie. The rest of its search is only tested. | pull_search.stet |
 | Place succeeds exactly when the engineer is trained for the site and no pin has effect. Place and Release change only that site's placement, and Release all ends every placement and changes nothing else. | placement.stet, region.stet |
 | Relieve changes nothing but placements, and keeps those that were there. It overloads nobody who wasn't overloaded in [its first step](#relieve), and takes no site from them. Nobody who was overloaded ends with more hours, and they stay overloaded only if no trained engineer has room for any of their sites that may move. | relief.stet |
 | Hand over places exactly [the sites described](#hand-over), and changes nothing else. No third engineer gains or loses a site, the colleague loses none, and none becomes uncovered. The load that's foretold, and the counts of sites that go and stay, are right. | hand_over.stet |
@@ -85,7 +86,8 @@ and replacing the whole region.
 
 Everything else is only tested, including the example above. These are the main parts.
 
-- Balance is a search, and may miss the best pulls. On 100 drawn regions of 2 to 20 engineers, where a highest load of 100% is possible, it has to average 101% or less at each size and never exceed 105%. On 200 such regions of up to six engineers, it has to overload nobody.
+- Balance is a search, and may miss the best pulls. On 100 drawn regions of 2 to 20 engineers, where a highest load of 100% is possible, it has to average 101% or less at each size and never exceed 105%. On 200 such regions of up to six engineers, it has to overload nobody. On the sample and three drawn regions, it has to set exactly the recorded pulls.
+- test/balance_work.sh limits the work that Balance does on drawn regions of up to 40 engineers and 2,000 sites. That's a count, and doesn't see how fast a browser runs it.
 - Which sites Relieve lets move, which moves it picks, what it places and the counts that it reports are compared with a slow model of its steps. The pulls at which customers tip, the colored ground, a site's ranking and the extra driving are compared with the proved rules. Both use drawn regions of up to 20 engineers and 500 sites.
 - Tests check that a form saves what was typed or chosen, resets years and pins, and gives the right warnings. They also check that no good edit is refused, that tidying loses no type, and that flawed saved data is mended. Which names are the same is left to Stet's `unicode.name_key`.
 - Tests check which known names a CSV file means, that it's compared with the saved region, and which placements it keeps.
@@ -95,8 +97,10 @@ Everything else is only tested, including the example above. These are the main 
 
 Some things were only tried by hand. In 2,400 drawn regions, Balance left an overload in 21, all with 12
 or more engineers, and the worst was 106%. A PDF of 13 sheets had all its 446 rows, and work outlasted a
-browser that was killed. With 20 engineers and 500 sites, Balance, Relieve and Hand over each took half a
-second or less, a slider redrew about 15 times a second, and 20 such plans loaded in 0.6 s.
+browser that was killed. With 20 engineers and 500 sites, Balance took 0.2 s, Relieve and Hand over each
+took half a second or less, a slider redrew about 15 times a second, and 20 such plans loaded in 0.6 s.
+slow/first_balance.mjs times Balance in Chromium against an earlier revision. It takes some minutes, so
+`stet test` doesn't run it.
 
 ## The rules
 
@@ -231,7 +235,7 @@ tab has changed its site or engineer, unless that was just a pull or a placement
 - On a touch screen, a pinch moves the picked site if the first finger lands on it, and a swipe that starts on a slider can set a pull.
 - Making room in a full browser doesn't itself save what's waiting, so a reload then loses that.
 - Nothing on the page can get back unreadable data that a save has set aside, and no backup includes it.
-- With 40 engineers and 2,000 sites, Balance took 12 s, and importing the sites again took 3 s, which grows with the square of their number. At most 10,000 rows of a list are printed.
+- The page does nothing else while Balance runs, which took 1.4 to 1.9 s on average with 40 engineers and 2,000 sites. Importing those sites again took 3 s, which grows with the square of their number. At most 10,000 rows of a list are printed.
 - The page has only been tried in Chromium, with no real phone, pen or screen reader.
 
 ## The code
